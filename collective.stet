@@ -1,0 +1,3 @@
+// Group operations for a team of threads that keep their own arrays.
+
+pub module
