@@ -1,0 +1,8 @@
+// The words for what a team does, and how.
+
+// How messages travel through a team.
+//
+// - `tree`: along a binary tree. It takes the fewest messages.
+// - `ring`: around the team in order. It takes the most rounds, and spreads the work most evenly.
+// - `doubling`: over a distance that doubles each round.
+pub type Pattern = tree | ring | doubling
