@@ -6,3 +6,6 @@
 // - `ring`: around the team in order. It takes the most rounds, and spreads the work most evenly.
 // - `doubling`: over a distance that doubles each round.
 pub type Pattern = tree | ring | doubling
+
+// An operation without its details, which is all that a schedule's shape depends on.
+pub type Kind = broadcast | gather | reduce
