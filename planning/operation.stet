@@ -8,4 +8,4 @@
 pub type Pattern = tree | ring | doubling
 
 // An operation without its details, which is all that a schedule's shape depends on.
-pub type Kind = broadcast | gather | reduce
+pub type Kind = broadcast | gather | reduce | all_gather | all_to_all | all_reduce

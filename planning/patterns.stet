@@ -4,7 +4,7 @@ import ./operation { Kind, Pattern }
 import ./schedule { Builder, Label, Schedule, block }
 import ./trees { Tree }
 
-// Returns one member's schedule. An operation that has no root takes 0 for it.
+// Returns one member's schedule. If the operation has no root, `root` only places its tree.
 pub fn schedule(kind: Kind, pattern: Pattern, size: Size, root: Size, member: Size) -> Schedule {
   require root < size, member < size
 
@@ -14,16 +14,20 @@ pub fn schedule(kind: Kind, pattern: Pattern, size: Size, root: Size, member: Si
     :broadcast => broadcast(edit builder, tree)
     :gather => gather(edit builder, tree)
     :reduce => reduce(edit builder, tree)
+    :all_gather => all_gather(edit builder, tree)
+    :all_to_all => all_to_all(edit builder, tree)
+    :all_reduce => all_reduce(edit builder, tree)
   }
 
-  builder.finish(block_count(kind, size))
+  builder.finish(block_count(kind, pattern, size))
 }
 
 // Returns how many blocks an array is cut into.
-pub fn block_count(kind: Kind, size: Size) -> Size {
+pub fn block_count(kind: Kind, pattern: Pattern, size: Size) -> Size {
   match kind {
     :broadcast | :reduce => 1
-    :gather => size
+    :gather | :all_gather | :all_to_all => size
+    :all_reduce => if pattern is :ring { size } else { 1 }
   }
 }
 
@@ -33,7 +37,9 @@ fn broadcast(edit builder: Builder, tree: Tree) {
 }
 
 fn gather(edit builder: Builder, tree: Tree) {
-  if builder.member == tree.root { builder.keeps = :everything }
+  // Packing first keeps that copy from holding up the parcels that are passed on.
+  me = builder.member
+  if me == tree.root { builder.keeps = :everything } else { builder.hold(0, block(me)) }
   pass_up(edit builder, tree, member => tree.branch(member).map(block))
 }
 
@@ -49,6 +55,123 @@ fn reduce(edit builder: Builder, tree: Tree) {
   }
 
   builder.end_phase(tree.height())
+}
+
+fn all_gather(edit builder: Builder, tree: Tree) {
+  size = tree.size
+  builder.keeps = :everything
+  match tree.pattern {
+    :tree => {
+      if size > 1 { builder.hold(0, block(builder.member)) }
+      pass_up(edit builder, tree, member => tree.branch(member).map(block))
+      pass_down(edit builder, tree, member => tree.outside(member).map(block))
+    }
+    :ring => for lap in 0..size - 1 {
+      shift(edit builder, size, 1, sender => [block(behind(sender, lap, size))])
+    }
+    // A member has the blocks of the `distance` members up to itself, and the last round sends only
+    // those that are still missing.
+    :doubling => for distance in powers_of_two_below(size) {
+      count = min(distance, size - distance)
+      shift(edit builder, size, distance, sender => {
+        List.filled_by(count, back => block(behind(sender, back, size)))
+      })
+    }
+  }
+}
+
+fn all_to_all(edit builder: Builder, tree: Tree) {
+  size = tree.size
+  me = builder.member
+  builder.keeps = :addressed
+
+  // What arrives replaces a block that may not have been sent yet, so they're all packed first.
+  for distance in 1..size { builder.hold(0, addressed(me, (me + distance) % size)) }
+
+  match tree.pattern {
+    :tree => {
+      pass_up(edit builder, tree, member => between(tree.branch(member), tree.outside(member)))
+      pass_down(edit builder, tree, member => between(tree.outside(member), tree.branch(member)))
+    }
+    :ring => for distance in 1..size {
+      shift(edit builder, size, distance, sender => [addressed(sender, (sender + distance) % size)])
+    }
+    // This is Bruck's algorithm. A parcel makes one hop for each bit of its journey's length.
+    :doubling => for distance in powers_of_two_below(size) {
+      shift(edit builder, size, distance, sender => {
+        var labels = List<Label>()
+        for journey in distance..size {
+          if (journey & distance) == 0 { continue }
+          owner = behind(sender, journey % distance, size)
+          labels.push(addressed(owner, (owner + journey) % size))
+        }
+
+        labels
+      })
+    }
+  }
+}
+
+fn all_reduce(edit builder: Builder, tree: Tree) {
+  match tree.pattern {
+    :tree => {
+      reduce(edit builder, tree)
+      broadcast(edit builder, tree)
+    }
+    :ring => {
+      reduce_around_ring(edit builder, tree.size)
+      all_gather(edit builder, tree)
+    }
+    :doubling => all_reduce_by_doubling(edit builder, tree.size)
+  }
+}
+
+// Leaves each member with the total of the block that has its number.
+fn reduce_around_ring(edit builder: Builder, size: Size) {
+  me = builder.member
+  for lap in 1..size {
+    builder.send(0, (me + 1) % size, [block(behind(me, lap, size))])
+    builder.receive_total(0, behind(me, 1, size), block(behind(me, lap + 1, size)))
+    builder.end_phase(1)
+  }
+
+  builder.keep(block(me))
+}
+
+// Pairs swap totals, and both combine the same two, so floats come out the same on every member.
+// That needs a power of two, so each member beyond one has a stand-in among the others.
+fn all_reduce_by_doubling(edit builder: Builder, size: Size) {
+  me = builder.member
+  total = block(0)
+  paired = 1 << (size.bit_width() - 1)
+  is_extra = me >= paired
+  is_stand_in = me + paired < size
+  if is_extra { builder.send(0, me - paired, [total]) }
+  if is_stand_in { builder.receive_total(0, me + paired, total) }
+  builder.end_phase(Int(paired < size))
+
+  for distance in powers_of_two_below(paired) {
+    if not is_extra {
+      builder.send(0, me ^ distance, [total])
+      builder.receive_total(0, me ^ distance, total)
+    }
+
+    builder.end_phase(1)
+  }
+
+  if is_stand_in { builder.send(0, me + paired, [total]) }
+  if is_extra { builder.receive(0, me - paired, [total]) }
+  builder.end_phase(Int(paired < size))
+  builder.keep(total)
+}
+
+// Has every member send its `cargo` to the one that's `distance` ahead of it, in one round.
+fn shift(edit builder: Builder, size: Size, distance: Size, cargo: fn(Size) -> List<Label>) {
+  me = builder.member
+  sender = behind(me, distance, size)
+  builder.send(0, (me + distance) % size, cargo(me))
+  builder.receive(0, sender, cargo(sender))
+  builder.end_phase(1)
 }
 
 // Sends each member but the root its `cargo`, from its parent.
@@ -74,3 +197,16 @@ fn pass_up(edit builder: Builder, tree: Tree, cargo: fn(Size) -> List<Label>) {
 fn round_down(tree: Tree, member: Size) -> Size { tree.level(member) - 1 }
 
 fn round_up(tree: Tree, member: Size) -> Size { tree.height() - tree.level(member) }
+
+fn behind(member: Size, distance: Size, size: Size) -> Size { (member - distance).floor_mod(size) }
+
+fn powers_of_two_below(limit: Size) -> List<Size> {
+  List.filled_by((limit - 1).bit_width(), bit => 1 << bit)
+}
+
+// In an all-to-all, a member's block for another lands in the block that has the sender's number.
+fn addressed(from: Size, to: Size) -> Label { Label { source: to, target: from } }
+
+fn between(senders: [Size], receivers: [Size]) -> List<Label> {
+  senders.flat_map(from => receivers.map(to => addressed(from, to)))
+}

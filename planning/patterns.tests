@@ -87,6 +87,9 @@ fn expected(kind: Kind, size: Size, root: Int, me: Int, index: Int) -> Contents 
     :gather if me == root => [(index, index)]
     :reduce if me == root => List.filled_by(size, member => (member, index))
     :gather | :reduce => [(me, index)]
+    :all_gather => [(index, index)]
+    :all_to_all => [(index, me)]
+    :all_reduce => List.filled_by(size, member => (member, index))
   }
 }
 
@@ -118,7 +121,13 @@ fn count_steps(schedules: [Schedule], matches: fn(Step) -> Bool) -> Int {
 test "a block that's only moved is copied once by its owner, and once by each member who wants it" {
   pattern = each(Pattern.all)
   for size in 2..=17 {
-    copies: List<(Kind, Int, Int)> = [(:broadcast, 1, size - 1), (:gather, size - 1, size - 1)]
+    copies: List<(Kind, Int, Int)> = [
+      (:broadcast, 1, size - 1),
+      (:gather, size - 1, size - 1),
+      (:all_gather, size, size * (size - 1)),
+      (:all_to_all, size * (size - 1), size * (size - 1)),
+    ]
+
     for (kind, packs, unpacks) in copies {
       schedules = team(kind, pattern, size)
       expect count_steps(schedules, step => step is :pack(_)) == packs
@@ -132,12 +141,19 @@ fn rounds(kind: Kind, pattern: Pattern, size: Size) -> Size {
 }
 
 test rounds {
-  :broadcast, :tree, 1     => 0
-  :broadcast, :tree, 7     => 2
-  :broadcast, :ring, 7     => 6
-  :broadcast, :doubling, 8 => 3
-  :gather, :doubling, 9    => 4
-  :reduce, :tree, 1000     => 9
+  :broadcast, :tree, 1         => 0
+  :broadcast, :tree, 7         => 2
+  :broadcast, :ring, 7         => 6
+  :broadcast, :doubling, 8     => 3
+  :gather, :doubling, 9        => 4
+  :reduce, :tree, 1000         => 9
+  :all_gather, :doubling, 5    => 3
+  :all_gather, :ring, 5        => 4
+  :all_to_all, :doubling, 1000 => 10
+  :all_to_all, :tree, 7        => 4
+  :all_reduce, :doubling, 8    => 3
+  :all_reduce, :doubling, 9    => 5
+  :all_reduce, :ring, 4        => 6
 }
 
 test "a member passes a broadcast on before it takes its own copy" {
@@ -148,4 +164,12 @@ test "a member passes a broadcast on before it takes its own copy" {
 test "a total grows in its parcel" {
   expect schedule(:reduce, :tree, 7, 0, 1).lines()
     == ["round 1: receive [0] from 4, add own [0], merge [0] from 3", "round 2: send [0] to 0"]
+}
+
+test "a member unpacks what it has while it waits for more" {
+  expect schedule(:all_to_all, :doubling, 4, 0, 0).lines() == [
+    "round 1: pack [0>1], pack [0>2], pack [0>3], send [0>1 0>3] to 1, receive [3>0 3>2] from 3",
+    "round 2: send [0>2 3>2] to 2, unpack [3>0], receive [2>0 1>0] from 2",
+    "at the end: unpack [2>0], unpack [1>0]",
+  ]
 }
