@@ -9,3 +9,7 @@ pub type Pattern = tree | ring | doubling
 
 // An operation without its details, which is all that a schedule's shape depends on.
 pub type Kind = broadcast | gather | reduce | all_gather | all_to_all | all_reduce
+
+// Returns whether data only flows toward a root or away from it. Then a member can start on the
+// next piece while the others still work on the last.
+pub fn Kind.is_one_way(self) -> Bool { self is :broadcast | :gather | :reduce }

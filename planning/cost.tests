@@ -1,0 +1,71 @@
+import ./operation { Kind }
+
+const usual = Costs {
+  latency: 600.0,
+  message: 150.0,
+  parcel: 20.0,
+  copy_item: 0.5,
+  combine_item: 0.75,
+  cores: 64.0,
+}
+
+fn choice(kind: Kind, size: Size, items: Size, cores: F64) -> Pattern {
+  Costs { ..usual, cores }.choose(Tallies.new(kind, size), items, 16384, none).pattern
+}
+
+test choice {
+  :all_reduce, 16, 1, 16.0         => :doubling
+  :all_reduce, 16, 1_000_000, 16.0 => :ring
+  :all_reduce, 16, 1, 1.0          => :tree
+  :broadcast, 15, 1, 15.0          => :tree
+  :reduce, 8, 10_000_000, 8.0      => :ring
+  :all_to_all, 16, 16, 16.0        => :doubling
+}
+
+test "a prediction adds up the rounds, the messages and the copies" {
+  chain = Tallies.new(:broadcast, 4).ring
+  expect usual.predict(chain, 1000, 1) == 3.0 * (600.0 + 150.0 + 20.0) + 2.0 * 500.0
+
+  // The second half follows one member's work behind the first.
+  expect usual.predict(chain, 1000, 2) == 3.0 * 770.0 + 2.0 * 250.0 + (2.0 * 170.0 + 250.0)
+
+  // One core does every member's work in turn.
+  expect Costs { ..usual, cores: 1.0 }.predict(chain, 1000, 1)
+    == 3.0 * 600.0 + 6.0 * 170.0 + 4.0 * 500.0
+}
+
+test "an array that fits one parcel is still cut, if the pieces gain by overlapping" {
+  tallies = Tallies.new(:reduce, 8)
+  expect usual.choose(tallies, 16384, 16384, :ring).pieces == 16
+  expect usual.choose(tallies, 16, 16384, :ring).pieces == 1
+}
+
+type TeamSize = Size where 1 <= it <= 12
+
+test "no plan is predicted to cost less than the chosen one" (
+  kind: Kind,
+  size: TeamSize,
+  items: Size,
+  limit: PieceLimit,
+  times: [u16; 5],
+  cores: TeamSize,
+) {
+  costs = Costs {
+    latency: F64(times[0]),
+    message: F64(times[1]),
+    parcel: F64(times[2]),
+    copy_item: F64(times[3]) / 256.0,
+    combine_item: F64(times[4]) / 256.0,
+    cores: F64(cores),
+  }
+
+  tallies = Tallies.new(kind, size)
+  chosen = costs.choose(tallies, items, limit, none)
+  tally = tallies.of(chosen.pattern)
+  expect chosen.predicted_ns == costs.predict(tally, items, chosen.pieces)
+  expect items.ceil_div(tally.blocks).ceil_div(chosen.pieces) <= limit
+  for pattern in Pattern.all {
+    other = costs.choose(tallies, items, limit, pattern)
+    expect other.pattern == pattern and chosen.predicted_ns <= other.predicted_ns
+  }
+}

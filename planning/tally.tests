@@ -1,0 +1,26 @@
+test "a broadcast down a chain" {
+  expect Tallies.new(:broadcast, 4).ring == Tally {
+    blocks: 1,
+    rounds: 3,
+    is_one_way: true,
+    path: Work { messages: 3, parcels: 3, copies: 2 },
+    busiest: Work { messages: 2, parcels: 2, copies: 1 },
+    total: Work { messages: 6, parcels: 6, copies: 4 },
+  }
+}
+
+test "a ring passes over each member's array twice, however large the team is" {
+  for size in 2..20 {
+    work = Tallies.new(:all_reduce, size).ring.busiest
+    expect work.copies + work.combines == 2 * size
+  }
+}
+
+test "doubling copies its total in each round, since its partner still reads the old one" {
+  expect Tallies.new(:all_reduce, 8).doubling.busiest
+    == Work { messages: 6, parcels: 6, copies: 5, combines: 3 }
+}
+
+test "a team of one does nothing" {
+  expect Tallies.new(each(Kind.all), 1).of(each(Pattern.all)).total == Work {}
+}
