@@ -13,3 +13,6 @@ pub type Kind = broadcast | gather | reduce | all_gather | all_to_all | all_redu
 // Returns whether data only flows toward a root or away from it. Then a member can start on the
 // next piece while the others still work on the last.
 pub fn Kind.is_one_way(self) -> Bool { self is :broadcast | :gather | :reduce }
+
+// How the members' items are combined, position by position.
+pub type Combine = sum | min | max

@@ -1,0 +1,127 @@
+// What messages carry, and the arithmetic that combines it.
+
+import /planning/operation { Combine }
+
+// An array of any type that a team can exchange, so that one channel can carry them all.
+pub type Items = ints(List<Int>) | floats(List<F64>)
+
+pub table ItemType | title: Str {
+  int              | "Int"
+  float            | "F64"
+}
+
+// An integer sum wraps as it goes, because that gives the same bits in any order. `carries` keeps
+// what was lost: an item's true total is its value plus its carry times 2^64. The list is empty
+// until something wraps.
+pub type Parcel { items: Items, carries: List<Int> = [] }
+
+// Members agree on the type before they look inside a parcel, so these never get another's items.
+pub trait Item: Plain {
+  const item_type: ItemType
+  wrap(take items: List<Self>) -> Items uses nothing
+  view(items: Items) -> [Self] uses nothing
+  unwrap(take items: Items) -> List<Self> uses nothing
+  combine_into(edit parcel: Parcel, more: [Self], how: Combine) uses nothing
+}
+
+pub Int is Item {
+  item_type = ItemType.int
+
+  fn wrap(take items: List<Int>) -> Items { :ints(items) }
+
+  fn view(items: Items) -> [Int] {
+    if items is :ints(ints) { ints } else { wrong_type() }
+  }
+
+  fn unwrap(take items: Items) -> List<Int> {
+    if take items is :ints(ints) { ints } else { wrong_type() }
+  }
+
+  fn combine_into(edit parcel: Parcel, more: [Int], how: Combine) {
+    :ints(totals) = edit parcel.items else wrong_type()
+    if combine_ints(edit totals, more, how) { count_carries(edit parcel.carries, totals, more) }
+  }
+}
+
+pub F64 is Item {
+  item_type = ItemType.float
+
+  fn wrap(take items: List<F64>) -> Items { :floats(items) }
+
+  fn view(items: Items) -> [F64] {
+    if items is :floats(floats) { floats } else { wrong_type() }
+  }
+
+  fn unwrap(take items: Items) -> List<F64> {
+    if take items is :floats(floats) { floats } else { wrong_type() }
+  }
+
+  fn combine_into(edit parcel: Parcel, more: [F64], how: Combine) {
+    :floats(totals) = edit parcel.items else wrong_type()
+    combine_floats(edit totals, more, how)
+  }
+}
+
+pub fn Parcel.pack<T: Item>(items: [T]) -> Parcel { Parcel { items: T.wrap(copy items) } }
+
+pub fn Parcel.unpack<T: Item>(self, edit into: [T]) { into.copy_from(T.view(@items)) }
+
+pub fn Parcel.add_own<T: Item>(edit self, own: [T], how: Combine) {
+  T.combine_into(edit self, own, how)
+}
+
+pub fn Parcel.merge(edit self, other: Parcel, how: Combine) {
+  match other.items {
+    :ints(ints) => @add_own(ints, how)
+    :floats(floats) => @add_own(floats, how)
+  }
+
+  @carries.grow_to(other.carries.size, 0)
+  for i, carry in other.carries { @carries[i] += carry }
+}
+
+// Returns the position of the first total that doesn't fit in an Int.
+pub fn Parcel.first_overflow(self) -> Int? { @carries.find_where(carry => carry != 0) }
+
+fn wrong_type() -> never { panic("a parcel holds another type than the team agreed on") }
+
+// Returns whether any sum wrapped.
+simd fn combine_ints(edit totals: [Int], more: [Int], how: Combine) -> Bool {
+  require totals.size == more.size
+
+  var signs = 0
+  match how {
+    :sum => for i in 0..totals.size {
+      sum = totals[i] +% more[i]
+
+      // A sum has wrapped if its sign differs from that of both its terms.
+      signs |= (totals[i] ^ sum) & (more[i] ^ sum)
+      totals[i] = sum
+    }
+    :min => for i in 0..totals.size { totals[i] = min(totals[i], more[i]) }
+    :max => for i in 0..totals.size { totals[i] = max(totals[i], more[i]) }
+  }
+
+  signs < 0
+}
+
+// Works out, after `more` was added to `totals`, which sums wrapped and in which direction.
+fn count_carries(edit carries: List<Int>, totals: [Int], more: [Int]) {
+  carries.grow_to(totals.size, 0)
+  for i, total in totals {
+    before = total -% more[i]
+    if before.checked_add(more[i]) is none { carries[i] += more[i].sign() }
+  }
+}
+
+// On floats, `min` and `max` put -0 below 0 and pass a NaN on, so the order of their arguments
+// doesn't matter. That isn't so in generic code.
+simd fn combine_floats(edit totals: [F64], more: [F64], how: Combine) {
+  require totals.size == more.size
+
+  match how {
+    :sum => for i in 0..totals.size { totals[i] += more[i] }
+    :min => for i in 0..totals.size { totals[i] = min(totals[i], more[i]) }
+    :max => for i in 0..totals.size { totals[i] = max(totals[i], more[i]) }
+  }
+}
