@@ -16,3 +16,33 @@ pub fn Kind.is_one_way(self) -> Bool { self is :broadcast | :gather | :reduce }
 
 // How the members' items are combined, position by position.
 pub type Combine = sum | min | max
+
+// What the members do together. Each passes an array, and they must all be the same size, except in
+// a gather. A member's *share* of an array is the part that `Member.share` gives it.
+pub type Operation =
+  // Every array becomes a copy of this root's.
+  | broadcast(Int)
+  // This root's array gets every member's share. It has this many items, and each other member
+  // passes only its own share.
+  | gather(Int, Size)
+  // This root's array gets the totals, and the others don't change.
+  | reduce(Combine, Int)
+  // Each member fills in its own share, and gets all the others.
+  | all_gather
+  // Member a's share b becomes member b's share a, so the shares must all be the same size.
+  | all_to_all
+  // Every array gets the totals.
+  | all_reduce(Combine)
+
+Operation is Shown {
+  fn text(self) -> Text {
+    match self {
+      :broadcast(root) => "broadcast from {root}"
+      :gather(root, _) => "gather to {root}"
+      :reduce(how, root) => "reduce ({how.name}) to {root}"
+      :all_gather => "all_gather"
+      :all_to_all => "all_to_all"
+      :all_reduce(how) => "all_reduce ({how.name})"
+    }
+  }
+}
