@@ -1,3 +1,49 @@
 // Group operations for a team of threads that keep their own arrays.
+//
+//     with collective.Team = collective.new_team(4) {
+//       cores.each(4, rank => {
+//         var me = collective.join(rank), totals: List<Int> = [rank, 1]
+//         me.all_reduce(edit totals, :sum)  // Now every member has [6, 4].
+//       })
+//     }
 
 pub module
+
+part team, member, run
+
+import tasks { Notify }
+import ./exchange/channel { Channel, Message, Received, Sent }
+import ./exchange/error
+import ./exchange/parcel { Parcel }
+import ./exchange/roll { Roll, Verdict }
+import ./planning/cost
+import ./planning/operation { Kind, combine_of, kind_of, root_of }
+import ./planning/patterns
+import ./planning/schedule { Schedule, Step, Use }
+import ./planning/shares
+import ./planning/tally { Tallies }
+
+pub type Operation = operation.Operation
+pub type Combine = operation.Combine
+pub type Pattern = operation.Pattern
+pub type Span = shares.Span
+pub type Costs = cost.Costs
+pub type Nanoseconds = cost.Nanoseconds
+pub type Plan = cost.Plan
+pub type PieceLimit = cost.PieceLimit
+pub type Capacity = channel.Capacity
+pub type Error = error.Error
+pub type Caller = error.Caller
+pub type Call = error.Call
+pub type ItemType = parcel.ItemType
+
+// The types that an array can hold, which are Int and F64.
+pub trait Item = parcel.Item
+
+pub data Options {
+  // How many messages each channel holds.
+  capacity: Capacity = 4,
+  // The most items that a piece takes from a block. The default keeps a piece in a core's cache.
+  piece_limit: PieceLimit = 16_384,
+  costs: Costs,
+}

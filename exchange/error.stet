@@ -13,6 +13,10 @@ pub data Caller { rank: Size, call: Call }
 pub type Error =
   // Two members made different calls.
   | mismatch(Caller, Caller)
+  // The call names a root that the team doesn't have.
+  | bad_root(Caller)
+  // The member's array has this size, which doesn't suit the call.
+  | bad_size(Caller, Size)
   // This member was dropped while the others still needed it.
   | left(Size)
   // This member was canceled, or passed its deadline, while it waited.
@@ -27,6 +31,8 @@ Error is Shown {
   fn text(self) -> Text {
     match self {
       :mismatch(first, second) => "{first.text()}, but {second.text()}"
+      :bad_root(caller) => "{caller.text()}, but the team has no such root"
+      :bad_size(caller, size) => "{caller.text()}, but an array of {size} doesn't fit the shares"
       :left(rank) => "member {rank} has left the team"
       :canceled(rank) => "member {rank} was canceled or ran out of time"
       :bad_rank(rank) => "rank {rank} is taken, or isn't in the team"

@@ -30,20 +30,20 @@ pub data Plan { pattern: Pattern, pieces: Size, predicted_ns: F64 } where pieces
 
 // Returns the plan with the lowest predicted cost, for an array of `items` items. If `only` names a
 // pattern, the others aren't considered. A tie goes to the earlier pattern and the fewer pieces.
-pub fn Costs.choose(
-  self,
+pub fn choose(
+  costs: Costs,
   tallies: Tallies,
   items: Size,
   limit: PieceLimit,
   only: Pattern?,
 ) -> Plan {
   if only is some(pattern) {
-    return @cheapest_cut(pattern, tallies.of(pattern), items, limit)
+    return costs.cheapest_cut(pattern, tallies.of(pattern), items, limit)
   }
 
-  var best = @cheapest_cut(:tree, tallies.tree, items, limit)
-  best = cheaper(best, @cheapest_cut(:ring, tallies.ring, items, limit))
-  cheaper(best, @cheapest_cut(:doubling, tallies.doubling, items, limit))
+  var best = costs.cheapest_cut(:tree, tallies.tree, items, limit)
+  best = cheaper(best, costs.cheapest_cut(:ring, tallies.ring, items, limit))
+  cheaper(best, costs.cheapest_cut(:doubling, tallies.doubling, items, limit))
 }
 
 fn Costs.cheapest_cut(

@@ -10,7 +10,7 @@ const usual = Costs {
 }
 
 fn choice(kind: Kind, size: Size, items: Size, cores: F64) -> Pattern {
-  Costs { ..usual, cores }.choose(Tallies.new(kind, size), items, 16384, none).pattern
+  choose(Costs { ..usual, cores }, Tallies.new(kind, size), items, 16384, none).pattern
 }
 
 test choice {
@@ -36,8 +36,8 @@ test "a prediction adds up the rounds, the messages and the copies" {
 
 test "an array that fits one parcel is still cut, if the pieces gain by overlapping" {
   tallies = Tallies.new(:reduce, 8)
-  expect usual.choose(tallies, 16384, 16384, :ring).pieces == 16
-  expect usual.choose(tallies, 16, 16384, :ring).pieces == 1
+  expect choose(usual, tallies, 16384, 16384, :ring).pieces == 16
+  expect choose(usual, tallies, 16, 16384, :ring).pieces == 1
 }
 
 type TeamSize = Size where 1 <= it <= 12
@@ -60,12 +60,12 @@ test "no plan is predicted to cost less than the chosen one" (
   }
 
   tallies = Tallies.new(kind, size)
-  chosen = costs.choose(tallies, items, limit, none)
+  chosen = choose(costs, tallies, items, limit, none)
   tally = tallies.of(chosen.pattern)
   expect chosen.predicted_ns == costs.predict(tally, items, chosen.pieces)
   expect items.ceil_div(tally.blocks).ceil_div(chosen.pieces) <= limit
   for pattern in Pattern.all {
-    other = costs.choose(tallies, items, limit, pattern)
+    other = choose(costs, tallies, items, limit, pattern)
     expect other.pattern == pattern and chosen.predicted_ns <= other.predicted_ns
   }
 }

@@ -46,3 +46,23 @@ Operation is Shown {
     }
   }
 }
+
+pub fn kind_of(operation: Operation) -> Kind {
+  match operation {
+    :broadcast(_) => :broadcast
+    :gather(_, _) => :gather
+    :reduce(_, _) => :reduce
+    :all_gather => :all_gather
+    :all_to_all => :all_to_all
+    :all_reduce(_) => :all_reduce
+  }
+}
+
+// An operation that has no root puts member 0 at the top of its tree.
+pub fn root_of(operation: Operation) -> Int {
+  if operation is :broadcast(root) | :gather(root, _) | :reduce(_, root) { root } else { 0 }
+}
+
+pub fn combine_of(operation: Operation) -> Combine? {
+  if operation is :reduce(how, _) | :all_reduce(how) { how } else { none }
+}

@@ -1,0 +1,163 @@
+part of collective
+
+// One thread's place in a team. All the members have to call the same operations in the same order.
+// Dropping a member leaves the team, and anyone who still needs it gets an error.
+pub unique type Member {
+  pub readonly rank: Size,
+  pub readonly team_size: Size,
+  pub readonly costs: Costs,
+  piece_limit: PieceLimit,
+  decided: Notify,
+  bell: Notify,
+  operations_begun: Size = 0,
+  tallies: List<Tallies?> = List.filled(Kind.all.size, none),
+  schedules: Map<(Kind, Pattern, Size), Frozen<Schedule>> = Map(),
+} where rank < team_size cleanup withdraw(rank, team_size, :left(rank))
+
+// Takes the place that has this rank, from 0 up to the team's size.
+pub fn join(rank: Int) -> Member fails Error uses Team {
+  Welcome { size, options, decided, bell } = Team.join(desk_key, rank)
+  Member {
+    rank,
+    team_size: size,
+    costs: options.costs,
+    piece_limit: options.piece_limit,
+    decided,
+    bell,
+  }
+}
+
+// Returns this member's share of an array of `items` items. Shares are in order of rank, and their
+// sizes differ by at most one.
+pub fn Member.share(self, items: Size) -> Span uses nothing {
+  Span { start: 0, end: items }.share(@team_size, @rank)
+}
+
+// Makes every member's array a copy of the root's.
+pub fn Member.broadcast<T: Item>(edit self, edit items: [T], root: Int) fails Error
+    uses Team, tasks {
+  @perform(:broadcast(root), edit items)
+}
+
+// Collects an array of `total` items at the root. The root passes the whole array, with its own
+// share filled in, and each other member passes just its share.
+pub fn Member.gather<T: Item>(edit self, edit items: [T], root: Int, total: Size) fails Error
+    uses Team, tasks {
+  @perform(:gather(root, total), edit items)
+}
+
+// Combines the members' arrays into the root's, and leaves the others as they are.
+pub fn Member.reduce<T: Item>(edit self, edit items: [T], how: Combine, root: Int) fails Error
+    uses Team, tasks {
+  @perform(:reduce(how, root), edit items)
+}
+
+// Fills in the other members' shares of the array.
+pub fn Member.all_gather<T: Item>(edit self, edit items: [T]) fails Error uses Team, tasks {
+  @perform(:all_gather, edit items)
+}
+
+// Swaps each share of the array for this member's share of its owner's, as in a transpose. The size
+// has to be a multiple of the team's.
+pub fn Member.all_to_all<T: Item>(edit self, edit items: [T]) fails Error uses Team, tasks {
+  @perform(:all_to_all, edit items)
+}
+
+// Combines the members' arrays, and gives the totals to all of them.
+pub fn Member.all_reduce<T: Item>(edit self, edit items: [T], how: Combine) fails Error
+    uses Team, tasks {
+  @perform(:all_reduce(how), edit items)
+}
+
+// Does any operation. Passing a pattern overrules the cost model, and all must pass the same.
+pub fn Member.perform<T: Item>(
+  edit self,
+  operation: Operation,
+  edit items: [T],
+  pattern: Pattern? = none,
+) fails Error uses Team, tasks {
+  var run = @begin(operation, T.item_type, items.size, pattern)
+  while @advance(edit run, edit items) is some(key) { @wait(key) }
+  if run.first_overflow is some(at) { fail Error.overflow(at) }
+}
+
+// Returns how an operation on an array of `items` items would run. It doesn't involve the others.
+pub fn Member.plan(edit self, operation: Operation, items: Size, pattern: Pattern? = none) -> Plan
+    uses Team {
+  kind = kind_of(operation)
+  edit tallies = @tallies[Int(kind)]
+  if tallies is none { tallies = Team.tallies(desk_key, kind) }
+  known = tallies else panic("the tallies were just fetched")
+  cost.choose(@costs, known, whole_size(operation, items), @piece_limit, pattern)
+}
+
+fn whole_size(operation: Operation, items: Size) -> Size {
+  if operation is :gather(_, total) { total } else { items }
+}
+
+// Checks a call, plans it and signs in for it.
+fn Member.begin(
+  edit self,
+  operation: Operation,
+  item_type: ItemType,
+  size: Size,
+  pattern: Pattern?,
+) -> Run fails Error {
+  items = whole_size(operation, size)
+  caller = Caller { rank: @rank, call: Call { operation, item_type, items, pattern } }
+  root = root_of(operation)
+  if not (0 <= root < @team_size) { fail @give_up(:bad_root(caller)) }
+
+  whole = Span { start: 0, end: items }
+  held = if operation is :gather(_, _) and root != @rank { @share(items) } else { whole }
+  is_uneven = operation is :all_to_all and size % @team_size != 0
+  if size != held.size() or is_uneven { fail @give_up(:bad_size(caller, size)) }
+
+  plan = @plan(operation, size, pattern)
+  schedule = @schedule(kind_of(operation), plan.pattern, root)
+  number = @operations_begun
+  @operations_begun += 1
+  Run {
+    rank: @rank,
+    number,
+    is_agreed: is_agreed(Team.sign_in(desk_key, caller)),
+    slots: List.filled(schedule.labels.size, none),
+    schedule,
+    combine: combine_of(operation),
+    whole,
+    offset: held.start,
+    pieces: plan.pieces,
+  }
+}
+
+fn Member.schedule(edit self, kind: Kind, pattern: Pattern, root: Size) -> Frozen<Schedule> {
+  (size, rank) = (@team_size, @rank)
+  @schedules.get_or_insert_by((kind, pattern, root), () => {
+    Frozen.of(patterns.schedule(kind, pattern, size, root, rank))
+  })
+}
+
+// Returns what to wait on before the run can go further, or none if it's done.
+fn Member.advance<T: Item>(self, edit run: Run, edit items: [T]) -> Notify? fails Error {
+  match run.advance(edit items) catch error { fail @give_up(error) } {
+    :done => none
+    :needs_roll => @decided
+    :needs_channel => @bell
+  }
+}
+
+fn Member.wait(self, key: Notify) fails Error {
+  if key.wait() is not :woke { fail @give_up(:canceled(@rank)) }
+}
+
+fn Member.give_up(self, error: Error) -> Error { withdraw(@rank, @team_size, error) }
+
+// Ends the team, and returns the first error that did. Members who are in the middle of an
+// operation no longer watch the roll, so they learn of it when they need one of these channels, and
+// give up in turn. Those who need nothing more from this member still finish.
+fn withdraw(rank: Size, team_size: Size, error: Error) -> Error {
+  first = Team.end(desk_key, error)
+  Team.close_all(inbox_key(rank))
+  for other in 0..team_size { Team.close_from(inbox_key(other), rank) }
+  first
+}

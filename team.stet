@@ -1,0 +1,151 @@
+part of collective
+
+// The state that members share. It's a list of stations, each with its own lock: a desk that keeps
+// the roll, and then an inbox for each member. An operation's first argument picks the station.
+
+const desk_key = 0
+
+fn inbox_key(rank: Size) -> Int { rank + 1 }
+
+// Provide this with `new_team`, around the call that starts the threads.
+pub port Team {
+  internal size(key: Int) -> Size
+  internal join(key: Int, rank: Int) -> Welcome fails Error
+  internal tallies(key: Int, kind: Kind) -> Tallies
+  internal sign_in(key: Int, caller: Caller) -> Verdict
+  internal verdict(key: Int, operation: Size) -> Verdict
+  internal end(key: Int, error: Error) -> Error
+  internal send(key: Int, from: Size, take message: Message) -> Sent
+  internal receive(key: Int, from: Size) -> Received
+  internal close_from(key: Int, from: Size)
+  internal close_all(key: Int)
+}
+
+pub locked type Station { role: Role }
+type Role = desk(Box<Desk>) | inbox(Inbox)
+
+// A member waits on `decided` for the roll, and on its own `bell` for a channel.
+type Welcome { size: Size, options: Options, decided: Notify, bell: Notify }
+
+type Desk {
+  roll: Roll,
+  options: Options,
+  decided: Notify,
+  bells: Bells,
+  tallies: Map<Kind, Tallies>,
+}
+
+type Bells = Frozen<List<Notify>>
+
+// There's a lane for each sender. `awaited` is the sender that the owner last found nothing from.
+type Inbox { owner: Size, bells: Bells, lanes: List<Lane>, awaited: Size? = none }
+type Lane { channel: Channel, is_sender_waiting: Bool = false }
+
+// Makes a team of `size` members, which each have to `join` it once.
+pub fn new_team(size: Size, options: Options) -> List<Station> uses tasks {
+  require size >= 1
+
+  bells = Frozen.of(List.filled_by(size, _ => Notify.new()))
+  desk = Desk { roll: Roll.new(size), options, decided: Notify.new(), bells, tallies: Map() }
+  var stations: List<Station> = [Station { role: :desk(Box.of(desk)) }]
+  for owner in 0..size {
+    lanes = List.filled_by(size, _ => Lane { channel: Channel.new(options.capacity) })
+    stations.push(Station { role: :inbox(Inbox { owner, bells, lanes }) })
+  }
+
+  stations
+}
+
+// Returns how many members have to join.
+pub fn team_size() -> Size uses Team { Team.size(desk_key) }
+
+fn Role.as_desk(self) -> edit Desk {
+  if edit self is :desk(desk) { desk.value } else { panic("an inbox was asked for the roll") }
+}
+
+fn Role.as_inbox(self) -> edit Inbox {
+  if edit self is :inbox(inbox) { inbox } else { panic("the desk was asked for a channel") }
+}
+
+pub Station is Team {
+  fn size(self, _key: Int) -> Size { @role.as_desk().roll.size }
+
+  fn join(edit self, _key: Int, rank: Int) -> Welcome fails Error uses tasks {
+    edit desk = @role.as_desk()
+    if not desk.roll.join(rank) {
+      desk.decided.wake_all()
+      fail Error.bad_rank(rank)
+    }
+
+    Welcome {
+      size: desk.roll.size,
+      options: desk.options,
+      decided: desk.decided,
+      bell: desk.bells[rank],
+    }
+  }
+
+  // Counting goes through every member's schedules, so it's done once for the whole team.
+  fn tallies(edit self, _key: Int, kind: Kind) -> Tallies {
+    edit desk = @role.as_desk()
+    size = desk.roll.size
+    desk.tallies.get_or_insert_by(kind, () => Tallies.new(kind, size))
+  }
+
+  fn sign_in(edit self, _key: Int, caller: Caller) -> Verdict uses tasks {
+    edit desk = @role.as_desk()
+    verdict = desk.roll.sign_in(caller)
+    if verdict is not :open { desk.decided.wake_all() }
+    verdict
+  }
+
+  fn verdict(self, _key: Int, operation: Size) -> Verdict {
+    @role.as_desk().roll.verdict(operation)
+  }
+
+  fn end(edit self, _key: Int, error: Error) -> Error uses tasks {
+    edit desk = @role.as_desk()
+    desk.decided.wake_all()
+    desk.roll.end(error)
+  }
+
+  fn send(edit self, _key: Int, from: Size, take message: Message) -> Sent uses tasks {
+    edit inbox = @role.as_inbox()
+    sent = inbox.lanes[from].channel.send(message)
+    if sent is :full(_) { inbox.lanes[from].is_sender_waiting = true }
+    inbox.wake_owner(from)
+    sent
+  }
+
+  fn receive(edit self, _key: Int, from: Size) -> Received uses tasks {
+    edit inbox = @role.as_inbox()
+    received = inbox.lanes[from].channel.receive()
+    if received is :empty { inbox.awaited = from }
+    inbox.wake_sender(from)
+    received
+  }
+
+  fn close_from(edit self, _key: Int, from: Size) uses tasks {
+    edit inbox = @role.as_inbox()
+    inbox.lanes[from].channel.close()
+    inbox.wake_owner(from)
+  }
+
+  fn close_all(edit self, _key: Int) uses tasks {
+    edit inbox = @role.as_inbox()
+    for from in 0..inbox.lanes.size {
+      inbox.lanes[from].channel.close()
+      inbox.wake_sender(from)
+    }
+  }
+}
+
+fn Inbox.wake_owner(edit self, from: Size) {
+  if @awaited != from { return }
+  @awaited = none
+  @bells[@owner].wake_all()
+}
+
+fn Inbox.wake_sender(edit self, from: Size) {
+  if replace(edit @lanes[from].is_sender_waiting, false) { @bells[from].wake_all() }
+}

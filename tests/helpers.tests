@@ -1,0 +1,85 @@
+import collective { Combine, Costs, Member, Operation, Options }
+import cores
+
+pub const costs = Costs {
+  latency: 600.0,
+  message: 150.0,
+  parcel: 20.0,
+  copy_item: 0.5,
+  combine_item: 0.75,
+  cores: 4.0,
+}
+
+// The hardest setting: channels hold one message, and even a short array is cut into pieces.
+pub const tight = Options { capacity: 1, piece_limit: 2, costs }
+
+// Runs each member of the team on a thread of its own.
+pub fn on_threads<E: Copy>(body: concurrent fn(edit Member) fails E) fails E | collective.Error {
+  cores.each(collective.team_size(), rank => {
+    var me = collective.join(rank)
+    body(edit me)
+  })
+}
+
+pub fn every_operation(root: Int, total: Size) -> List<Operation> {
+  [:broadcast(root), :gather(root, total), :all_gather, :all_to_all]
+    + Combine.all.map(how => Operation.reduce(how, root))
+    + Combine.all.map(how => Operation.all_reduce(how))
+}
+
+// The rest is a plain model of the operations, which shares no code with the package.
+
+// Returns the member whose share holds each item. Items are dealt out in turn, which sets the
+// shares' sizes.
+fn owners(items: Size, team_size: Size) -> List<Int> {
+  List.filled_by(items, at => at % team_size).sorted()
+}
+
+// Makes an array for each member, of about `items` items that all differ.
+pub fn arrays_for(operation: Operation, team_size: Size, items: Size) -> List<List<Int>> {
+  List.filled_by(team_size, rank => {
+    size = match operation {
+      :gather(root, total) if rank != root => owners(total, team_size).count(owner => owner == rank)
+      :gather(_, total) => total
+      :all_to_all => items.round_up(team_size)
+      else => items
+    }
+
+    List.filled_by(size, at => (rank * 7919 + at * 104_729) % 1_000_003 - 500_000)
+  })
+}
+
+// Returns what one member's array should be afterward.
+pub fn model(operation: Operation, arrays: [List<Int>], me: Size) -> List<Int> {
+  mine = arrays[me]
+  owner = owners(mine.size, arrays.size)
+  match operation {
+    :broadcast(root) => arrays[root]
+    :gather(root, _) if me == root => List.filled_by(mine.size, at => {
+      if owner[at] == me {
+        mine[at]
+      } else {
+        arrays[owner[at]][at - owner.count(o => o < owner[at])]
+      }
+    })
+    :reduce(how, root) if me == root => totals(how, arrays)
+    :gather(_, _) | :reduce(_, _) => mine
+    :all_gather => List.filled_by(mine.size, at => arrays[owner[at]][at])
+    :all_to_all => {
+      share = mine.size / arrays.size
+      arrays.flat_map(theirs => copy theirs[me * share..(me + 1) * share])
+    }
+    :all_reduce(how) => totals(how, arrays)
+  }
+}
+
+fn totals(how: Combine, arrays: [List<Int>]) -> List<Int> {
+  List.filled_by(arrays[0].size, at => {
+    column = arrays.map(array => array[at]).sorted()
+    match how {
+      :sum => column.sum()
+      :min => column[0]
+      :max => column[column.size - 1]
+    }
+  })
+}

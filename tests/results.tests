@@ -1,0 +1,127 @@
+import collective { Member, Operation, Options, Pattern, Team, new_team }
+import ./helpers { arrays_for, every_operation, model, on_threads, tight }
+
+const choices: List<Pattern?> = [none, :tree, :ring, :doubling]
+
+fn check(edit me: Member, operation: Operation, items: Size, pattern: Pattern?) {
+  arrays = arrays_for(operation, me.team_size, items)
+  var mine = copy arrays[me.rank]
+  me.perform(operation, edit mine, pattern)
+  expect mine == model(operation, arrays, me.rank)
+}
+
+test "every pattern gives the model's integers, on channels of one message" {
+  size = each(1..=9)
+  items = each(0, 1, 5, 23)
+  with Team = new_team(size, tight) {
+    on_threads((edit me) => {
+      for operation in every_operation(items % size, items) {
+        for pattern in choices { check(edit me, operation, items, pattern) }
+      }
+    })
+  }
+}
+
+type Small = Size where 1 <= it <= 6
+data Request { operation: u8, root: u8, items: u8, pattern: Pattern? }
+type Requests = List<Request> where it.size <= 6
+
+test "any series of operations agrees with the model" (
+  size: Small,
+  capacity: Small,
+  piece_limit: Small,
+  requests: Requests,
+) {
+  with Team = new_team(size, Options { ..tight, capacity, piece_limit }) {
+    on_threads((edit me) => {
+      for request in requests {
+        operations = every_operation(request.root % size, request.items)
+        operation = operations[request.operation % operations.size]
+        check(edit me, operation, request.items, request.pattern)
+      }
+    })
+  }
+}
+
+test "the order in which threads run doesn't matter" {
+  pattern = each(Pattern.all)
+  with Team = new_team(3, tight) {
+    simulate(only: [], () => on_threads((edit me) => {
+      for operation in [Operation.broadcast(1), :all_to_all, :gather(2, 7), :all_reduce(:sum)] {
+        check(edit me, operation, 7, pattern)
+      }
+    }))
+  }
+}
+
+test "each operation has a method of its own" {
+  with Team = new_team(2, tight) {
+    on_threads((edit me) => {
+      is_first = me.rank == 0
+      var items: List<Int> = if is_first { [1, 2] } else { [30, 40] }
+      me.all_to_all(edit items)
+      expect items == if is_first { [1, 30] } else { [2, 40] }
+      me.reduce(edit items, :sum, 1)
+      expect items == if is_first { [1, 30] } else { [3, 70] }
+      me.all_gather(edit items)
+      expect items == [1, 70]
+      me.all_reduce(edit items, :sum)
+      expect items == [2, 140]
+      me.gather(edit items[..2 - me.rank], 0, 2)
+      expect items == if is_first { [2, 2] } else { [2, 140] }
+      me.broadcast(edit items, 1)
+      expect items == [2, 140]
+    })
+  }
+}
+
+test "every member gets the same floats" {
+  pattern = each(Pattern.all)
+  with Team = new_team(each(2..=7), tight) {
+    on_threads((edit me) => {
+      var totals = List.filled_by(9, at => 1.0 / F64(3 + 7 * me.rank + at))
+      me.perform(:all_reduce(:sum), edit totals, pattern)
+      var first = copy totals
+      me.broadcast(edit first, 0)
+      expect totals == first
+      for at, total in totals {
+        plain = List.filled_by(me.team_size, rank => 1.0 / F64(3 + 7 * rank + at)).sum()
+        expect (total - plain).abs() < 1e-15
+      }
+    })
+  }
+}
+
+const top = Int.max_value()
+
+test "partial sums may overflow in any pattern, if the total fits" {
+  pattern = each(choices)
+  with Team = new_team(5, tight) {
+    on_threads((edit me) => {
+      var totals = List.filled_by(11, at => [top, top, -top, -top, 3][(me.rank + at) % 5])
+      me.perform(:all_reduce(:sum), edit totals, pattern)
+      expect totals == List.filled(11, 3)
+    })
+  }
+}
+
+test "whoever gets a total that doesn't fit is told, and the team goes on" {
+  pattern = each(choices)
+  with Team = new_team(each(2, 3, 5), tight) {
+    on_threads((edit me) => {
+      large = List.filled_by(11, at => if at is 4 | 5 | 6 | 9 { top } else { 1 })
+      var totals = copy large
+      expect me.perform(:all_reduce(:sum), edit totals, pattern) fails :overflow(4)
+      expect totals[10] == me.team_size
+
+      totals = large
+      if me.rank == 1 {
+        expect me.perform(:reduce(:sum, 1), edit totals, pattern) fails :overflow(4)
+      } else {
+        me.perform(:reduce(:sum, 1), edit totals, pattern)
+      }
+
+      check(edit me, :all_reduce(:sum), 11, pattern)
+    })
+  }
+}
