@@ -3,8 +3,8 @@ part of collective
 // One thread's place in a team. All the members have to call the same operations in the same order.
 // Dropping a member leaves the team, and anyone who still needs it gets an error.
 pub unique type Member {
-  pub readonly rank: Size,
-  pub readonly team_size: Size,
+  pub readonly rank: Int,
+  pub readonly team_size: Int,
   pub readonly costs: Costs,
   piece_limit: PieceLimit,
   decided: Notify,
@@ -12,7 +12,7 @@ pub unique type Member {
   operations_begun: Size = 0,
   tallies: List<Tallies?> = List.filled(Kind.all.size, none),
   schedules: Map<(Kind, Pattern, Size), Frozen<Schedule>> = Map(),
-} where rank < team_size cleanup withdraw(rank, team_size, :left(rank))
+} where 0 <= rank < team_size cleanup withdraw(rank, team_size, :left(rank))
 
 // Takes the place that has this rank, from 0 up to the team's size.
 pub fn join(rank: Int) -> Member fails Error uses Team {
