@@ -9,12 +9,12 @@
 
 pub module
 
-part team, member, run
+part team, member, run, pending
 
 import tasks { Notify }
 import ./exchange/channel { Channel, Message, Received, Sent }
 import ./exchange/error
-import ./exchange/parcel { Parcel }
+import ./exchange/parcel { Items, Parcel }
 import ./exchange/roll { Roll, Verdict }
 import ./planning/cost
 import ./planning/operation { Kind, combine_of, kind_of, root_of }

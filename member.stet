@@ -12,6 +12,10 @@ pub unique type Member {
   operations_begun: Size = 0,
   tallies: List<Tallies?> = List.filled(Kind.all.size, none),
   schedules: Map<(Kind, Pattern, Size), Frozen<Schedule>> = Map(),
+  // The operations from `start` that are still going, oldest first, and those that have ended.
+  started: Deque<Started> = Deque(),
+  ended: Map<Size, Outcome> = Map(),
+  next_ticket: Size = 0,
 } where 0 <= rank < team_size cleanup withdraw(rank, team_size, :left(rank))
 
 // Takes the place that has this rank, from 0 up to the team's size.
@@ -76,9 +80,9 @@ pub fn Member.perform<T: Item>(
   edit items: [T],
   pattern: Pattern? = none,
 ) fails Error uses Team, tasks {
+  while @advance_started() is some(key) { @wait(key) }
   var run = @begin(operation, T.item_type, items.size, pattern)
   while @advance(edit run, edit items) is some(key) { @wait(key) }
-  if run.first_overflow is some(at) { fail Error.overflow(at) }
 }
 
 // Returns how an operation on an array of `items` items would run. It doesn't involve the others.
@@ -140,7 +144,7 @@ fn Member.schedule(edit self, kind: Kind, pattern: Pattern, root: Size) -> Froze
 // Returns what to wait on before the run can go further, or none if it's done.
 fn Member.advance<T: Item>(self, edit run: Run, edit items: [T]) -> Notify? fails Error {
   match run.advance(edit items) catch error { fail @give_up(error) } {
-    :done => none
+    :done => if run.first_overflow is some(at) { fail Error.overflow(at) } else { none }
     :needs_roll => @decided
     :needs_channel => @bell
   }
