@@ -9,7 +9,7 @@
 
 pub module
 
-part team, member, run, pending
+part team, member, run, pending, measure
 
 import tasks { Notify }
 import ./exchange/channel { Channel, Message, Received, Sent }
@@ -19,6 +19,7 @@ import ./exchange/roll { Roll, Verdict }
 import ./planning/cost
 import ./planning/operation { Kind, combine_of, kind_of, root_of }
 import ./planning/patterns
+import ./planning/probes
 import ./planning/schedule { Schedule, Step, Use }
 import ./planning/shares
 import ./planning/tally { Tallies }
@@ -45,5 +46,7 @@ pub data Options {
   capacity: Capacity = 4,
   // The most items that a piece takes from a block. The default keeps a piece in a core's cache.
   piece_limit: PieceLimit = 16_384,
-  costs: Costs,
+  // Without these, the members measure them as they join. Timings vary, and so may the patterns, so
+  // pass an earlier team's `costs` if float totals have to repeat exactly.
+  costs: Costs? = none,
 }

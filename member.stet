@@ -18,17 +18,21 @@ pub unique type Member {
   next_ticket: Size = 0,
 } where 0 <= rank < team_size cleanup withdraw(rank, team_size, :left(rank))
 
-// Takes the place that has this rank, from 0 up to the team's size.
-pub fn join(rank: Int) -> Member fails Error uses Team {
+// Takes the place that has this rank, from 0 up to the team's size. Unless the team was given its
+// costs, this waits for the others, and measures them together for a few milliseconds.
+pub fn join(rank: Int) -> Member fails Error uses Team, tasks, Clock {
   Welcome { size, options, decided, bell } = Team.join(desk_key, rank)
-  Member {
+  var member = Member {
     rank,
     team_size: size,
-    costs: options.costs,
+    costs: options.costs else unmeasured,
     piece_limit: options.piece_limit,
     decided,
     bell,
   }
+
+  if options.costs is none { member.costs = member.measure() }
+  member
 }
 
 // Returns this member's share of an array of `items` items. Shares are in order of rank, and their
@@ -119,6 +123,16 @@ fn Member.begin(
 
   plan = @plan(operation, size, pattern)
   schedule = @schedule(kind_of(operation), plan.pattern, root)
+  @sign_in(caller, schedule, plan.pieces, held.start)
+}
+
+fn Member.sign_in(
+  edit self,
+  caller: Caller,
+  schedule: Frozen<Schedule>,
+  pieces: Size,
+  offset: Size,
+) -> Run fails Error {
   number = @operations_begun
   @operations_begun += 1
   Run {
@@ -127,10 +141,10 @@ fn Member.begin(
     is_agreed: is_agreed(Team.sign_in(desk_key, caller)),
     slots: List.filled(schedule.labels.size, none),
     schedule,
-    combine: combine_of(operation),
-    whole,
-    offset: held.start,
-    pieces: plan.pieces,
+    combine: combine_of(caller.call.operation),
+    whole: Span { start: 0, end: caller.call.items },
+    offset,
+    pieces,
   }
 }
 

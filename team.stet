@@ -42,7 +42,7 @@ type Inbox { owner: Size, bells: Bells, lanes: List<Lane>, awaited: Size? = none
 type Lane { channel: Channel, is_sender_waiting: Bool = false }
 
 // Makes a team of `size` members, which each have to `join` it once.
-pub fn new_team(size: Size, options: Options) -> List<Station> uses tasks {
+pub fn new_team(size: Size, options: Options = Options {}) -> List<Station> uses tasks {
   require size >= 1
 
   bells = Frozen.of(List.filled_by(size, _ => Notify.new()))

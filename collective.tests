@@ -1,0 +1,67 @@
+// What the probes would take on a machine that had exactly these costs.
+fn ideal_timings(costs: Costs, team_size: Size) -> Timings {
+  turns = F64(team_size) / costs.cores
+  round = costs.latency + 2.0 * (costs.message + costs.parcel)
+  Timings {
+    one_busy: 1000.0,
+    all_busy: turns * 1000.0,
+    relay: turns * 32.0 * round,
+    heavy_relay: turns * 32.0 * (round + 2.0 * 32.0 * costs.parcel),
+    stream: turns * 32.0 * (costs.message + costs.parcel),
+    copying: turns * 8.0 * (round + 2.0 * 4096.0 * costs.copy_item),
+    combining: turns * (4096.0 * costs.copy_item + 7.0 * (round + 4096.0 * costs.combine_item)),
+  }
+}
+
+test "the costs are worked back from the timings, even if members share cores" {
+  costs = Costs {
+    latency: 600.0,
+    message: 150.0,
+    parcel: 20.0,
+    copy_item: 0.5,
+    combine_item: 0.75,
+    cores: 4.0,
+  }
+
+  team_size = each(4, 16)
+  expect ideal_timings(costs, team_size).costs(team_size) == costs
+}
+
+test "any timings give usable costs, even from a clock that stood still" (
+  micros: [u32; 7],
+  others: u8,
+) {
+  nanos = micros.map(time => 1000.0 * F64(time))
+  timings = Timings {
+    one_busy: nanos[0],
+    all_busy: nanos[1],
+    relay: nanos[2],
+    heavy_relay: nanos[3],
+    stream: nanos[4],
+    copying: nanos[5],
+    combining: nanos[6],
+  }
+
+  team_size = Int(others) + 1
+  expect 1.0 <= timings.costs(team_size).cores <= F64(team_size)
+}
+
+test "members that measure all get the same costs, on channels of one message" {
+  size = each(1, 2, 3, 5)
+  with Team = new_team(size, Options { capacity: 1 }) {
+    measured = tasks.map_index(size, rank => {
+      var me = join(rank), count = [1]
+      me.all_reduce(edit count, :sum)
+      expect count == [size]
+      me.costs
+    })
+
+    expect measured.all(costs => costs == measured[0])
+  }
+}
+
+test "a bad rank doesn't leave the others waiting to measure" {
+  with Team = new_team(2) {
+    tasks.each_index(2, _ => { expect join(0) fails :bad_rank(0) })
+  }
+}

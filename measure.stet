@@ -1,0 +1,117 @@
+part of collective
+
+// Measures the cost model on the team's own threads and channels.
+
+// The quickest of several trials counts, since other programs can only slow one down.
+const trials = 5
+const probe_rounds = 32
+const extra_parcels = 32
+const probe_pieces = 8
+const probe_piece_items = 4096
+const busy_passes = 128
+
+// A member has these until it has measured, and meanwhile it names each pattern itself.
+const unmeasured = Costs {
+  latency: 0.0,
+  message: 0.0,
+  parcel: 0.0,
+  copy_item: 0.0,
+  combine_item: 0.0,
+  cores: 1.0,
+}
+
+// How many nanoseconds each probe took the whole team.
+data Timings {
+  one_busy: F64,
+  all_busy: F64,
+  relay: F64,
+  heavy_relay: F64,
+  stream: F64,
+  copying: F64,
+  combining: F64,
+}
+
+// Every member gets the same timings, and so the same costs, and so the same plans.
+fn Member.measure(edit self) -> Costs fails Error {
+  (size, rank) = (@team_size, @rank)
+  var items = List.filled(probe_pieces * probe_piece_items, 1.0)
+  timings = Timings {
+    one_busy: @time(rank == 0, _ => if rank == 0 { keep_busy(edit items[..probe_piece_items]) }),
+    all_busy: @time(true, _ => keep_busy(edit items[..probe_piece_items])),
+    relay: @time_probe(probes.relay(size, rank, 1, probe_rounds), 1, edit items[..1]),
+    heavy_relay: @time_probe(
+      probes.relay(size, rank, 1 + extra_parcels, probe_rounds),
+      1,
+      edit items[..1 + extra_parcels],
+    ),
+    stream: @time_probe(probes.stream(size, rank), probe_rounds, edit items[..probe_rounds]),
+    copying: @time_probe(probes.copying(size, rank), probe_pieces, edit items),
+    combining: @time_probe(probes.combining(size, rank, probe_pieces), 1, edit items),
+  }
+
+  timings.costs(size)
+}
+
+// Noise can make a difference between two timings negative, and then the cost is too small to see.
+fn Timings.costs(self, team_size: Size) -> Costs {
+  members = F64(team_size)
+  cores = if @all_busy > 0.0 {
+    (members * @one_busy / @all_busy).clamp(1.0, members)
+  } else {
+    members
+  }
+
+  // Members that share a core took turns at it, so each did its own work in this part of the time.
+  own = cores / members
+  round = own * @relay / F64(probe_rounds)
+  parcel = max(0.0, own * @heavy_relay / F64(probe_rounds) - round) / F64(2 * extra_parcels)
+  message = max(0.0, own * @stream / F64(probe_rounds) - parcel)
+
+  // A round of a relay has a send and a receive, besides the wait.
+  latency = max(0.0, round - 2.0 * (message + parcel))
+  items = F64(probe_piece_items)
+  copy_item = max(0.0, own * @copying / F64(probe_pieces) - round) / (2.0 * items)
+  combining = max(0.0, own * @combining - items * copy_item) / F64(probe_pieces - 1)
+  Costs {
+    latency,
+    message,
+    parcel,
+    copy_item,
+    combine_item: max(0.0, combining - round) / items,
+    cores,
+  }
+}
+
+fn keep_busy(edit items: [F64]) {
+  var parcel = Parcel.pack(items)
+  for _ in 0..busy_passes { parcel.add_own(items, :max) }
+  parcel.unpack(edit items)
+}
+
+fn Member.time_probe(edit self, take probe: Schedule, pieces: Size, edit items: [F64]) -> F64
+    fails Error {
+  schedule = Frozen.of(probe)
+  call = Call { operation: :all_reduce(:sum), item_type: :float, items: items.size, pattern: none }
+  @time(true, (edit me) => {
+    var run = me.sign_in(Caller { rank: me.rank, call }, schedule, pieces, 0)
+    while me.advance(edit run, edit items) is some(key) { me.wait(key) }
+  })
+}
+
+// Returns the nanoseconds from the first start of `work` to its last end, among the members that
+// count.
+fn Member.time(edit self, counts: Bool, work: fn(edit Member) fails Error) -> F64 fails Error {
+  var quickest = Int.max_value()
+  for _ in 0..trials {
+    start = Clock.monotonic_micros()
+    work(edit self)
+    end = Clock.monotonic_micros()
+
+    // This also lines the members up for the next trial.
+    var latest = if counts { [-start, end] } else { [Int.min_value(); 2] }
+    @perform(:all_reduce(:max), edit latest, :doubling)
+    quickest = min(quickest, latest[0] + latest[1])
+  }
+
+  1000.0 * F64(quickest)
+}
