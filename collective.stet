@@ -50,3 +50,24 @@ pub data Options {
   // pass an earlier team's `costs` if float totals have to repeat exactly.
   costs: Costs? = none,
 }
+
+// Returns every member's steps for one piece of an operation, round by round. A number in brackets
+// is a block of the array, and `1>2` is member 1's block for member 2. Only `pack` and `unpack`
+// copy a block, apart from a `merge` into one that was just sent.
+pub fn describe(operation: Operation, pattern: Pattern, team_size: Size) -> Text uses nothing {
+  require 0 <= root_of(operation) < team_size
+
+  var text = ""
+  for member in 0..team_size {
+    schedule = patterns.schedule(kind_of(operation), pattern, team_size, root_of(operation), member)
+    if member == 0 {
+      text.add("{operation} by {pattern.name}: {schedule.rounds.with_noun("round", "rounds")}, ")
+      text.add(schedule.blocks.with_noun("block", "blocks"))
+    }
+
+    text.add("\nmember {member}")
+    for line in schedule.lines() { text.add("\n  {line}") }
+  }
+
+  text
+}

@@ -28,6 +28,13 @@ pub type PieceLimit = Size where it >= 1
 // How an operation will run.
 pub data Plan { pattern: Pattern, pieces: Size, predicted_ns: F64 } where pieces >= 1
 
+Plan is Shown {
+  fn text(self) -> Text {
+    pieces = @pieces.with_noun("piece", "pieces")
+    "{@pattern.name} in {pieces}, predicted to take {(@predicted_ns / 1000.0).to_fixed(1)} us"
+  }
+}
+
 // Returns the plan with the lowest predicted cost, for an array of `items` items. If `only` names a
 // pattern, the others aren't considered. A tie goes to the earlier pattern and the fewer pieces.
 pub fn choose(
