@@ -135,10 +135,12 @@ fn Member.sign_in(
 ) -> Run fails Error {
   number = @operations_begun
   @operations_begun += 1
+  verdict = Team.sign_in(desk_key, caller)
+  if verdict is not :open { @decided.wake_all() }
   Run {
     rank: @rank,
     number,
-    is_agreed: is_agreed(Team.sign_in(desk_key, caller)),
+    is_agreed: is_agreed(verdict),
     slots: List.filled(schedule.labels.size, none),
     schedule,
     combine: combine_of(caller.call.operation),
@@ -175,7 +177,8 @@ fn Member.give_up(self, error: Error) -> Error { withdraw(@rank, @team_size, err
 // give up in turn. Those who need nothing more from this member still finish.
 fn withdraw(rank: Size, team_size: Size, error: Error) -> Error {
   first = Team.end(desk_key, error)
-  Team.close_all(inbox_key(rank))
-  for other in 0..team_size { Team.close_from(inbox_key(other), rank) }
+
+  // Its own inbox is closed first, so that a sender who's woken next finds it closed.
+  for ahead in 0..team_size { Team.close(inbox_key((rank + ahead) % team_size), rank) }
   first
 }

@@ -25,7 +25,7 @@ pub fn Member.start<T: Item>(
   operation: Operation,
   take items: List<T>,
   pattern: Pattern? = none,
-) -> Pending<T> uses Team {
+) -> Pending<T> uses Team, tasks {
   ticket = @next_ticket
   @next_ticket += 1
   @started.push_back(Started { ticket, operation, pattern, items: T.wrap(items) })
@@ -35,7 +35,7 @@ pub fn Member.start<T: Item>(
 
 // Takes all started operations as far as they can go without waiting, and returns whether this one
 // has ended.
-pub fn Member.poll<T: Item>(edit self, pending: Pending<T>) -> ignorable Bool uses Team {
+pub fn Member.poll<T: Item>(edit self, pending: Pending<T>) -> ignorable Bool uses Team, tasks {
   require pending.owner == @bell
 
   _ = @advance_started()

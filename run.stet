@@ -110,7 +110,9 @@ fn Run.note_overflow(edit self, at: Size) { @first_overflow = min(at, @first_ove
 
 fn Run.send(edit self, to: Size, uses: [Use]) -> Bool fails Error {
   message = @unsent.take() else uses.map(use => @use_parcel(use))
-  match take Team.send(inbox_key(to), @rank, message) {
+  (sent, bell) = Team.send(inbox_key(to), @rank, message)
+  ring(bell)
+  match take sent {
     :done => true
     :full(returned) => {
       @unsent = returned
@@ -121,9 +123,15 @@ fn Run.send(edit self, to: Size, uses: [Use]) -> Bool fails Error {
 }
 
 fn Run.receive(self, from: Size) -> Message? fails Error {
-  match take Team.receive(inbox_key(@rank), from) {
+  (received, bell) = Team.receive(inbox_key(@rank), from)
+  ring(bell)
+  match take received {
     :message(message) => message
     :empty => none
     :closed => fail Error.left(from)
   }
+}
+
+fn ring(bell: Notify?) {
+  if bell is some(key) { key.wake_all() }
 }

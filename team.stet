@@ -15,10 +15,15 @@ pub port Team {
   internal sign_in(key: Int, caller: Caller) -> Verdict
   internal verdict(key: Int, operation: Size) -> Verdict
   internal end(key: Int, error: Error) -> Error
-  internal send(key: Int, from: Size, take message: Message) -> Sent
-  internal receive(key: Int, from: Size) -> Received
-  internal close_from(key: Int, from: Size)
-  internal close_all(key: Int)
+
+  // These return the bell of a member who was waiting for them. The caller rings it, because a
+  // thread that's woken under the lock may take the holder's core. If the caller is stopped before
+  // it can, it leaves the team, and that wakes everyone.
+  internal send(key: Int, from: Size, take message: Message) -> (Sent, Notify?)
+  internal receive(key: Int, from: Size) -> (Received, Notify?)
+
+  // Closes the inbox's channels to or from a member, and wakes its owner.
+  internal close(key: Int, leaver: Size)
 }
 
 pub locked type Station { role: Role }
@@ -92,11 +97,8 @@ pub Station is Team {
     desk.tallies.get_or_insert_by(kind, () => Tallies.new(kind, size))
   }
 
-  fn sign_in(edit self, _key: Int, caller: Caller) -> Verdict uses tasks {
-    edit desk = @role.as_desk()
-    verdict = desk.roll.sign_in(caller)
-    if verdict is not :open { desk.decided.wake_all() }
-    verdict
+  fn sign_in(edit self, _key: Int, caller: Caller) -> Verdict {
+    @role.as_desk().roll.sign_in(caller)
   }
 
   fn verdict(self, _key: Int, operation: Size) -> Verdict {
@@ -109,43 +111,31 @@ pub Station is Team {
     desk.roll.end(error)
   }
 
-  fn send(edit self, _key: Int, from: Size, take message: Message) -> Sent uses tasks {
+  fn send(edit self, _key: Int, from: Size, take message: Message) -> (Sent, Notify?) {
     edit inbox = @role.as_inbox()
     sent = inbox.lanes[from].channel.send(message)
     if sent is :full(_) { inbox.lanes[from].is_sender_waiting = true }
-    inbox.wake_owner(from)
-    sent
+    if inbox.awaited != from { return (sent, none) }
+    inbox.awaited = none
+    (sent, inbox.bells[inbox.owner])
   }
 
-  fn receive(edit self, _key: Int, from: Size) -> Received uses tasks {
+  fn receive(edit self, _key: Int, from: Size) -> (Received, Notify?) {
     edit inbox = @role.as_inbox()
     received = inbox.lanes[from].channel.receive()
     if received is :empty { inbox.awaited = from }
-    inbox.wake_sender(from)
-    received
+    is_sender_waiting = replace(edit inbox.lanes[from].is_sender_waiting, false)
+    (received, if is_sender_waiting { inbox.bells[from] } else { none })
   }
 
-  fn close_from(edit self, _key: Int, from: Size) uses tasks {
+  fn close(edit self, _key: Int, leaver: Size) uses tasks {
     edit inbox = @role.as_inbox()
-    inbox.lanes[from].channel.close()
-    inbox.wake_owner(from)
-  }
-
-  fn close_all(edit self, _key: Int) uses tasks {
-    edit inbox = @role.as_inbox()
-    for from in 0..inbox.lanes.size {
-      inbox.lanes[from].channel.close()
-      inbox.wake_sender(from)
+    if leaver != inbox.owner {
+      inbox.lanes[leaver].channel.close()
+    } else {
+      for edit lane in inbox.lanes { lane.channel.close() }
     }
+
+    inbox.bells[inbox.owner].wake_all()
   }
-}
-
-fn Inbox.wake_owner(edit self, from: Size) {
-  if @awaited != from { return }
-  @awaited = none
-  @bells[@owner].wake_all()
-}
-
-fn Inbox.wake_sender(edit self, from: Size) {
-  if replace(edit @lanes[from].is_sender_waiting, false) { @bells[from].wake_all() }
 }
