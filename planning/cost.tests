@@ -22,12 +22,17 @@ test choice {
   :all_to_all, 16, 16, 16.0        => :doubling
 }
 
+test "a pair swaps its totals, even if messages arrive at once" {
+  costs = Costs { ..usual, latency: 0.0 }
+  expect choose(costs, Tallies.new(:all_reduce, 2), 1, 16384, none).pattern == :doubling
+}
+
 test "a prediction adds up the rounds, the messages and the copies" {
   chain = Tallies.new(:broadcast, 4).ring
-  expect usual.predict(chain, 1000, 1) == 3.0 * (600.0 + 150.0 + 20.0) + 2.0 * 500.0
+  expect usual.predict(chain, 1000, 1) == 3.0 * (600.0 + 2.0 * (150.0 + 20.0)) + 2.0 * 500.0
 
   // The second half follows one member's work behind the first.
-  expect usual.predict(chain, 1000, 2) == 3.0 * 770.0 + 2.0 * 250.0 + (2.0 * 170.0 + 250.0)
+  expect usual.predict(chain, 1000, 2) == 3.0 * 940.0 + 2.0 * 250.0 + (2.0 * 170.0 + 250.0)
 
   // One core does every member's work in turn.
   expect Costs { ..usual, cores: 1.0 }.predict(chain, 1000, 1)

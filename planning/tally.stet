@@ -3,7 +3,7 @@
 
 import ./operation { Kind, Pattern }
 import ./patterns
-import ./schedule { Step }
+import ./schedule { Step, TimedStep }
 
 // A message and its parcels count once for the sender and once for the receiver. `copies` and
 // `combines` count passes over a parcel's items.
@@ -14,7 +14,7 @@ pub data Tally {
   blocks: Size,
   rounds: Size,
   is_one_way: Bool,
-  // The most that any member does in a round, added up over the rounds.
+  // The most that any member does in each half of a round, added up over the rounds.
   path: Work,
   // The most that any member does in all.
   busiest: Work,
@@ -42,16 +42,17 @@ pub fn Tallies.of(self, pattern: Pattern) -> Tally {
 }
 
 fn tally(kind: Kind, pattern: Pattern, size: Size) -> Tally {
-  var most_in_round = List<Work>(), busiest = Work {}, total = Work {}
+  var most_in_half = List<Work>(), busiest = Work {}, total = Work {}, rounds: Size = 0
   for member in 0..size {
     schedule = patterns.schedule(kind, pattern, size, 0, member)
-    most_in_round.grow_to(schedule.rounds + 1, Work {})
+    rounds = schedule.rounds
+    most_in_half.grow_to(2 * (rounds + 1), Work {})
     var own = Work {}, is_shared = List.filled(schedule.labels.size, false)
-    for steps in schedule.steps.chunks_by(timed => timed.round) {
+    for steps in schedule.steps.chunks_by(half_round) {
       var work = Work {}
       for timed in steps { work.count(timed.step, edit is_shared) }
-      round = steps[0].round
-      most_in_round[round] = most_in_round[round].larger(work)
+      half = half_round(steps[0])
+      most_in_half[half] = most_in_half[half].larger(work)
       own = own.plus(work)
     }
 
@@ -60,15 +61,20 @@ fn tally(kind: Kind, pattern: Pattern, size: Size) -> Tally {
   }
 
   var path = Work {}
-  for work in most_in_round { path = path.plus(work) }
+  for work in most_in_half { path = path.plus(work) }
   Tally {
     blocks: patterns.block_count(kind, pattern, size),
-    rounds: most_in_round.size - 1,
+    rounds,
     is_one_way: kind.is_one_way(),
     path,
     busiest,
     total,
   }
+}
+
+// A message has to be sent before it's received, even though two different members do that.
+fn half_round(timed: TimedStep) -> Size {
+  2 * timed.round + Int(timed.step is :receive(_, _) | :merge(_, _) | :add_own(_))
 }
 
 // `is_shared` says which slots hold a parcel that another member has too. Changing one copies it.

@@ -3,7 +3,7 @@ test "a broadcast down a chain" {
     blocks: 1,
     rounds: 3,
     is_one_way: true,
-    path: Work { messages: 3, parcels: 3, copies: 2 },
+    path: Work { messages: 6, parcels: 6, copies: 2 },
     busiest: Work { messages: 2, parcels: 2, copies: 1 },
     total: Work { messages: 6, parcels: 6, copies: 4 },
   }
