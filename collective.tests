@@ -5,11 +5,12 @@ fn ideal_timings(costs: Costs, team_size: Size) -> Timings {
   Timings {
     one_busy: 1000.0,
     all_busy: turns * 1000.0,
+    cached: turns * 1000.0,
     relay: turns * 32.0 * round,
     heavy_relay: turns * 32.0 * (round + 2.0 * 32.0 * costs.parcel),
     stream: turns * 32.0 * (costs.message + costs.parcel),
-    copying: turns * 8.0 * (round + 2.0 * 4096.0 * costs.copy_item),
-    combining: turns * (4096.0 * costs.copy_item + 7.0 * (round + 4096.0 * costs.combine_item)),
+    copying: turns * 4.0 * (round + 2.0 * 16_384.0 * costs.copy_item),
+    combining: turns * (16_384.0 * costs.copy_item + 3.0 * (round + 16_384.0 * costs.combine_item)),
   }
 }
 
@@ -28,7 +29,7 @@ test "the costs are worked back from the timings, even if members share cores" {
 }
 
 test "any timings give usable costs, even from a clock that stood still" (
-  micros: [u32; 7],
+  micros: [u32; 8],
   others: u8,
 ) {
   nanos = micros.map(time => 1000.0 * F64(time))
@@ -40,10 +41,13 @@ test "any timings give usable costs, even from a clock that stood still" (
     stream: nanos[4],
     copying: nanos[5],
     combining: nanos[6],
+    cached: nanos[7],
   }
 
   team_size = Int(others) + 1
-  expect 1.0 <= timings.costs(team_size).cores <= F64(team_size)
+  costs = timings.costs(team_size)
+  expect 1.0 <= costs.cores <= F64(team_size)
+  if timings.cached > 0.0 { expect costs.copy_item > 0.0 and costs.combine_item > 0.0 }
 }
 
 test "members that measure all get the same costs, on channels of one message" {

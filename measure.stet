@@ -6,9 +6,10 @@ part of collective
 const trials = 5
 const probe_rounds = 32
 const extra_parcels = 32
-const probe_pieces = 8
-const probe_piece_items = 4096
-const busy_passes = 128
+const probe_pieces = 4
+const probe_piece_items = 16_384
+const cached_passes = 16
+const busy_steps = 60_000
 
 // A member has these until it has measured, and meanwhile it names each pattern itself.
 const unmeasured = Costs {
@@ -24,6 +25,7 @@ const unmeasured = Costs {
 data Timings {
   one_busy: F64,
   all_busy: F64,
+  cached: F64,
   relay: F64,
   heavy_relay: F64,
   stream: F64,
@@ -36,8 +38,9 @@ fn Member.measure(edit self) -> Costs fails Error {
   (size, rank) = (@team_size, @rank)
   var items = List.filled(probe_pieces * probe_piece_items, 1.0)
   timings = Timings {
-    one_busy: @time(rank == 0, _ => if rank == 0 { keep_busy(edit items[..probe_piece_items]) }),
-    all_busy: @time(true, _ => keep_busy(edit items[..probe_piece_items])),
+    one_busy: @time(rank == 0, _ => if rank == 0 { keep_busy(edit items[0]) }),
+    all_busy: @time(true, _ => keep_busy(edit items[0])),
+    cached: @time(true, _ => combine_in_cache(edit items[..probe_piece_items])),
     relay: @time_probe(probes.relay(size, rank, 1, probe_rounds), 1, edit items[..1]),
     heavy_relay: @time_probe(
       probes.relay(size, rank, 1 + extra_parcels, probe_rounds),
@@ -69,22 +72,25 @@ fn Timings.costs(self, team_size: Size) -> Costs {
 
   // A round of a relay has a send and a receive, besides the wait.
   latency = max(0.0, round - 2.0 * (message + parcel))
+
+  // Waits that overlap with copying can hide it, but no pass over a parcel beats one in the cache.
   items = F64(probe_piece_items)
-  copy_item = max(0.0, own * @copying / F64(probe_pieces) - round) / (2.0 * items)
-  combining = max(0.0, own * @combining - items * copy_item) / F64(probe_pieces - 1)
-  Costs {
-    latency,
-    message,
-    parcel,
-    copy_item,
-    combine_item: max(0.0, combining - round) / items,
-    cores,
-  }
+  cached_item = own * @cached / (F64(cached_passes) * items)
+  copy_item = max(cached_item, (own * @copying / F64(probe_pieces) - round) / (2.0 * items))
+  combining = (own * @combining - items * copy_item) / F64(probe_pieces - 1)
+  combine_item = max(cached_item, (combining - round) / items)
+  Costs { latency, message, parcel, copy_item, combine_item, cores }
 }
 
-fn keep_busy(edit items: [F64]) {
+// Each step waits for the last and none touches memory, so this only slows down if the thread has
+// to take turns at its core.
+fn keep_busy(edit x: F64) {
+  for _ in 0..busy_steps { x = 0.5 * x + 0.5 }
+}
+
+fn combine_in_cache(edit items: [F64]) {
   var parcel = Parcel.pack(items)
-  for _ in 0..busy_passes { parcel.add_own(items, :max) }
+  for _ in 0..cached_passes { parcel.add_own(items, :sum) }
   parcel.unpack(edit items)
 }
 
