@@ -1,0 +1,105 @@
+// Runs the package on real threads, at sizes that the simulated tests can't reach.
+
+import collective { Member, Operation, Options, Pattern, Team, join, new_team }
+import cores
+import tasks
+
+fn original(rank: Int, at: Int) -> Int { (rank + 1) * (at + 1) }
+
+fn check(edit me: Member, operation: Operation, share: Size, pattern: Pattern?) {
+  (rank, size) = (me.rank, me.team_size)
+  var items = List.filled_by(share * size, at => original(rank, at))
+  if operation is :gather(root, _) and root != rank {
+    me.perform(operation, edit items[rank * share..(rank + 1) * share], pattern)
+  } else {
+    me.perform(operation, edit items, pattern)
+  }
+
+  for at, item in items {
+    wanted = match operation {
+      :broadcast(root) => original(root, at)
+      :gather(root, _) | :reduce(_, root) if root != rank => original(rank, at)
+      :gather(_, _) | :all_gather => original(at / share, at)
+      :all_to_all => original(at / share, rank * share + at % share)
+      :reduce(_, _) | :all_reduce(_) => size * (size + 1) / 2 * (at + 1)
+    }
+
+    if item != wanted {
+      panic("{operation} gave member {rank} {item} at {at}, and not {wanted}")
+    }
+  }
+}
+
+fn check_all(edit me: Member, share: Size, root: Int, pattern: Pattern?) {
+  total = share * me.team_size
+  operations: List<Operation> = [
+    :broadcast(root),
+    :gather(root, total),
+    :reduce(:sum, root),
+    :all_gather,
+    :all_to_all,
+    :all_reduce(:sum),
+  ]
+  for operation in operations { check(edit me, operation, share, pattern) }
+}
+
+// Channels hold one message. If there are fewer threads than members, they're shared.
+fn exercise(size: Size, threads: Size, share: Size, repeats: Int, patterns: [Pattern?]) {
+  start = Clock.monotonic()
+  with Team = new_team(size, Options { capacity: 1 }) {
+    cores.each(threads, thread => tasks.each_index(size / threads, index => {
+      var me = join(index * threads + thread)
+      for repeat in 0..repeats {
+        for pattern in patterns { check_all(edit me, share, (repeat + 1) % size, pattern) }
+      }
+    }))
+  }
+
+  Console.print(
+    "{size} members on {threads} threads, shares of {share}: {Clock.monotonic() - start}"
+  )
+}
+
+// Races a mismatch against the end of the operation before it.
+fn mismatch(size: Size, odd_one: Int, costs: collective.Costs) {
+  with Team = new_team(size, Options { capacity: 1, costs }) {
+    cores.each(size, rank => {
+      var me = join(rank), items = List.filled(size, rank)
+      check(edit me, :broadcast(0), 3, :ring)
+      me.perform(
+        if rank == odd_one { :all_to_all } else { :broadcast(0) },
+        edit items,
+      ) catch error {
+        if error is :mismatch(_, _) and items.all(item => item == rank) { return }
+      }
+
+      panic("member {rank} missed a mismatch")
+    })
+  }
+}
+
+// The exchange goes on while a helper thread computes.
+fn overlap() {
+  with Team = new_team(2) {
+    cores.each(2, rank => {
+      var me = join(rank)
+      (_, count) = tasks.all(
+        () => check_all(edit me, 100_000, 0, none),
+        () => cores.compute(() => List.filled_by(1_000_000, n => n % 3).count(n => n == rank)),
+      )
+
+      if count != 333_334 - rank { panic("the other work went wrong") }
+    })
+  }
+}
+
+fn main() {
+  every_pattern: List<Pattern?> = [none, :tree, :ring, :doubling]
+  for size in [2, 3, 4, 7] { exercise(size, size, 2, 200, every_pattern) }
+  exercise(4, 4, 1_000_003, 1, every_pattern)
+  exercise(64, 64, 3, 1, every_pattern)
+  exercise(300, 4, 1, 1, every_pattern)
+  overlap()
+  costs = with Team = new_team(1) { join(0).costs }
+  for repeat in 0..200 { mismatch(5, repeat % 5, costs) }
+}
