@@ -18,6 +18,9 @@ pub type Received = message(Message) | empty | closed
 pub fn Channel.new(capacity: Capacity) -> Channel { Channel { capacity } }
 
 pub fn Channel.send(edit self, take message: Message) -> Sent {
+  claim (result is :done) == (not @is_closed and old @messages.size < @capacity)
+  claim @messages.size == old @messages.size + Int(result is :done)
+
   if @is_closed { return :closed }
   if @messages.size >= @capacity { return :full(message) }
   @messages.push_back(message)

@@ -16,6 +16,10 @@ pub type Roll {
   signed: Size = 0,
   has_joined: List<Bool>,
 }
+  // Once a team has ended, nothing more is agreed, and everyone is told the same error.
+  claim every pub method {
+    if old @failure is not none { @failure == old @failure and @agreed == old @agreed }
+  }
 
 pub type Verdict = agreed | open | failed(Error)
 
@@ -30,6 +34,18 @@ pub fn Roll.join(edit self, rank: Int) -> Bool {
 
 // Signs a member in for the open operation.
 pub fn Roll.sign_in(edit self, caller: Caller) -> Verdict {
+  spec differs = old @first is some(earlier) and earlier.call != caller.call
+
+  claim (result is :failed(_)) == (old @failure is not none or differs)
+  claim if result is :failed(error) { @failure == error }
+  claim (result is :agreed) == (result is not :failed(_) and old @signed + 1 >= @size)
+  claim @agreed == old @agreed + Int(result is :agreed)
+  claim if result is :open {
+    @signed == old @signed + 1 and @first is some(kept) and kept.call == caller.call
+  }
+
+  claim if result is :agreed { @signed == 0 and @first is none }
+
   if @failure is some(error) { return :failed(error) }
   first = @first else caller
   if first.call != caller.call { return :failed(@end(:mismatch(first, caller))) }
@@ -48,6 +64,9 @@ pub fn Roll.sign_in(edit self, caller: Caller) -> Verdict {
 // An operation that was agreed stays so, since a slow member may still be finishing it when the
 // others fall out over the next.
 pub fn Roll.verdict(self, operation: Size) -> Verdict {
+  claim (result is :agreed) == (operation < @agreed)
+  claim if operation >= @agreed and @failure is some(error) { result == :failed(error) }
+
   if operation < @agreed { return :agreed }
   if @failure is some(error) { :failed(error) } else { :open }
 }

@@ -44,39 +44,77 @@ pub fn choose(
   limit: PieceLimit,
   only: Pattern?,
 ) -> Plan {
-  if only is some(pattern) {
-    return costs.cheapest_cut(pattern, tallies.of(pattern), items, limit)
+  claim only is none or only == result.pattern
+  claim identical(
+    result.predicted_ns,
+    costs.predict(tallies.of(result.pattern), items, result.pieces),
+  )
+  claim result.pieces * limit * tallies.of(result.pattern).blocks >= items
+  claim every pattern: Pattern {
+    if only is none or only == pattern {
+      every halvings in 0..=most_halvings {
+        if piece_count(tallies.of(pattern), items, limit, halvings) is some(pieces) {
+          not (costs.predict(tallies.of(pattern), items, pieces) < result.predicted_ns)
+        }
+      }
+    }
   }
 
-  var best = costs.cheapest_cut(:tree, tallies.tree, items, limit)
-  best = cheaper(best, costs.cheapest_cut(:ring, tallies.ring, items, limit))
-  cheaper(best, costs.cheapest_cut(:doubling, tallies.doubling, items, limit))
+  first = only else :tree
+  fewest = fewest_pieces(tallies.of(first), items, limit)
+  predicted_ns = costs.predict(tallies.of(first), items, fewest)
+  var best = Plan { pattern: first, pieces: fewest, predicted_ns }
+  best = costs.improve(best, first, tallies.of(first), items, limit)
+  if only is not none { return best }
+  best = costs.improve(best, :ring, tallies.ring, items, limit)
+  costs.improve(best, :doubling, tallies.doubling, items, limit)
 }
 
-fn Costs.cheapest_cut(
+// Returns the cheapest of a plan and each way to cut the array for one pattern.
+fn Costs.improve(
   self,
+  plan: Plan,
   pattern: Pattern,
   tally: Tally,
   items: Size,
   limit: PieceLimit,
 ) -> Plan {
-  block_items = items.ceil_div(tally.blocks)
-  fewest = max(1, block_items.ceil_div(limit))
-  var best = Plan { pattern, pieces: fewest, predicted_ns: @predict(tally, items, fewest) }
+  claim identical(result, plan)
+    or (result.predicted_ns < plan.predicted_ns
+      and result.pattern == pattern
+      and identical(result.predicted_ns, @predict(tally, items, result.pieces))
+      and result.pieces * limit * tally.blocks >= items)
+  claim every halvings in 0..=most_halvings {
+    if piece_count(tally, items, limit, halvings) is some(pieces) {
+      not (@predict(tally, items, pieces) < result.predicted_ns)
+    }
+  }
 
-  // More pieces only help where they overlap.
-  if not tally.is_one_way { return best }
-  for halvings in 1..=most_halvings {
-    if fewest > (block_items >> halvings) { break }
-    pieces = fewest << halvings
-    best = cheaper(best, Plan { pattern, pieces, predicted_ns: @predict(tally, items, pieces) })
+  var best = plan
+  for halvings in 0..most_halvings + 1 {
+    pieces = piece_count(tally, items, limit, halvings) else break
+    predicted_ns = @predict(tally, items, pieces)
+    if predicted_ns < best.predicted_ns { best = Plan { pattern, pieces, predicted_ns } }
   }
 
   best
 }
 
-fn cheaper(first: Plan, second: Plan) -> Plan {
-  if second.predicted_ns < first.predicted_ns { second } else { first }
+fn fewest_pieces(tally: Tally, items: Size, limit: PieceLimit) -> Size {
+  claim result >= 1 and result * limit * tally.blocks >= items
+
+  max(1, items.ceil_div(tally.blocks).ceil_div(limit))
+}
+
+// Returns how many pieces there are once the fewest have been halved some times, or none if that
+// isn't worth considering. More pieces only help where they overlap, and each needs an item.
+fn piece_count(tally: Tally, items: Size, limit: PieceLimit, halvings: Size) -> Size? {
+  require halvings <= most_halvings
+
+  fewest = fewest_pieces(tally, items, limit)
+  if halvings == 0 { return fewest }
+  if not tally.is_one_way or fewest > (items.ceil_div(tally.blocks) >> halvings) { return none }
+  fewest << halvings
 }
 
 // An operation takes as long as its longest chain of steps, unless there's more work in all than
