@@ -1,6 +1,6 @@
 // Calls, and what can go wrong with them.
 
-import /planning/operation { Operation, Pattern }
+import ../planning/operation { Operation, Pattern }
 import ./parcel { ItemType }
 
 // All that the members have to agree on. In a gather, `items` is the size of the root's array.

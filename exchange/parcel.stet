@@ -1,6 +1,6 @@
 // What messages carry, and the arithmetic that combines it.
 
-import /planning/operation { Combine }
+import ../planning/operation { Combine }
 
 // An array of any type that a team can exchange, so that one channel can carry them all.
 pub type Items = ints(List<Int>) | floats(List<F64>)

@@ -155,5 +155,7 @@ test "an error says what happened" {
   expect "{Error.bad_root(caller)}" == "{called}, but the team has no such root"
   expect "{Error.bad_size(caller, 4)}" == "{called}, but an array of 4 doesn't fit the shares"
   expect "{Error.left(2)}" == "member 2 has left the team"
+  expect "{Error.canceled(2)}" == "member 2 was canceled or ran out of time"
+  expect "{Error.bad_rank(-1)}" == "rank -1 is taken, or isn't in the team"
   expect "{Error.overflow(9)}" == "the total of item 9 doesn't fit in an Int"
 }
