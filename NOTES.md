@@ -13,3 +13,16 @@
 5. The plan that runs is the one with the lowest predicted cost.
 6. A channel never holds more messages than its capacity.
 7. After `all_reduce`, we all hold the same numbers, even if they're floats.
+
+## Other rules that a user would notice
+- Every operation waits until all members have called it, even at the root of a broadcast. That's how rule 3 reaches a member that only sends.
+- A bad root, an array that doesn't fit the shares, or a rank that's taken or out of range ends the team, as a mismatch does. An overflow doesn't.
+- An overflow names the first total that doesn't fit. Only members who get the totals are told, and their arrays then hold the low 64 bits of each.
+- If a member leaves or is canceled partway through an operation, those who need nothing more from it still finish. The others fail, and their arrays may be partly changed.
+- A call's operation, root, way of combining, size, item type and named pattern must all match. A started call matches a plain one.
+- A member's operations run one at a time, in the order that they were called or started.
+- If a started operation fails, `finish` reports it and the array is dropped. Dropping a ticket doesn't stop its operation.
+- A team is used once: a rank that has left can't join again.
+- Where shares differ in size, the lower ranks have the larger ones.
+- Float `:min` and `:max` pass a NaN on, and put -0 below 0.
+- Plans with equal costs are preferred in the order tree, ring, doubling, and then by fewer pieces.
