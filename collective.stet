@@ -9,18 +9,20 @@
 
 pub module
 
-part team, member, run, pending, measure
+part team, member, run, direct_run, short_run, pending, measure
 
 import tasks { Notify }
 import ./exchange/channel { Channel, Message, Received, Sent }
 import ./exchange/error
 import ./exchange/parcel { Items, Parcel }
 import ./exchange/roll { Roll, Verdict }
+import ./exchange/tray { Collected, Tray }
 import ./planning/cost
 import ./planning/operation { Kind, combine_of, kind_of, root_of }
 import ./planning/patterns
 import ./planning/probes
 import ./planning/schedule { Schedule, Step, Use }
+import ./planning/script { Script }
 import ./planning/shares
 import ./planning/tally { Tallies }
 

@@ -103,7 +103,7 @@ fn whole_size(operation: Operation, items: Size) -> Size {
   if operation is :gather(_, total) { total } else { items }
 }
 
-// Checks a call, plans it and signs in for it.
+// Checks a call, plans it and chooses how to run it.
 fn Member.begin(
   edit self,
   operation: Operation,
@@ -122,22 +122,25 @@ fn Member.begin(
   if size != held.size() or is_uneven { fail @give_up(:bad_size(caller, size)) }
 
   plan = @plan(operation, size, pattern)
+  if plan.pieces == 1 and items <= short_limit {
+    return :short(ShortRun.new(@next_number(), caller, plan.pattern, held))
+  }
+
   schedule = @schedule(kind_of(operation), plan.pattern, root)
-  @sign_in(caller, schedule, plan.pieces, held.start)
+  @begin_direct(caller, schedule, plan.pieces, held.start)
 }
 
-fn Member.sign_in(
+fn Member.begin_direct(
   edit self,
   caller: Caller,
   schedule: Frozen<Schedule>,
   pieces: Size,
   offset: Size,
 ) -> Run fails Error {
-  number = @operations_begun
-  @operations_begun += 1
+  number = @next_number()
   verdict = Team.sign_in(desk_key, caller)
   if verdict is not :open { @decided.wake_all() }
-  Run {
+  :direct(DirectRun {
     rank: @rank,
     number,
     is_agreed: is_agreed(verdict),
@@ -147,23 +150,16 @@ fn Member.sign_in(
     whole: Span { start: 0, end: caller.call.items },
     offset,
     pieces,
-  }
+  })
 }
+
+fn Member.next_number(edit self) -> Size { replace(edit @operations_begun, @operations_begun + 1) }
 
 fn Member.schedule(edit self, kind: Kind, pattern: Pattern, root: Size) -> Frozen<Schedule> {
   (size, rank) = (@team_size, @rank)
   @schedules.get_or_insert_by((kind, pattern, root), () => {
     Frozen.of(patterns.schedule(kind, pattern, size, root, rank))
   })
-}
-
-// Returns what to wait on before the run can go further, or none if it's done.
-fn Member.advance<T: Item>(self, edit run: Run, edit items: [T]) -> Notify? fails Error {
-  match run.advance(edit items) catch error { fail @give_up(error) } {
-    :done => if run.first_overflow is some(at) { fail Error.overflow(at) } else { none }
-    :needs_roll => @decided
-    :needs_channel => @bell
-  }
 }
 
 fn Member.wait(self, key: Notify) fails Error {

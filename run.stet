@@ -1,137 +1,31 @@
 part of collective
 
-// Carries out a schedule. A run never waits: it takes the steps that it can, and says what it
-// needs.
+// One member's progress through one operation. The kinds of run differ in which thread takes the
+// schedule's steps, and not in their results.
+type Run = direct(DirectRun) | short(ShortRun)
 
-// One member's progress through one operation.
-type Run {
-  rank: Size,
-  // The operation's number on the roll.
-  number: Size,
-  is_agreed: Bool,
-  schedule: Frozen<Schedule>,
-  combine: Combine?,
-  // The whole array, and where the member's own starts in it. That's 0 except in a gather.
-  whole: Span,
-  offset: Size,
-  pieces: Size,
-  piece: Size = 0,
-  next_step: Size = 0,
-  slots: List<Frozen<Parcel>?>,
-  // A message that found its channel full.
-  unsent: Message? = none,
-  first_overflow: Size? = none,
-}
+// A run never waits: it takes the steps that it can, and says what it needs. One that's done has
+// the position of the first total that didn't fit, if any.
+type Progress = done(Int?) | needs_desk | needs_channel
 
-type Progress = done | needs_roll | needs_channel
-
-// Fails with `:left` if a channel is closed, or with the roll's error.
-fn Run.advance<T: Item>(edit self, edit items: [T]) -> Progress fails Error {
-  schedule = @schedule
-  while @piece < @pieces {
-    while @next_step < schedule.steps.size {
-      step = schedule.steps[@next_step].step
-      if step is :unpack(_) and not @check_roll() { return :needs_roll }
-      if not @take_step(step, edit items) {
-        // The other end may be in some other operation, unless the roll says that it isn't.
-        return if @check_roll() { :needs_channel } else { :needs_roll }
-      }
-
-      @next_step += 1
-    }
-
-    @next_step = 0
-    @piece += 1
+// Returns what to wait on before the run can go further, or none if it's done.
+fn Member.advance<T: Item>(self, edit run: Run, edit items: [T]) -> Notify? fails Error {
+  progress = match edit run {
+    :direct(direct) => direct.advance(edit items)
+    :short(short) => short.advance(edit items, @decided)
+  } catch error {
+    fail @give_up(error)
   }
 
-  if @check_roll() { :done } else { :needs_roll }
-}
-
-// Returns whether every member has made this same call.
-fn Run.check_roll(edit self) -> Bool fails Error {
-  if not @is_agreed { @is_agreed = is_agreed(Team.verdict(desk_key, @number)) }
-  @is_agreed
+  match progress {
+    :done(some(at)) => fail Error.overflow(at)
+    :done(none) => none
+    :needs_desk => @decided
+    :needs_channel => @bell
+  }
 }
 
 fn is_agreed(verdict: Verdict) -> Bool fails Error {
   if verdict is :failed(error) { fail error }
   verdict is :agreed
-}
-
-// Returns false if the step has to wait for a channel.
-fn Run.take_step<T: Item>(edit self, step: Step, edit items: [T]) -> Bool fails Error {
-  match step {
-    :pack(slot) => {
-      span = @span(@schedule.labels[slot].source)
-      @slots[slot] = Frozen.of(Parcel.pack(items[span.start..span.end]))
-    }
-    :unpack(use) => {
-      span = @span(@schedule.labels[use.slot].target)
-      parcel = @use_parcel(use)
-      parcel.unpack(edit items[span.start..span.end])
-      if parcel.first_overflow() is some(at) { @note_overflow(span.start + at) }
-    }
-    :add_own(slot) => {
-      span = @span(@schedule.labels[slot].source)
-      @edit_total(slot, (edit total, how) => total.add_own(items[span.start..span.end], how))
-    }
-    :send(to, uses) => return @send(to, uses)
-    :receive(from, slots) => {
-      message = @receive(from) else return false
-      for i, parcel in take message { @slots[slots[i]] = parcel }
-    }
-    :merge(from, slot) => {
-      message = @receive(from) else return false
-      @edit_total(slot, (edit total, how) => total.merge(message[0].value, how))
-    }
-  }
-
-  true
-}
-
-// Returns where the current piece of a block is in the member's array.
-fn Run.span(self, block: Size) -> Span {
-  span = @whole.share(@schedule.blocks, block).share(@pieces, @piece)
-  Span { start: span.start - @offset, end: span.end - @offset }
-}
-
-fn Run.use_parcel(edit self, use: Use) -> Frozen<Parcel> {
-  edit slot = @slots[use.slot]
-  (if use.is_last { slot.take() } else { copy slot }) else panic("a step used an empty slot")
-}
-
-fn Run.edit_total(edit self, slot: Size, change: nonblocking fn(edit Parcel, Combine)) {
-  how = @combine else panic("only a reduction's schedule combines")
-  edit total = @slots[slot] else panic("a step used an empty slot")
-  total.edit_value((edit parcel) => change(edit parcel, how))
-}
-
-fn Run.note_overflow(edit self, at: Size) { @first_overflow = min(at, @first_overflow else at) }
-
-fn Run.send(edit self, to: Size, uses: [Use]) -> Bool fails Error {
-  message = @unsent.take() else uses.map(use => @use_parcel(use))
-  (sent, bell) = Team.send(inbox_key(to), @rank, message)
-  ring(bell)
-  match take sent {
-    :done => true
-    :full(returned) => {
-      @unsent = returned
-      false
-    }
-    :closed => fail Error.left(to)
-  }
-}
-
-fn Run.receive(self, from: Size) -> Message? fails Error {
-  (received, bell) = Team.receive(inbox_key(@rank), from)
-  ring(bell)
-  match take received {
-    :message(message) => message
-    :empty => none
-    :closed => fail Error.left(from)
-  }
-}
-
-fn ring(bell: Notify?) {
-  if bell is some(key) { key.wake_all() }
 }

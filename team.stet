@@ -16,6 +16,19 @@ pub port Team {
   internal verdict(key: Int, operation: Size) -> Verdict
   internal end(key: Int, error: Error) -> Error
 
+  // Signs in with a short array, which goes in this place on the tray. Both return the member's
+  // results once the operation is agreed.
+  internal hand_in(
+    key: Int,
+    caller: Caller,
+    pattern: Pattern,
+    items: Items,
+    place: Span,
+  ) -> Collected? fails Error
+
+  internal collect(key: Int, operation: Size, item_type: ItemType, place: Span) -> Collected?
+    fails Error
+
   // These return the bell of a member who was waiting for them. The caller rings it, because a
   // thread that's woken under the lock may take the holder's core. If the caller is stopped before
   // it can, it leaves the team, and that wakes everyone.
@@ -37,7 +50,22 @@ type Desk {
   options: Options,
   decided: Notify,
   bells: Bells,
-  tallies: Map<Kind, Tallies>,
+  tallies: Map<Kind, Tallies> = Map(),
+  scripts: Scripts = Map(),
+  tray: Tray = Tray.new(),
+}
+
+// The scripts that have been played, by kind, pattern and root.
+type Scripts = Map<(Kind, Pattern, Int), Script>
+
+fn script_for(
+  edit scripts: Scripts,
+  operation: Operation,
+  pattern: Pattern,
+  size: Size,
+) -> edit Script {
+  (kind, root) = (kind_of(operation), root_of(operation))
+  scripts.get_or_insert_by((kind, pattern, root), () => Script.new(kind, pattern, size, root))
 }
 
 type Bells = Frozen<List<Notify>>
@@ -51,7 +79,7 @@ pub fn new_team(size: Size, options: Options = Options {}) -> List<Station> uses
   require size >= 1
 
   bells = Frozen.of(List.filled_by(size, _ => Notify.new()))
-  desk = Desk { roll: Roll.new(size), options, decided: Notify.new(), bells, tallies: Map() }
+  desk = Desk { roll: Roll.new(size), options, decided: Notify.new(), bells }
   var stations: List<Station> = [Station { role: :desk(Box.of(desk)) }]
   for owner in 0..size {
     lanes = List.filled_by(size, _ => Lane { channel: Channel.new(options.capacity) })
@@ -109,6 +137,32 @@ pub Station is Team {
     edit desk = @role.as_desk()
     desk.decided.wake_all()
     desk.roll.end(error)
+  }
+
+  fn hand_in(
+    edit self,
+    _key: Int,
+    caller: Caller,
+    pattern: Pattern,
+    items: Items,
+    place: Span,
+  ) -> Collected? fails Error {
+    edit desk = @role.as_desk()
+    is_last = is_agreed(desk.roll.sign_in(caller))
+    (call, size) = (caller.call, desk.roll.size)
+    desk.tray.hand_in(items, place.start, size * call.items)
+    if not is_last { return none }
+
+    script = script_for(edit desk.scripts, call.operation, pattern, size)
+    desk.tray.play(script, call.item_type, call.items, combine_of(call.operation))
+    desk.tray.collect(call.item_type, place)
+  }
+
+  fn collect(self, _key: Int, operation: Size, item_type: ItemType, place: Span) -> Collected?
+      fails Error {
+    desk = @role.as_desk()
+    if not is_agreed(desk.roll.verdict(operation)) { return none }
+    desk.tray.collect(item_type, place)
   }
 
   fn send(edit self, _key: Int, from: Size, take message: Message) -> (Sent, Notify?) {

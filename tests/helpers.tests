@@ -13,6 +13,9 @@ pub const costs = Costs {
 // The hardest setting: channels hold one message, and even a short array is cut into pieces.
 pub const tight = Options { capacity: 1, piece_limit: 2, costs }
 
+// The usual setting, where a short array stays whole and goes on the tray.
+pub const roomy = Options { costs }
+
 // Runs each member of the team on a thread of its own.
 pub fn on_threads<E: Copy>(body: concurrent fn(edit Member) fails E) fails E | collective.Error {
   cores.each(collective.team_size(), rank => {

@@ -35,9 +35,10 @@ test "the plan suits the message, and can be printed" {
   }
 }
 
-// With four members, doubling sends 8 messages for each piece, and a ring sends 24.
+// With four members, doubling sends 8 messages for each piece, and a ring sends 24. A shorter
+// array's messages stay inside the desk, where they can't be counted.
 test "the plan is what runs" {
-  (items, messages) = each((1, 8), (4000, 24), (8000, 2 * 24))
+  (items, messages) = each((33, 8), (4000, 24), (8000, 2 * 24))
   with Team = new_team(4, Options { capacity: 100, piece_limit: 1000, costs }) {
     on_threads((edit me) => {
       var totals = List.filled(items, 1)
@@ -45,5 +46,20 @@ test "the plan is what runs" {
     })
 
     expect Team.send.calls.size == messages
+  }
+}
+
+test "the plan is what runs on the tray too, as the rounding of a float total shows" {
+  (cores, chosen) = each((8.0, Pattern.doubling), (1.0, Pattern.tree))
+  with Team = new_team(8, Options { costs: collective.Costs { ..costs, cores } }) {
+    on_threads((edit me) => {
+      items = List.filled_by(32, at => 1.0 / F64(3 + 7 * me.rank + at))
+      expect me.plan(:all_reduce(:sum), items.size).pattern == chosen
+      planned = me.finish(me.start(:all_reduce(:sum), items))
+      for pattern in Pattern.all {
+        expect (me.finish(me.start(:all_reduce(:sum), items, pattern)) == planned)
+          == (pattern == chosen)
+      }
+    })
   }
 }

@@ -1,5 +1,6 @@
-import collective { Member, Operation, Options, Pattern, Team, new_team }
-import ./helpers { arrays_for, every_operation, model, on_threads, tight }
+import collective { Combine, Member, Operation, Options, Pattern, Team, new_team }
+import tasks
+import ./helpers { arrays_for, every_operation, model, on_threads, roomy, tight }
 
 const choices: List<Pattern?> = [none, :tree, :ring, :doubling]
 
@@ -20,6 +21,65 @@ test "every pattern gives the model's integers, on channels of one message" {
       }
     })
   }
+}
+
+test "so does an array in one piece, whether or not it's short enough for the tray" {
+  size = each(1..=9)
+  items = each(1, 23, 32, 33)
+  with Team = new_team(size, Options { ..roomy, capacity: 1 }) {
+    on_threads((edit me) => {
+      for operation in every_operation(items % size, items) {
+        for pattern in choices { check(edit me, operation, items, pattern) }
+      }
+    })
+  }
+}
+
+type Rows = List<[F64; 10]> where 1 <= it.size <= 9
+
+fn float_bits(
+  options: Options,
+  operation: Operation,
+  pattern: Pattern,
+  rows: Rows,
+) -> List<List<u64>> {
+  with Team = new_team(rows.size, options) {
+    tasks.map_index(rows.size, rank => {
+      var me = collective.join(rank), items = rows[rank]
+      me.perform(operation, edit items, pattern)
+      items.map(item => item.bits())
+    })
+  }
+}
+
+// With pieces of one item, the members take their own steps.
+fn check_floats(how: Combine, pattern: Pattern, rows: Rows) {
+  for operation in [Operation.all_reduce(how), :reduce(how, rows.size / 2)] {
+    expect float_bits(roomy, operation, pattern, rows)
+      == float_bits(Options { ..tight, piece_limit: 1 }, operation, pattern, rows)
+  }
+}
+
+test "floats get the same bits whoever takes the steps" (
+  how: Combine,
+  pattern: Pattern,
+  rows: Rows,
+) {
+  check_floats(how, pattern, rows)
+}
+
+test "so do sums that round, zeros of either sign and NaNs" {
+  odd = [0.0, -0.0, -0.0, 0.0, F64.infinity(), 0.0 / 0.0]
+  rows = List.filled_by(each(2..=9), rank => {
+    var row = [0.0; 10]
+    for at, edit item in row {
+      item = if at % 2 == 0 { odd[(rank + at / 2) % 6] } else { 1.0 / F64(3 + 7 * rank + at) }
+    }
+
+    row
+  })
+
+  check_floats(each(Combine.all), each(Pattern.all), rows)
 }
 
 type Small = Size where 1 <= it <= 6
@@ -45,7 +105,7 @@ test "any series of operations agrees with the model" (
 
 test "the order in which threads run doesn't matter" {
   pattern = each(Pattern.all)
-  with Team = new_team(3, tight) {
+  with Team = new_team(3, each(tight, roomy)) {
     simulate(only: [], () => on_threads((edit me) => {
       for operation in [Operation.broadcast(1), :all_to_all, :gather(2, 7), :all_reduce(:sum)] {
         check(edit me, operation, 7, pattern)
@@ -77,7 +137,7 @@ test "each operation has a method of its own" {
 
 test "every member gets the same floats" {
   pattern = each(Pattern.all)
-  with Team = new_team(each(2..=7), tight) {
+  with Team = new_team(each(2..=7), each(tight, roomy)) {
     on_threads((edit me) => {
       var totals = List.filled_by(9, at => 1.0 / F64(3 + 7 * me.rank + at))
       me.perform(:all_reduce(:sum), edit totals, pattern)
@@ -96,7 +156,7 @@ const top = Int.max_value()
 
 test "partial sums may overflow in any pattern, if the total fits" {
   pattern = each(choices)
-  with Team = new_team(5, tight) {
+  with Team = new_team(5, each(tight, roomy)) {
     on_threads((edit me) => {
       var totals = List.filled_by(11, at => [top, top, -top, -top, 3][(me.rank + at) % 5])
       me.perform(:all_reduce(:sum), edit totals, pattern)
@@ -107,7 +167,7 @@ test "partial sums may overflow in any pattern, if the total fits" {
 
 test "whoever gets a total that doesn't fit is told, and the team goes on" {
   pattern = each(choices)
-  with Team = new_team(each(2, 3, 5), tight) {
+  with Team = new_team(each(2, 3, 5), each(tight, roomy)) {
     on_threads((edit me) => {
       large = List.filled_by(11, at => if at is 4 | 5 | 6 | 9 { top } else { 1 })
       var totals = copy large

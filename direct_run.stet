@@ -1,0 +1,130 @@
+part of collective
+
+// A member takes its own steps, and sends its messages straight to the others' inboxes.
+
+type DirectRun {
+  rank: Size,
+  // The operation's number on the roll.
+  number: Size,
+  is_agreed: Bool,
+  schedule: Frozen<Schedule>,
+  combine: Combine?,
+  // The whole array, and where the member's own starts in it. That's 0 except in a gather.
+  whole: Span,
+  offset: Size,
+  pieces: Size,
+  piece: Size = 0,
+  next_step: Size = 0,
+  slots: List<Frozen<Parcel>?>,
+  // A message that found its channel full.
+  unsent: Message? = none,
+  first_overflow: Size? = none,
+}
+
+// Fails with `:left` if a channel is closed, or with the roll's error.
+fn DirectRun.advance<T: Item>(edit self, edit items: [T]) -> Progress fails Error {
+  schedule = @schedule
+  while @piece < @pieces {
+    while @next_step < schedule.steps.size {
+      step = schedule.steps[@next_step].step
+      if step is :unpack(_) and not @check_roll() { return :needs_desk }
+      if not @take_step(step, edit items) {
+        // The other end may be in some other operation, unless the roll says that it isn't.
+        return if @check_roll() { :needs_channel } else { :needs_desk }
+      }
+
+      @next_step += 1
+    }
+
+    @next_step = 0
+    @piece += 1
+  }
+
+  if @check_roll() { :done(@first_overflow) } else { :needs_desk }
+}
+
+// Returns whether every member has made this same call.
+fn DirectRun.check_roll(edit self) -> Bool fails Error {
+  if not @is_agreed { @is_agreed = is_agreed(Team.verdict(desk_key, @number)) }
+  @is_agreed
+}
+
+// Returns false if the step has to wait for a channel.
+fn DirectRun.take_step<T: Item>(edit self, step: Step, edit items: [T]) -> Bool fails Error {
+  match step {
+    :pack(slot) => {
+      span = @span(@schedule.labels[slot].source)
+      @slots[slot] = Frozen.of(Parcel.pack(items[span.start..span.end]))
+    }
+    :unpack(use) => {
+      span = @span(@schedule.labels[use.slot].target)
+      parcel = @use_parcel(use)
+      parcel.unpack(edit items[span.start..span.end])
+      if parcel.first_overflow() is some(at) { @note_overflow(span.start + at) }
+    }
+    :add_own(slot) => {
+      span = @span(@schedule.labels[slot].source)
+      @edit_total(slot, (edit total, how) => total.add_own(items[span.start..span.end], how))
+    }
+    :send(to, uses) => return @send(to, uses)
+    :receive(from, slots) => {
+      message = @receive(from) else return false
+      for i, parcel in take message { @slots[slots[i]] = parcel }
+    }
+    :merge(from, slot) => {
+      message = @receive(from) else return false
+      @edit_total(slot, (edit total, how) => total.merge(message[0].value, how))
+    }
+  }
+
+  true
+}
+
+// Returns where the current piece of a block is in the member's array.
+fn DirectRun.span(self, block: Size) -> Span {
+  span = @whole.share(@schedule.blocks, block).share(@pieces, @piece)
+  Span { start: span.start - @offset, end: span.end - @offset }
+}
+
+fn DirectRun.use_parcel(edit self, use: Use) -> Frozen<Parcel> {
+  edit slot = @slots[use.slot]
+  (if use.is_last { slot.take() } else { copy slot }) else panic("a step used an empty slot")
+}
+
+fn DirectRun.edit_total(edit self, slot: Size, change: nonblocking fn(edit Parcel, Combine)) {
+  how = @combine else panic("only a reduction's schedule combines")
+  edit total = @slots[slot] else panic("a step used an empty slot")
+  total.edit_value((edit parcel) => change(edit parcel, how))
+}
+
+fn DirectRun.note_overflow(edit self, at: Size) {
+  @first_overflow = min(at, @first_overflow else at)
+}
+
+fn DirectRun.send(edit self, to: Size, uses: [Use]) -> Bool fails Error {
+  message = @unsent.take() else uses.map(use => @use_parcel(use))
+  (sent, bell) = Team.send(inbox_key(to), @rank, message)
+  ring(bell)
+  match take sent {
+    :done => true
+    :full(returned) => {
+      @unsent = returned
+      false
+    }
+    :closed => fail Error.left(to)
+  }
+}
+
+fn DirectRun.receive(self, from: Size) -> Message? fails Error {
+  (received, bell) = Team.receive(inbox_key(@rank), from)
+  ring(bell)
+  match take received {
+    :message(message) => message
+    :empty => none
+    :closed => fail Error.left(from)
+  }
+}
+
+fn ring(bell: Notify?) {
+  if bell is some(key) { key.wake_all() }
+}

@@ -1,0 +1,129 @@
+// A script is a whole team's schedules, merged so that one thread can take every member's steps.
+//
+// In each round all the members send, and then they all receive. A member sends at most once on a
+// channel in a round, so each channel needs room for only one message.
+
+import ./operation { Kind, Pattern }
+import ./patterns
+import ./schedule { Schedule, Step }
+
+// A place for one parcel, which is either a member's slot or part of a channel.
+type Cell = u32
+
+// One block of one member's array.
+pub data Block { member: u32, index: u32 }
+
+// What a step does to one of its parcels. Data goes from the first place to the second.
+type Move =
+  | pack(Block, Cell)
+  | unpack(Cell, Block)
+  | add_own(Block, Cell)
+  | send(Cell, Cell)
+  | receive(Cell, Cell)
+  | merge(Cell, Cell)
+
+pub type Script {
+  pub readonly members: Size,
+  pub readonly blocks: Size,
+  cells: Size,
+  moves: List<Move>,
+}
+
+pub fn Script.new(kind: Kind, pattern: Pattern, size: Size, root: Size) -> Script {
+  require root < size
+
+  var writer = Writer {}
+  for member in 0..size {
+    writer.add(member, patterns.schedule(kind, pattern, size, root, member))
+  }
+
+  var moves = List<Move>()
+  moves.reserve(writer.half_rounds.sum(half => half.size))
+  for half in take writer.half_rounds { moves.extend(half) }
+  Script {
+    members: size,
+    blocks: patterns.block_count(kind, pattern, size),
+    cells: writer.cells,
+    moves,
+  }
+}
+
+// Takes all the steps. The parcels stay in `store`, and what travels is a handle to each. `combine`
+// has to make a new parcel, since another member may still hold the old ones.
+pub inline fn Script.play<Store, Handle: Plain>(
+  self,
+  edit store: Store,
+  empty: Handle,
+  pack: fn(Block) -> Handle,
+  combine: fn(edit Store, Handle, Handle) -> Handle,
+  unpack: fn(edit Store, Handle, Block),
+) {
+  var cells = List.filled(@cells, empty)
+  for move in @moves {
+    match move {
+      :pack(block, slot) => cells[slot] = pack(block)
+      :unpack(slot, block) => unpack(edit store, cells[slot], block)
+      :add_own(block, slot) => cells[slot] = combine(edit store, cells[slot], pack(block))
+      :send(from, to) | :receive(from, to) => cells[to] = cells[from]
+      :merge(from, slot) => cells[slot] = combine(edit store, cells[slot], cells[from])
+    }
+  }
+}
+
+type Writer {
+  cells: Size = 0,
+  // Each channel's cells, by its sender and its receiver.
+  channels: Map<(Size, Size), List<Cell>> = Map(),
+  half_rounds: List<List<Move>> = [],
+}
+
+fn Writer.add(edit self, member: Size, schedule: Schedule) {
+  first_slot = @cells
+  @cells += schedule.labels.size
+  @half_rounds.grow_to(2 * (schedule.rounds + 1), [])
+
+  // A step that needs no channel stays with the one before it.
+  var half = 0
+  for timed in schedule.steps {
+    half = max(half, 2 * timed.round + Int(timed.step is :receive(_, _) | :merge(_, _)))
+    moves = @moves_of(timed.step, member, schedule, first_slot)
+    @half_rounds[half].extend(moves)
+  }
+}
+
+fn Writer.moves_of(
+  edit self,
+  step: Step,
+  member: Size,
+  schedule: Schedule,
+  first_slot: Size,
+) -> List<Move> {
+  labels = schedule.labels
+  match step {
+    :pack(slot) => [:pack(block_of(member, labels[slot].source), u32(first_slot + slot))]
+    :add_own(slot) => [:add_own(block_of(member, labels[slot].source), u32(first_slot + slot))]
+    :unpack(use) => [:unpack(u32(first_slot + use.slot), block_of(member, labels[use.slot].target))]
+    :send(to, uses) => {
+      channel = @channel(member, to, uses.size)
+      List.filled_by(uses.size, i => Move.send(u32(first_slot + uses[i].slot), channel[i]))
+    }
+    :receive(from, slots) => {
+      channel = @channel(from, member, slots.size)
+      List.filled_by(slots.size, i => Move.receive(channel[i], u32(first_slot + slots[i])))
+    }
+    :merge(from, slot) => [:merge(@channel(from, member, 1)[0], u32(first_slot + slot))]
+  }
+}
+
+// Returns a channel's cells, once it has enough for a message of this many parcels.
+fn Writer.channel(edit self, from: Size, to: Size, parcels: Size) -> List<Cell> {
+  edit cells = @channels.get_or_insert((from, to), [])
+  while cells.size < parcels {
+    cells.push(u32(@cells))
+    @cells += 1
+  }
+
+  cells
+}
+
+fn block_of(member: Size, index: Size) -> Block { Block { member: u32(member), index: u32(index) } }

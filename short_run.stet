@@ -1,0 +1,37 @@
+part of collective
+
+// An operation on a short array spends its time waiting for messages, and not on its items. So the
+// members leave their arrays at the desk, where the last of them plays the whole team's schedules.
+
+// Above this many items, it's quicker for the members to share the work.
+const short_limit = 32
+
+type ShortRun {
+  // The operation's number on the roll.
+  number: Size,
+  caller: Caller,
+  pattern: Pattern,
+  // Where the member's array goes on the tray.
+  place: Span,
+  has_handed_in: Bool = false,
+}
+
+// `held` is the part of the whole array that the member has.
+fn ShortRun.new(number: Size, caller: Caller, pattern: Pattern, held: Span) -> ShortRun {
+  row = caller.rank * caller.call.items
+  ShortRun { number, caller, pattern, place: Span { start: row + held.start, end: row + held.end } }
+}
+
+fn ShortRun.advance<T: Item>(edit self, edit items: [T], decided: Notify) -> Progress fails Error {
+  collected = if replace(edit @has_handed_in, true) {
+    Team.collect(desk_key, @number, T.item_type, @place) else return :needs_desk
+  } else {
+    results =
+      Team.hand_in(desk_key, @caller, @pattern, T.wrap(copy items), @place) else return :needs_desk
+    decided.wake_all()
+    results
+  }
+
+  items.copy_from(T.view(collected.items))
+  :done(collected.first_overflow)
+}
