@@ -9,10 +9,11 @@
 
 pub module
 
-part team, member, run, direct_run, short_run, pending, measure
+part team, member, run, direct_run, short_run, relayed_run, pending, measure
 
 import tasks { Notify }
 import ./exchange/channel { Channel, Message, Received, Sent }
+import ./exchange/depot { Bundle, Depot }
 import ./exchange/error
 import ./exchange/parcel { Items, Parcel }
 import ./exchange/roll { Roll, Verdict }

@@ -6,10 +6,12 @@ pub unique type Member {
   pub readonly rank: Int,
   pub readonly team_size: Int,
   pub readonly costs: Costs,
+  capacity: Capacity,
   piece_limit: PieceLimit,
   decided: Notify,
   bell: Notify,
   operations_begun: Size = 0,
+  trips_begun: Size = 0,
   tallies: List<Tallies?> = List.filled(Kind.all.size, none),
   schedules: Map<(Kind, Pattern, Size), Frozen<Schedule>> = Map(),
   // The operations from `start` that are still going, oldest first, and those that have ended.
@@ -26,6 +28,7 @@ pub fn join(rank: Int) -> Member fails Error uses Team, tasks, Clock {
     rank,
     team_size: size,
     costs: options.costs else unmeasured,
+    capacity: options.capacity,
     piece_limit: options.piece_limit,
     decided,
     bell,
@@ -126,6 +129,10 @@ fn Member.begin(
     return :short(ShortRun.new(@next_number(), caller, plan.pattern, held))
   }
 
+  if operation is :all_gather | :all_to_all and @team_size > 1 {
+    return :relayed(RelayedRun { number: @next_number(), caller, plan })
+  }
+
   schedule = @schedule(kind_of(operation), plan.pattern, root)
   @begin_direct(caller, schedule, plan.pieces, held.start)
 }
@@ -169,10 +176,10 @@ fn Member.wait(self, key: Notify) fails Error {
 fn Member.give_up(self, error: Error) -> Error { withdraw(@rank, @team_size, error) }
 
 // Ends the team, and returns the first error that did. Members who are in the middle of an
-// operation no longer watch the roll, so they learn of it when they need one of these channels, and
+// operation no longer watch the roll, so they learn of it when they need its next parcel, and
 // give up in turn. Those who need nothing more from this member still finish.
 fn withdraw(rank: Size, team_size: Size, error: Error) -> Error {
-  first = Team.end(desk_key, error)
+  first = Team.end(desk_key, rank, error)
 
   // Its own inbox is closed first, so that a sender who's woken next finds it closed.
   for ahead in 0..team_size { Team.close(inbox_key((rank + ahead) % team_size), rank) }

@@ -2,16 +2,17 @@ part of collective
 
 // One member's progress through one operation. The kinds of run differ in which thread takes the
 // schedule's steps, and not in their results.
-type Run = direct(DirectRun) | short(ShortRun)
+type Run = direct(DirectRun) | short(ShortRun) | relayed(RelayedRun)
 
 // A run never waits: it takes the steps that it can, and says what it needs. One that's done has
 // the position of the first total that didn't fit, if any.
 type Progress = done(Int?) | needs_desk | needs_channel
 
 // Returns what to wait on before the run can go further, or none if it's done.
-fn Member.advance<T: Item>(self, edit run: Run, edit items: [T]) -> Notify? fails Error {
+fn Member.advance<T: Item>(edit self, edit run: Run, edit items: [T]) -> Notify? fails Error {
   progress = match edit run {
     :direct(direct) => direct.advance(edit items)
+    :relayed(relayed) => @relay(edit relayed, edit items)
     :short(short) => short.advance(edit items, @decided)
   } catch error {
     fail @give_up(error)

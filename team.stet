@@ -1,7 +1,8 @@
 part of collective
 
 // The state that members share. It's a list of stations, each with its own lock: a desk that keeps
-// the roll, and then an inbox for each member. An operation's first argument picks the station.
+// the roll, the tray and the depot, and then an inbox for each member. An operation's first
+// argument picks the station.
 
 const desk_key = 0
 
@@ -14,7 +15,7 @@ pub port Team {
   internal tallies(key: Int, kind: Kind) -> Tallies
   internal sign_in(key: Int, caller: Caller) -> Verdict
   internal verdict(key: Int, operation: Size) -> Verdict
-  internal end(key: Int, error: Error) -> Error
+  internal end(key: Int, leaver: Size, error: Error) -> Error
 
   // Signs in with a short array, which goes in this place on the tray. Both return the member's
   // results once the operation is agreed.
@@ -29,6 +30,18 @@ pub port Team {
   internal collect(key: Int, operation: Size, item_type: ItemType, place: Span) -> Collected?
     fails Error
 
+  // Brings parcels to the depot, and signs in if they're the operation's first. Both return what
+  // has reached the member, once everyone has come.
+  internal bring(
+    key: Int,
+    caller: Caller,
+    is_first: Bool,
+    pattern: Pattern,
+    take bundle: Bundle,
+  ) -> Bundle? fails Error
+
+  internal fetch(key: Int, operation: Size, trip: Size, rank: Size) -> Bundle? fails Error
+
   // These return the bell of a member who was waiting for them. The caller rings it, because a
   // thread that's woken under the lock may take the holder's core. If the caller is stopped before
   // it can, it leaves the team, and that wakes everyone.
@@ -42,7 +55,7 @@ pub port Team {
 pub locked type Station { role: Role }
 type Role = desk(Box<Desk>) | inbox(Inbox)
 
-// A member waits on `decided` for the roll, and on its own `bell` for a channel.
+// A member waits on `decided` for the desk, and on its own `bell` for a channel.
 type Welcome { size: Size, options: Options, decided: Notify, bell: Notify }
 
 type Desk {
@@ -50,6 +63,7 @@ type Desk {
   options: Options,
   decided: Notify,
   bells: Bells,
+  depot: Depot,
   tallies: Map<Kind, Tallies> = Map(),
   scripts: Scripts = Map(),
   tray: Tray = Tray.new(),
@@ -79,7 +93,14 @@ pub fn new_team(size: Size, options: Options = Options {}) -> List<Station> uses
   require size >= 1
 
   bells = Frozen.of(List.filled_by(size, _ => Notify.new()))
-  desk = Desk { roll: Roll.new(size), options, decided: Notify.new(), bells }
+  desk = Desk {
+    roll: Roll.new(size),
+    options,
+    decided: Notify.new(),
+    bells,
+    depot: Depot.new(size),
+  }
+
   var stations: List<Station> = [Station { role: :desk(Box.of(desk)) }]
   for owner in 0..size {
     lanes = List.filled_by(size, _ => Lane { channel: Channel.new(options.capacity) })
@@ -133,9 +154,10 @@ pub Station is Team {
     @role.as_desk().roll.verdict(operation)
   }
 
-  fn end(edit self, _key: Int, error: Error) -> Error uses tasks {
+  fn end(edit self, _key: Int, leaver: Size, error: Error) -> Error uses tasks {
     edit desk = @role.as_desk()
     desk.decided.wake_all()
+    desk.depot.close(leaver)
     desk.roll.end(error)
   }
 
@@ -163,6 +185,34 @@ pub Station is Team {
     desk = @role.as_desk()
     if not is_agreed(desk.roll.verdict(operation)) { return none }
     desk.tray.collect(item_type, place)
+  }
+
+  fn bring(
+    edit self,
+    _key: Int,
+    caller: Caller,
+    is_first: Bool,
+    pattern: Pattern,
+    take bundle: Bundle,
+  ) -> Bundle? fails Error {
+    edit desk = @role.as_desk()
+    if is_first and desk.roll.sign_in(caller) is :failed(error) { fail error }
+    if not desk.depot.bring(caller.rank, bundle) { return none }
+
+    operation = caller.call.operation
+    script = script_for(edit desk.scripts, operation, pattern, desk.roll.size)
+    desk.depot.route(script, operation is :all_gather)
+    desk.depot.take_routed(caller.rank)
+  }
+
+  fn fetch(edit self, _key: Int, operation: Size, trip: Size, rank: Size) -> Bundle? fails Error {
+    edit desk = @role.as_desk()
+    if not is_agreed(desk.roll.verdict(operation)) { return none }
+    match desk.depot.fetch(trip, rank) {
+      :bundle(bundle) => bundle
+      :not_yet => none
+      :left(leaver) => fail Error.left(leaver)
+    }
   }
 
   fn send(edit self, _key: Int, from: Size, take message: Message) -> (Sent, Notify?) {

@@ -85,7 +85,8 @@ test "each started operation reports its own outcome" {
 
 test "a member that leaves in the middle of an operation doesn't hang the others" {
   pattern = each(Pattern.all)
-  operation = each(Operation.all_reduce(:sum), :all_to_all, :broadcast(1), :gather(1, 24))
+  operation =
+    each(Operation.all_reduce(:sum), :all_to_all, :all_gather, :broadcast(1), :gather(1, 24))
   arrays = arrays_for(operation, 3, 24)
   with Team = new_team(3, Options { ..tight, piece_limit: 1 }) {
     simulate(only: [], () => on_threads((edit me) => {

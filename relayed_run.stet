@@ -1,0 +1,70 @@
+part of collective
+
+// In an all-gather or an all-to-all, a member can pack before any message and unpack after them
+// all, and the steps between only pass on pointers. So the last member to pack takes those steps
+// for the whole team, at the depot, and nobody is woken just to pass a parcel on.
+
+type RelayedRun {
+  // The operation's number on the roll.
+  number: Size,
+  caller: Caller,
+  plan: Plan,
+  // The pieces that are at the depot. Those before them are done.
+  away: Span = Span { start: 0, end: 0 },
+}
+
+fn Member.relay<T: Item>(edit self, edit run: RelayedRun, edit items: [T]) -> Progress fails Error {
+  while run.away.start < run.plan.pieces {
+    fetched = if run.away.size() == 0 {
+      @begin_trip(edit run, items)
+    } else {
+      Team.fetch(desk_key, run.number, @trips_begun - 1, @rank)
+    }
+
+    bundle = take fetched else return :needs_desk
+
+    // Members start at different blocks, since it's slower for all to read one parcel at once.
+    for ahead in 1..@team_size {
+      block = (@rank + ahead) % @team_size
+      span = run.span(block, @team_size)
+      parcel = bundle[block] else panic("a block didn't arrive")
+      parcel.unpack(edit items[span.start..span.end])
+    }
+
+    run.away = Span { start: run.away.end, end: run.away.end }
+  }
+
+  :done(none)
+}
+
+// Takes the next pieces to the depot. Returns what has arrived, if this member was the last.
+fn Member.begin_trip<T: Item>(edit self, edit run: RelayedRun, items: [T]) -> Bundle? fails Error {
+  // An all-gather packs only one block, so it can afford as many pieces as a channel holds.
+  is_all_gather = run.caller.call.operation is :all_gather
+  first = run.away.start
+  run.away = Span {
+    start: first,
+    end: min(run.plan.pieces, first + if is_all_gather { @capacity } else { 1 }),
+  }
+
+  var bundle: Bundle = List.filled(@team_size, none)
+  for block in 0..@team_size {
+    if (block == @rank) != is_all_gather { continue }
+    span = run.span(block, @team_size)
+    bundle[block] = Frozen.of(Parcel.pack(items[span.start..span.end]))
+  }
+
+  arrived = Team.bring(desk_key, run.caller, first == 0, run.plan.pattern, bundle)
+  @trips_begun += 1
+  if arrived is not none { @decided.wake_all() }
+  arrived
+}
+
+// Returns the part of a block that's at the depot.
+fn RelayedRun.span(self, block: Size, team_size: Size) -> Span {
+  whole = Span { start: 0, end: @caller.call.items }.share(team_size, block)
+  Span {
+    start: whole.share(@plan.pieces, @away.start).start,
+    end: whole.share(@plan.pieces, @away.end - 1).end,
+  }
+}
