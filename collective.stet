@@ -17,6 +17,7 @@ import ./exchange/depot { Bundle, Depot }
 import ./exchange/error
 import ./exchange/parcel { Items, Parcel }
 import ./exchange/roll { Roll, Verdict }
+import ./exchange/spares { Lent, pack_into }
 import ./exchange/tray { Collected, Tray }
 import ./planning/cost
 import ./planning/operation { Kind, combine_of, kind_of, root_of }

@@ -12,6 +12,7 @@ pub unique type Member {
   bell: Notify,
   operations_begun: Size = 0,
   trips_begun: Size = 0,
+  lent: Lent = Lent.new(),
   tallies: List<Tallies?> = List.filled(Kind.all.size, none),
   schedules: Map<(Kind, Pattern, Size), Frozen<Schedule>> = Map(),
   // The operations from `start` that are still going, oldest first, and those that have ended.

@@ -11,6 +11,8 @@ type RelayedRun {
   plan: Plan,
   // The pieces that are at the depot. Those before them are done.
   away: Span = Span { start: 0, end: 0 },
+  // What arrived on an all-to-all's last trip, to be packed again for the next.
+  spares: List<Frozen<Parcel>> = [],
 }
 
 fn Member.relay<T: Item>(edit self, edit run: RelayedRun, edit items: [T]) -> Progress fails Error {
@@ -21,14 +23,15 @@ fn Member.relay<T: Item>(edit self, edit run: RelayedRun, edit items: [T]) -> Pr
       Team.fetch(desk_key, run.number, @trips_begun - 1, @rank)
     }
 
-    bundle = take fetched else return :needs_desk
+    var bundle = take fetched else return :needs_desk
 
     // Members start at different blocks, since it's slower for all to read one parcel at once.
     for ahead in 1..@team_size {
       block = (@rank + ahead) % @team_size
       span = run.span(block, @team_size)
-      parcel = bundle[block] else panic("a block didn't arrive")
+      parcel = bundle[block].take() else panic("a block didn't arrive")
       parcel.unpack(edit items[span.start..span.end])
+      if run.caller.call.operation is :all_to_all { run.spares.push(parcel) }
     }
 
     run.away = Span { start: run.away.end, end: run.away.end }
@@ -51,7 +54,12 @@ fn Member.begin_trip<T: Item>(edit self, edit run: RelayedRun, items: [T]) -> Bu
   for block in 0..@team_size {
     if (block == @rank) != is_all_gather { continue }
     span = run.span(block, @team_size)
-    bundle[block] = Frozen.of(Parcel.pack(items[span.start..span.end]))
+    part = items[span.start..span.end]
+    bundle[block] = if is_all_gather {
+      @lent.pack(run.number, part)
+    } else {
+      pack_into(run.spares.pop(), part)
+    }
   }
 
   arrived = Team.bring(desk_key, run.caller, first == 0, run.plan.pattern, bundle)

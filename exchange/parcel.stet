@@ -1,6 +1,7 @@
 // What messages carry, and the arithmetic that combines it.
 
 import ../planning/operation { Combine }
+import ./lanes { copy_in_lanes }
 
 // An array of any type that a team can exchange, so that one channel can carry them all.
 pub type Items = ints(List<Int>) | floats(List<F64>)
@@ -64,7 +65,20 @@ pub F64 is Item {
 
 pub fn Parcel.pack<T: Item>(items: [T]) -> Parcel { Parcel { items: T.wrap(copy items) } }
 
-pub fn Parcel.unpack<T: Item>(self, edit into: [T]) { into.copy_from(T.view(@items)) }
+// Does what `pack` does, in this parcel's memory if that's large enough.
+pub fn Parcel.repack<T: Item>(edit self, items: [T]) {
+  if (@items is :ints(_)) != (T.item_type is :int) or T.view(@items).size < items.size {
+    self = Parcel.pack(items)
+    return
+  }
+
+  var room = T.unwrap(replace(edit @items, :ints([])))
+  room.truncate(items.size)
+  copy_in_lanes(edit room, items)
+  self = Parcel { items: T.wrap(room) }
+}
+
+pub fn Parcel.unpack<T: Item>(self, edit into: [T]) { copy_in_lanes(edit into, T.view(@items)) }
 
 pub fn Parcel.add_own<T: Item>(edit self, own: [T], how: Combine) {
   T.combine_into(edit self, own, how)
