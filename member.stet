@@ -10,6 +10,7 @@ pub unique type Member {
   piece_limit: PieceLimit,
   decided: Notify,
   bell: Notify,
+  has_looked_in_vain: Bool = false,
   operations_begun: Size = 0,
   trips_begun: Size = 0,
   lent: Lent = Lent.new(),
@@ -170,8 +171,31 @@ fn Member.schedule(edit self, kind: Kind, pattern: Pattern, root: Size) -> Froze
   })
 }
 
-fn Member.wait(self, key: Notify) fails Error {
-  if key.wait() is not :woke { fail @give_up(:canceled(@rank)) }
+// Waking a thread that has gone to sleep takes about as long as this many looks at a key.
+const most_looks = 400
+
+// May return before a wake, so the caller has to try again and see.
+fn Member.wait(edit self, key: Notify) fails Error {
+  // A member that shares its core sleeps at once, since it may be holding up the one it waits for.
+  // If any two share one, the team measures about half as many cores as members, or fewer.
+  has_own_core = @costs.cores >= 0.7 * F64(@team_size)
+  if has_own_core and not replace(edit @has_looked_in_vain, false) {
+    @has_looked_in_vain = not is_woken_soon(key)
+  } else if key.wait() is not :woke {
+    fail @give_up(:canceled(@rank))
+  }
+}
+
+// Keeps the thread awake, while its other tasks still get their turns.
+fn is_woken_soon(key: Notify) -> Bool {
+  key.watch(watch => {
+    for _ in 0..most_looks {
+      if tasks.sleep(0s) is not :woke { return false }
+      if watch.was_woken() { return true }
+    }
+
+    false
+  })
 }
 
 fn Member.give_up(self, error: Error) -> Error { withdraw(@rank, @team_size, error) }
