@@ -27,8 +27,12 @@ fn DirectRun.advance<T: Item>(edit self, edit items: [T]) -> Progress fails Erro
   while @piece < @pieces {
     while @next_step < schedule.steps.size {
       step = schedule.steps[@next_step].step
-      if step is :unpack(_) and not @check_roll() { return :needs_desk }
-      if not @take_step(step, edit items) {
+      ending = @ending_total()
+      if (step is :unpack(_) or ending is not none) and not @check_roll() { return :needs_desk }
+      if ending is some(use) {
+        @add_to_array(use, edit items)
+        @next_step += 1
+      } else if not @take_step(step, edit items) {
         // The other end may be in some other operation, unless the roll says that it isn't.
         return if @check_roll() { :needs_channel } else { :needs_desk }
       }
@@ -48,6 +52,23 @@ fn DirectRun.check_roll(edit self) -> Bool fails Error {
   if not @is_agreed { @is_agreed = is_agreed(Team.verdict(desk_key, @number)) }
   @is_agreed
 }
+
+// If the next two steps add to a parcel only to unpack it, returns that parcel. It's quicker to add
+// the parcel to the array.
+fn DirectRun.ending_total(self) -> Use? {
+  :add_own(slot) = @schedule.steps[@next_step].step else return none
+  :unpack(use) = (try @schedule.steps.get(@next_step + 1)).step else return none
+  if use.slot == slot and use.is_last { use } else { none }
+}
+
+fn DirectRun.add_to_array<T: Item>(edit self, use: Use, edit items: [T]) {
+  span = @span(@schedule.labels[use.slot].target)
+  parcel = @use_parcel(use)
+  overflow = parcel.add_to(edit items[span.start..span.end], @how())
+  if overflow is some(at) { @note_overflow(span.start + at) }
+}
+
+fn DirectRun.how(self) -> Combine { @combine else panic("only a reduction's schedule combines") }
 
 // Returns false if the step has to wait for a channel.
 fn DirectRun.take_step<T: Item>(edit self, step: Step, edit items: [T]) -> Bool fails Error {
@@ -92,7 +113,7 @@ fn DirectRun.use_parcel(edit self, use: Use) -> Frozen<Parcel> {
 }
 
 fn DirectRun.edit_total(edit self, slot: Size, change: nonblocking fn(edit Parcel, Combine)) {
-  how = @combine else panic("only a reduction's schedule combines")
+  how = @how()
   edit total = @slots[slot] else panic("a step used an empty slot")
   total.edit_value((edit parcel) => change(edit parcel, how))
 }

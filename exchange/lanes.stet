@@ -20,3 +20,14 @@ pub fn copy_in_lanes<T: Plain>(edit into: [T], from: [T]) {
 
   in_lanes(into.size, (at, size) => into[at..at + size].copy_from(from[at..at + size]))
 }
+
+// Replaces each total with what `join` makes of it and the same item of `more`.
+pub inline fn pair_in_lanes<T: Plain>(edit totals: [T], more: [T], join: fn(T, T) -> T) {
+  require totals.size == more.size
+
+  in_lanes(totals.size, (at, size) => {
+    edit run = totals[at..at + size]
+    items = more[at..at + size]
+    for i in 0..size { run[i] = join(run[i], items[i]) }
+  })
+}

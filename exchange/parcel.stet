@@ -1,7 +1,7 @@
 // What messages carry, and the arithmetic that combines it.
 
 import ../planning/operation { Combine }
-import ./lanes { copy_in_lanes }
+import ./lanes { copy_in_lanes, pair_in_lanes }
 
 // An array of any type that a team can exchange, so that one channel can carry them all.
 pub type Items = ints(List<Int>) | floats(List<F64>)
@@ -22,7 +22,7 @@ pub trait Item: Plain {
   wrap(take items: List<Self>) -> Items uses nothing
   view(items: Items) -> [Self] uses nothing
   unwrap(take items: Items) -> List<Self> uses nothing
-  combine_into(edit parcel: Parcel, more: [Self], how: Combine) uses nothing
+  combine(edit totals: [Self], edit carries: List<Int>, more: [Self], how: Combine) uses nothing
 }
 
 pub Int is Item {
@@ -38,9 +38,8 @@ pub Int is Item {
     if take items is :ints(ints) { ints } else { wrong_type() }
   }
 
-  fn combine_into(edit parcel: Parcel, more: [Int], how: Combine) {
-    :ints(totals) = edit parcel.items else wrong_type()
-    if combine_ints(edit totals, more, how) { count_carries(edit parcel.carries, totals, more) }
+  fn combine(edit totals: [Int], edit carries: List<Int>, more: [Int], how: Combine) {
+    if combine_ints(edit totals, more, how) { count_carries(edit carries, totals, more) }
   }
 }
 
@@ -57,8 +56,7 @@ pub F64 is Item {
     if take items is :floats(floats) { floats } else { wrong_type() }
   }
 
-  fn combine_into(edit parcel: Parcel, more: [F64], how: Combine) {
-    :floats(totals) = edit parcel.items else wrong_type()
+  fn combine(edit totals: [F64], edit _carries: List<Int>, more: [F64], how: Combine) {
     combine_floats(edit totals, more, how)
   }
 }
@@ -81,7 +79,16 @@ pub fn Parcel.repack<T: Item>(edit self, items: [T]) {
 pub fn Parcel.unpack<T: Item>(self, edit into: [T]) { copy_in_lanes(edit into, T.view(@items)) }
 
 pub fn Parcel.add_own<T: Item>(edit self, own: [T], how: Combine) {
-  T.combine_into(edit self, own, how)
+  var totals = T.unwrap(replace(edit @items, :ints([])))
+  T.combine(edit totals, edit @carries, own, how)
+  @items = T.wrap(totals)
+}
+
+// Does the work of `add_own`, `unpack` and `first_overflow` in one pass.
+pub fn Parcel.add_to<T: Item>(self, edit own: [T], how: Combine) -> Int? {
+  var carries = copy @carries
+  T.combine(edit own, edit carries, T.view(@items), how)
+  carries.find_where(carry => carry != 0)
 }
 
 pub fn Parcel.merge(edit self, other: Parcel, how: Combine) {
@@ -105,15 +112,15 @@ simd fn combine_ints(edit totals: [Int], more: [Int], how: Combine) -> Bool {
 
   var signs = 0
   match how {
-    :sum => for i in 0..totals.size {
-      sum = totals[i] +% more[i]
+    :sum => pair_in_lanes(edit totals, more, (total, item) => {
+      sum = total +% item
 
       // A sum has wrapped if its sign differs from that of both its terms.
-      signs |= (totals[i] ^ sum) & (more[i] ^ sum)
-      totals[i] = sum
-    }
-    :min => for i in 0..totals.size { totals[i] = min(totals[i], more[i]) }
-    :max => for i in 0..totals.size { totals[i] = max(totals[i], more[i]) }
+      signs |= (total ^ sum) & (item ^ sum)
+      sum
+    })
+    :min => pair_in_lanes(edit totals, more, (total, item) => min(total, item))
+    :max => pair_in_lanes(edit totals, more, (total, item) => max(total, item))
   }
 
   signs < 0
@@ -134,8 +141,8 @@ simd fn combine_floats(edit totals: [F64], more: [F64], how: Combine) {
   require totals.size == more.size
 
   match how {
-    :sum => for i in 0..totals.size { totals[i] += more[i] }
-    :min => for i in 0..totals.size { totals[i] = min(totals[i], more[i]) }
-    :max => for i in 0..totals.size { totals[i] = max(totals[i], more[i]) }
+    :sum => pair_in_lanes(edit totals, more, (total, item) => total + item)
+    :min => pair_in_lanes(edit totals, more, (total, item) => min(total, item))
+    :max => pair_in_lanes(edit totals, more, (total, item) => max(total, item))
   }
 }

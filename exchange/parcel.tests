@@ -48,3 +48,39 @@ test "floats combine to the same bits from either side" {
   other_way = F64.unwrap(combined([row, odd], 1, how).items)
   expect one_way.map(x => x.bits()) == other_way.map(x => x.bits())
 }
+
+test "a long parcel combines as its items do, whichever is added to which" (
+  rows: Rows,
+  size: u16,
+  how: Combine,
+) {
+  long_rows = rows.first_items(4).map(row => List.filled_by(size % 700, at => row[at % 5] ^ at))
+  exact = List.filled_by(size % 700, at => {
+    column = long_rows.map(row => i128(row[at])).sorted()
+    match how {
+      :sum => column.sum()
+      :min => column[0]
+      :max => column[column.size - 1]
+    }
+  })
+
+  var parcel = Parcel.pack(long_rows[1]), own = copy long_rows[0]
+  for row in long_rows[2..] { parcel.add_own(row, how) }
+  overflow = parcel.add_to(edit own, how)
+  expect overflow == exact.find_where(total => Int.of(total) is none)
+  expect own == exact.map(total => Int.wrap(total))
+
+  parcel.add_own(long_rows[0], how)
+  expect parcel.first_overflow() == overflow and Int.view(parcel.items) == own
+}
+
+test "so does a long parcel of odd floats" {
+  odd = [0.0, -0.0, 0.1, F64.infinity(), 0.0 / 0.0]
+  how = each(Combine.all)
+  var own = List.filled_by(300, at => odd[at % 5])
+  _ = Parcel.pack(List.filled_by(300, at => odd[at / 5 % 5])).add_to(edit own, how)
+  for at, total in own {
+    (a, b) = (odd[at / 5 % 5], odd[at % 5])
+    expect total.bits() == [a + b, min(a, b), max(a, b)][Int(how)].bits()
+  }
+}
