@@ -22,6 +22,7 @@ import ./exchange/tray { Collected, Tray }
 import ./planning/cost
 import ./planning/operation { Kind, combine_of, kind_of, root_of }
 import ./planning/patterns
+import ./planning/planner { Planner, limit_for }
 import ./planning/probes
 import ./planning/schedule { Schedule, Step, Use }
 import ./planning/script { Script }

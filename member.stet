@@ -14,7 +14,7 @@ pub unique type Member {
   operations_begun: Size = 0,
   trips_begun: Size = 0,
   lent: Lent = Lent.new(),
-  tallies: List<Tallies?> = List.filled(Kind.all.size, none),
+  planners: List<Planner?> = List.filled(Kind.all.size, none),
   schedules: Map<(Kind, Pattern, Size), Frozen<Schedule>> = Map(),
   // The operations from `start` that are still going, oldest first, and those that have ended.
   started: Deque<Started> = Deque(),
@@ -36,7 +36,11 @@ pub fn join(rank: Int) -> Member fails Error uses Team, tasks, Clock {
     bell,
   }
 
-  if options.costs is none { member.costs = member.measure() }
+  if options.costs is none {
+    member.costs = member.measure()
+    for edit stale in member.planners { stale = none }
+  }
+
   member
 }
 
@@ -97,11 +101,15 @@ pub fn Member.perform<T: Item>(
 // Returns how an operation on an array of `items` items would run. It doesn't involve the others.
 pub fn Member.plan(edit self, operation: Operation, items: Size, pattern: Pattern? = none) -> Plan
     uses Team {
-  kind = kind_of(operation)
-  edit tallies = @tallies[Int(kind)]
-  if tallies is none { tallies = Team.tallies(desk_key, kind) }
-  known = tallies else panic("the tallies were just fetched")
-  cost.choose(@costs, known, whole_size(operation, items), @piece_limit, pattern)
+  (kind, size) = (kind_of(operation), whole_size(operation, items))
+  edit slot = @planners[Int(kind)]
+  if slot is none {
+    slot =
+      Planner.new(@costs, Team.tallies(desk_key, kind), limit_for(kind, @team_size, @piece_limit))
+  }
+
+  edit known = slot else panic("the planner was just made")
+  known.plan(size, pattern)
 }
 
 fn whole_size(operation: Operation, items: Size) -> Size {
