@@ -16,13 +16,17 @@ type DirectRun {
   piece: Size = 0,
   next_step: Size = 0,
   slots: List<Frozen<Parcel>?>,
+  // The slot of the parcel that this member last added to, unless another has replaced it.
+  totaled: Size? = none,
+  reuse: Reuse,
   // A message that found its channel full.
   unsent: Message? = none,
   first_overflow: Size? = none,
 }
 
 // Fails with `:left` if a channel is closed, or with the roll's error.
-fn DirectRun.advance<T: Item>(edit self, edit items: [T]) -> Progress fails Error {
+fn DirectRun.advance<T: Item>(edit self, edit items: [T], edit recycler: Recycler) -> Progress
+    fails Error {
   schedule = @schedule
   while @piece < @pieces {
     while @next_step < schedule.steps.size {
@@ -30,9 +34,9 @@ fn DirectRun.advance<T: Item>(edit self, edit items: [T]) -> Progress fails Erro
       ending = @ending_total()
       if (step is :unpack(_) or ending is not none) and not @check_roll() { return :needs_desk }
       if ending is some(use) {
-        @add_to_array(use, edit items)
+        @add_to_array(use, edit items, edit recycler)
         @next_step += 1
-      } else if not @take_step(step, edit items) {
+      } else if not @take_step(step, edit items, edit recycler) {
         // The other end may be in some other operation, unless the roll says that it isn't.
         return if @check_roll() { :needs_channel } else { :needs_desk }
       }
@@ -42,6 +46,8 @@ fn DirectRun.advance<T: Item>(edit self, edit items: [T]) -> Progress fails Erro
 
     @next_step = 0
     @piece += 1
+    recycler.give_back()
+    recycler.call_in(@number, @piece)
   }
 
   if @check_roll() { :done(@first_overflow) } else { :needs_desk }
@@ -61,40 +67,62 @@ fn DirectRun.ending_total(self) -> Use? {
   if use.slot == slot and use.is_last { use } else { none }
 }
 
-fn DirectRun.add_to_array<T: Item>(edit self, use: Use, edit items: [T]) {
+fn DirectRun.add_to_array<T: Item>(edit self, use: Use, edit items: [T], edit recycler: Recycler) {
   span = @span(@schedule.labels[use.slot].target)
   parcel = @use_parcel(use)
   overflow = parcel.add_to(edit items[span.start..span.end], @how())
   if overflow is some(at) { @note_overflow(span.start + at) }
+  if @reuse is :unshared { recycler.put(parcel) }
+}
+
+fn DirectRun.lend(self, parcel: Frozen<Parcel>, lag: Int, edit recycler: Recycler) {
+  recycler.put_later(Loan { operation: @number, piece: @piece, lag, parcel })
 }
 
 fn DirectRun.how(self) -> Combine { @combine else panic("only a reduction's schedule combines") }
 
 // Returns false if the step has to wait for a channel.
-fn DirectRun.take_step<T: Item>(edit self, step: Step, edit items: [T]) -> Bool fails Error {
+fn DirectRun.take_step<T: Item>(
+  edit self,
+  step: Step,
+  edit items: [T],
+  edit recycler: Recycler,
+) -> Bool fails Error {
   match step {
     :pack(slot) => {
       span = @span(@schedule.labels[slot].source)
-      @slots[slot] = Frozen.of(Parcel.pack(items[span.start..span.end]))
+      part = items[span.start..span.end]
+      parcel = if @reuse is :no { Frozen.of(Parcel.pack(part)) } else { recycler.pack(part) }
+      if @reuse is :shared_for(lag) { @lend(parcel, lag, edit recycler) }
+      @slots[slot] = parcel
     }
     :unpack(use) => {
       span = @span(@schedule.labels[use.slot].target)
       parcel = @use_parcel(use)
       parcel.unpack(edit items[span.start..span.end])
       if parcel.first_overflow() is some(at) { @note_overflow(span.start + at) }
+      if @reuse is :unshared {
+        recycler.put(parcel)
+      } else if @reuse is :shared_totals and @totaled == use.slot {
+        // Nobody can finish the next piece until everyone has begun it.
+        @lend(parcel, 1, edit recycler)
+      }
     }
     :add_own(slot) => {
       span = @span(@schedule.labels[slot].source)
       @edit_total(slot, (edit total, how) => total.add_own(items[span.start..span.end], how))
+      @totaled = slot
     }
     :send(to, uses) => return @send(to, uses)
     :receive(from, slots) => {
       message = @receive(from) else return false
       for i, parcel in take message { @slots[slots[i]] = parcel }
+      if @totaled is some(slot) and slots.has(slot) { @totaled = none }
     }
     :merge(from, slot) => {
       message = @receive(from) else return false
       @edit_total(slot, (edit total, how) => total.merge(message[0].value, how))
+      if @reuse is not :no { recycler.put(message[0]) }
     }
   }
 

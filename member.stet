@@ -13,6 +13,7 @@ pub unique type Member {
   has_looked_in_vain: Bool = false,
   operations_begun: Size = 0,
   trips_begun: Size = 0,
+  recycler: Recycler = Recycler {},
   lent: Lent = Lent.new(),
   planners: List<Planner?> = List.filled(Kind.all.size, none),
   schedules: Map<(Kind, Pattern, Size), Frozen<Schedule>> = Map(),
@@ -134,6 +135,8 @@ fn Member.begin(
   is_uneven = operation is :all_to_all and size % @team_size != 0
   if size != held.size() or is_uneven { fail @give_up(:bad_size(caller, size)) }
 
+  @recycler.call_in(@operations_begun, 0)
+  @recycler.give_back()
   plan = @plan(operation, size, pattern)
   if plan.pieces == 1 and items <= short_limit {
     return :short(ShortRun.new(@next_number(), caller, plan.pattern, held))
@@ -144,7 +147,8 @@ fn Member.begin(
   }
 
   schedule = @schedule(kind_of(operation), plan.pattern, root)
-  @begin_direct(caller, schedule, plan.pieces, held.start)
+  reuse = reuse_in(kind_of(operation), plan.pattern, schedule.rounds, @capacity)
+  @begin_direct(caller, schedule, plan.pieces, held.start, reuse)
 }
 
 fn Member.begin_direct(
@@ -153,6 +157,7 @@ fn Member.begin_direct(
   schedule: Frozen<Schedule>,
   pieces: Size,
   offset: Size,
+  reuse: Reuse = :no,
 ) -> Run fails Error {
   number = @next_number()
   verdict = Team.sign_in(desk_key, caller)
@@ -163,6 +168,7 @@ fn Member.begin_direct(
     is_agreed: is_agreed(verdict),
     slots: List.filled(schedule.labels.size, none),
     schedule,
+    reuse,
     combine: combine_of(caller.call.operation),
     whole: Span { start: 0, end: caller.call.items },
     offset,

@@ -11,8 +11,6 @@ type RelayedRun {
   plan: Plan,
   // The pieces that are at the depot. Those before them are done.
   away: Span = Span { start: 0, end: 0 },
-  // What arrived on an all-to-all's last trip, to be packed again for the next.
-  spares: List<Frozen<Parcel>> = [],
 }
 
 fn Member.relay<T: Item>(edit self, edit run: RelayedRun, edit items: [T]) -> Progress fails Error {
@@ -31,12 +29,13 @@ fn Member.relay<T: Item>(edit self, edit run: RelayedRun, edit items: [T]) -> Pr
       span = run.span(block, @team_size)
       parcel = bundle[block].take() else panic("a block didn't arrive")
       parcel.unpack(edit items[span.start..span.end])
-      if run.caller.call.operation is :all_to_all { run.spares.push(parcel) }
+      if run.caller.call.operation is :all_to_all { @recycler.put(parcel) }
     }
 
     run.away = Span { start: run.away.end, end: run.away.end }
   }
 
+  @recycler.give_back()
   :done(none)
 }
 
@@ -58,7 +57,7 @@ fn Member.begin_trip<T: Item>(edit self, edit run: RelayedRun, items: [T]) -> Bu
     bundle[block] = if is_all_gather {
       @lent.pack(run.number, part)
     } else {
-      pack_into(run.spares.pop(), part)
+      @recycler.pack(part, @team_size - 1)
     }
   }
 

@@ -11,7 +11,7 @@ type Progress = done(Int?) | needs_desk | needs_channel
 // Returns what to wait on before the run can go further, or none if it's done.
 fn Member.advance<T: Item>(edit self, edit run: Run, edit items: [T]) -> Notify? fails Error {
   progress = match edit run {
-    :direct(direct) => direct.advance(edit items)
+    :direct(direct) => direct.advance(edit items, edit @recycler)
     :relayed(relayed) => @relay(edit relayed, edit items)
     :short(short) => short.advance(edit items, @decided)
   } catch error {

@@ -1,8 +1,8 @@
 part of collective
 
 // The state that members share. It's a list of stations, each with its own lock: a desk that keeps
-// the roll, the tray and the depot, and then an inbox for each member. An operation's first
-// argument picks the station.
+// the roll, the tray, the depot and the pool, and then an inbox for each member. An operation's
+// first argument picks the station.
 
 const desk_key = 0
 
@@ -42,6 +42,15 @@ pub port Team {
 
   internal fetch(key: Int, operation: Size, trip: Size, rank: Size) -> Bundle? fails Error
 
+  internal take_spares(
+    key: Int,
+    item_type: ItemType,
+    items: Size,
+    wanted: Size,
+  ) -> List<Frozen<Parcel>>
+
+  internal put_spares(key: Int, take parcels: List<Frozen<Parcel>>)
+
   // These return the bell of a member who was waiting for them. The caller rings it, because a
   // thread that's woken under the lock may take the holder's core. If the caller is stopped before
   // it can, it leaves the team, and that wakes everyone.
@@ -67,6 +76,7 @@ type Desk {
   tallies: Map<Kind, Tallies> = Map(),
   scripts: Scripts = Map(),
   tray: Tray = Tray.new(),
+  pool: Pool = Pool.new(),
 }
 
 // The scripts that have been played, by kind, pattern and root.
@@ -213,6 +223,20 @@ pub Station is Team {
       :not_yet => none
       :left(leaver) => fail Error.left(leaver)
     }
+  }
+
+  fn take_spares(
+    edit self,
+    _key: Int,
+    item_type: ItemType,
+    items: Size,
+    wanted: Size,
+  ) -> List<Frozen<Parcel>> {
+    @role.as_desk().pool.take_up_to(wanted, item_type, items)
+  }
+
+  fn put_spares(edit self, _key: Int, take parcels: List<Frozen<Parcel>>) {
+    @role.as_desk().pool.put(parcels)
   }
 
   fn send(edit self, _key: Int, from: Size, take message: Message) -> (Sent, Notify?) {

@@ -63,17 +63,37 @@ pub F64 is Item {
 
 pub fn Parcel.pack<T: Item>(items: [T]) -> Parcel { Parcel { items: T.wrap(copy items) } }
 
-// Does what `pack` does, in this parcel's memory if that's large enough.
+// Does what `pack` does, with room to be repacked with up to `room` items.
+pub fn Parcel.pack_with_room<T: Item>(items: [T], room: Size) -> Parcel {
+  var packed = List<T>()
+  packed.reserve(room)
+  packed.extend(items)
+  Parcel { items: T.wrap(packed) }
+}
+
+// Does what `pack` does, in this parcel's memory if it holds the same type.
 pub fn Parcel.repack<T: Item>(edit self, items: [T]) {
-  if (@items is :ints(_)) != (T.item_type is :int) or T.view(@items).size < items.size {
-    self = Parcel.pack(items)
-    return
+  var packed: List<T> = if @item_type() == T.item_type {
+    T.unwrap(replace(edit @items, :ints([])))
+  } else {
+    []
   }
 
-  var room = T.unwrap(replace(edit @items, :ints([])))
-  room.truncate(items.size)
-  copy_in_lanes(edit room, items)
-  self = Parcel { items: T.wrap(room) }
+  packed.truncate(items.size)
+  copy_in_lanes(edit packed, items[..packed.size])
+  packed.extend(items[packed.size..])
+  self = Parcel { items: T.wrap(packed) }
+}
+
+pub fn Parcel.item_type(self) -> ItemType {
+  if @items is :ints(_) { :int } else { :float }
+}
+
+pub fn Parcel.size(self) -> Size {
+  match @items {
+    :ints(ints) => ints.size
+    :floats(floats) => floats.size
+  }
 }
 
 pub fn Parcel.unpack<T: Item>(self, edit into: [T]) { copy_in_lanes(edit into, T.view(@items)) }

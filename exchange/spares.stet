@@ -1,12 +1,43 @@
 // Parcels that can be packed again, which saves allocating one and finds its memory in the cache.
 // It's safe to reuse one too early, since a Frozen that's still shared is copied, but it's slower.
 
-import ./parcel { Item, Parcel }
+import ./parcel { Item, ItemType, Parcel }
 
 pub fn pack_into<T: Item>(take spare: Frozen<Parcel>?, items: [T]) -> Frozen<Parcel> {
-  var parcel = take spare else return Frozen.of(Parcel.pack(items))
+  var parcel = take spare else return Frozen.of(Parcel.pack_with_room(items, room_for(items.size)))
   parcel.edit_value((edit old_one) => old_one.repack(items))
   parcel
+}
+
+// Parcels of about the same size get the same room, so that one can be repacked as another.
+fn room_for(items: Size) -> Size {
+  if is_worth_pooling(items) { 1 << (items - 1).bit_width() } else { items }
+}
+
+// A smaller parcel takes less time to allocate than to fetch.
+pub fn is_worth_pooling(items: Size) -> Bool { items >= 2048 }
+
+// A team's spare parcels, by their type and room. It never has more of one sort than were in use at
+// once.
+pub type Pool { shelves: Map<(ItemType, Size), List<Frozen<Parcel>>> = Map() }
+
+pub fn Pool.new() -> Pool { Pool {} }
+
+pub fn Pool.put(edit self, take parcels: List<Frozen<Parcel>>) {
+  for parcel in take parcels {
+    @shelves.get_or_insert((parcel.item_type(), room_for(parcel.size())), []).push(parcel)
+  }
+}
+
+// Returns up to `wanted` parcels that have room for `items` items.
+pub fn Pool.take_up_to(
+  edit self,
+  wanted: Size,
+  item_type: ItemType,
+  items: Size,
+) -> List<Frozen<Parcel>> {
+  edit shelf = @shelves.get((item_type, room_for(items))) else return []
+  shelf.split_off(max(0, shelf.size - wanted))
 }
 
 // The last parcels that a member has shared with the whole team.

@@ -14,3 +14,12 @@ test "a parcel that someone still holds is never changed" (gaps: List<Bool>) {
 
   for i, parcel in held { expect parcel.value == Parcel.pack([i][..]) }
 }
+
+test "the pool gives out each spare once, and only for its own type and room" {
+  var pool = Pool.new()
+  pool.put([3000, 4096, 4097].map(size => pack_into(none, List.filled(size, 7))))
+  expect pool.take_up_to(5, :float, 3000).is_empty()
+  expect pool.take_up_to(5, :int, 2049).map(parcel => parcel.size()) == [3000, 4096]
+  expect pool.take_up_to(5, :int, 2049).is_empty()
+  expect pool.take_up_to(1, :int, 8192).size == 1
+}

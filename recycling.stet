@@ -1,0 +1,60 @@
+part of collective
+
+// A parcel usually ends up on another thread than the one that packed it. Left to the allocator,
+// each thread would keep megabytes for that, so the team has one pool of them at the desk.
+
+// One member's dealings with the pool.
+type Recycler { ready: List<Frozen<Parcel>> = [], loans: Deque<Loan> = Deque() }
+
+// A parcel that others may be reading until this member has finished `lag` more pieces.
+type Loan { operation: Size, piece: Size, lag: Int, parcel: Frozen<Parcel> }
+
+// Which of a run's parcels are in several members' hands. A wrong answer would only cost a copy.
+type Reuse =
+  | no  // None of them is reused.
+  | unshared
+  | shared_for(Int)  // All are, until their packer has finished this many more pieces.
+  | shared_totals    // Only the final totals are.
+
+fn reuse_in(kind: Kind, pattern: Pattern, rounds: Size, capacity: Capacity) -> Reuse {
+  match kind {
+    :gather | :reduce => :unshared
+    // Each member can be a full channel and one piece behind the one that sends to it.
+    :broadcast if rounds.checked_mul(capacity + 1) is some(lag) => :shared_for(lag)
+    // Doubling makes a new parcel in each round, so its spares would pile up.
+    :all_reduce if pattern is not :doubling => :shared_totals
+    else => :no
+  }
+}
+
+// `wanted` is how many spares to fetch, if the member has none.
+fn Recycler.pack<T: Item>(edit self, items: [T], wanted: Size = 1) -> Frozen<Parcel> {
+  if @ready.is_empty() and is_worth_pooling(items.size) {
+    @ready = Team.take_spares(desk_key, T.item_type, items.size, wanted)
+  }
+
+  pack_into(@ready.pop(), items)
+}
+
+// Takes a parcel that nobody else has.
+fn Recycler.put(edit self, take parcel: Frozen<Parcel>) { @ready.push(parcel) }
+
+fn Recycler.put_later(edit self, take loan: Loan) {
+  if is_worth_pooling(loan.parcel.size()) { @loans.push_back(loan) }
+}
+
+// Ends the loans that are over by the start of a piece. Everyone has finished an operation by the
+// time that the next is agreed.
+fn Recycler.call_in(edit self, operation: Size, piece: Size) {
+  while @loans.first() is some(loan)
+      and (loan.operation + 2 <= operation
+        or (loan.operation == operation and piece - loan.piece > loan.lag)) {
+    if take @loans.pop_front() is some(over) { @ready.push(take over.parcel) }
+  }
+}
+
+// Leaves this member's spares to the others.
+fn Recycler.give_back(edit self) {
+  @ready.retain(parcel => is_worth_pooling(parcel.size()))
+  if not @ready.is_empty() { Team.put_spares(desk_key, replace(edit @ready, [])) }
+}
