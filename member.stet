@@ -39,6 +39,8 @@ pub fn join(rank: Int) -> Member fails Error uses Team, tasks, Clock {
 
   if options.costs is none {
     member.costs = member.measure()
+
+    // The plans that were made meanwhile didn't have these costs.
     for edit stale in member.planners { stale = none }
   }
 

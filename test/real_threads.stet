@@ -93,13 +93,28 @@ fn overlap() {
   }
 }
 
+// Only a real clock gives costs that differ from those that a member has while it measures.
+fn plan_by_measured_costs() {
+  with Team = new_team(2) {
+    cores.each(2, rank => {
+      var me = join(rank)
+      if me.plan(:all_reduce(:max), 2, :doubling).predicted_ns == 0.0 {
+        panic("a stale plan was kept")
+      }
+    })
+  }
+}
+
 fn main() {
   every_pattern: List<Pattern?> = [none, :tree, :ring, :doubling]
   for size in [2, 3, 4, 7] { exercise(size, size, 2, 200, every_pattern) }
+  for size in [2, 3, 4, 7] { exercise(size, size, 40, 100, every_pattern) }
+  exercise(7, 7, 70_001, 3, every_pattern)
   exercise(4, 4, 1_000_003, 1, every_pattern)
   exercise(64, 64, 3, 1, every_pattern)
   exercise(300, 4, 1, 1, every_pattern)
   overlap()
+  plan_by_measured_costs()
   costs = with Team = new_team(1) { join(0).costs }
   for repeat in 0..200 { mismatch(5, repeat % 5, costs) }
 }

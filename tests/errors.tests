@@ -39,17 +39,22 @@ test "if one member calls another operation, all get the same error, then and af
 
 type Difference = size | pattern | item_type
 
+// The sizes put a call on the tray, or in several pieces, or one on each side of that line.
 test "sizes, patterns and types have to match too, in any order of threads" {
   difference = each(Difference.all)
-  operation = each(Operation.broadcast(0), :reduce(:sum, 0), :all_reduce(:sum))
+  operation = each(Operation.broadcast(0), :reduce(:sum, 0), :all_reduce(:sum), :all_gather)
+  items = each(1, 2, 6, 7)
   with Team = new_team(3, tight) {
     simulate(only: [], () => on_threads((edit me) => {
-      if me.rank != 2 { return expect_mismatch(refused(edit me, operation, 1), 2) }
+      if me.rank != 2 {
+        return expect_mismatch(refused(edit me, operation, items), 2)
+      }
+
       match difference {
-        :size => expect_mismatch(refused(edit me, operation, 2), 2)
-        :pattern => expect_mismatch(refused(edit me, operation, 1, :ring), 2)
+        :size => expect_mismatch(refused(edit me, operation, items + 1), 2)
+        :pattern => expect_mismatch(refused(edit me, operation, items, :ring), 2)
         :item_type => {
-          var floats = [0.5]
+          var floats = List.filled(items, 0.5)
           expect me.perform(operation, edit floats) fails :mismatch(_, _)
         }
       }
@@ -69,13 +74,14 @@ test "a slow member still finishes the operation before a mismatch" {
 }
 
 test "if a member leaves early, the others get an error" {
-  operation = each(Operation.broadcast(0), :gather(1, 6), :all_reduce(:sum))
+  operation = each(Operation.broadcast(0), :gather(1, 6), :all_reduce(:sum), :all_gather)
+  size = each(6, 12)
   with Team = new_team(3, tight) {
     simulate(only: [], () => on_threads((edit me) => {
       var items = [1]
       me.all_reduce(edit items, :sum)
       expect items == [3]
-      if me.rank != 1 { expect refused(edit me, operation, 6) == :left(1) }
+      if me.rank != 1 { expect refused(edit me, operation, size) == :left(1) }
     }))
   }
 }
@@ -96,11 +102,12 @@ test "a member that panics leaves the team" {
 }
 
 test "a deadline ends the wait for a member that never calls, and tells the others" {
+  (operation, items) = each((Operation.all_to_all, 6), (:all_to_all, 12), (:broadcast(0), 12))
   with Team = new_team(3, tight) {
     on_threads((edit me) => {
       if me.rank == 2 { _ = tasks.sleep(1m) }
       limit = if me.rank == 0 { 1s } else { 1h }
-      expect tasks.limit_waits(limit, () => refused(edit me, :all_to_all, 6)) == :canceled(0)
+      expect tasks.limit_waits(limit, () => refused(edit me, operation, items)) == :canceled(0)
     })
   }
 }
