@@ -24,6 +24,32 @@ type DirectRun {
   first_overflow: Size? = none,
 }
 
+// Signs in, which the other kinds of run do as they first come to the desk.
+fn Member.begin_direct(
+  edit self,
+  caller: Caller,
+  schedule: Frozen<Schedule>,
+  pieces: Size,
+  offset: Size,
+  reuse: Reuse = :no,
+) -> Run fails Error {
+  number = @next_number()
+  verdict = Team.sign_in(desk_key, caller)
+  if verdict is not :open { @decided.wake_all() }
+  :direct(DirectRun {
+    rank: @rank,
+    number,
+    is_agreed: is_agreed(verdict),
+    slots: List.filled(schedule.labels.size, none),
+    schedule,
+    reuse,
+    combine: combine_of(caller.call.operation),
+    whole: Span { start: 0, end: caller.call.items },
+    offset,
+    pieces,
+  })
+}
+
 // Fails with `:left` if a channel is closed, or with the roll's error.
 fn DirectRun.advance<T: Item>(edit self, edit items: [T], edit recycler: Recycler) -> Progress
     fails Error {

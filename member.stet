@@ -139,46 +139,8 @@ fn Member.begin(
 
   @recycler.call_in(@operations_begun, 0)
   @recycler.give_back()
-  plan = @plan(operation, size, pattern)
-  if plan.pieces == 1 and items <= short_limit {
-    return :short(ShortRun.new(@next_number(), caller, plan.pattern, held))
-  }
-
-  if operation is :all_gather | :all_to_all and @team_size > 1 {
-    return :relayed(RelayedRun { number: @next_number(), caller, plan })
-  }
-
-  schedule = @schedule(kind_of(operation), plan.pattern, root)
-  reuse = reuse_in(kind_of(operation), plan.pattern, schedule.rounds, @capacity)
-  @begin_direct(caller, schedule, plan.pieces, held.start, reuse)
+  @run_for(caller, @plan(operation, size, pattern), held)
 }
-
-fn Member.begin_direct(
-  edit self,
-  caller: Caller,
-  schedule: Frozen<Schedule>,
-  pieces: Size,
-  offset: Size,
-  reuse: Reuse = :no,
-) -> Run fails Error {
-  number = @next_number()
-  verdict = Team.sign_in(desk_key, caller)
-  if verdict is not :open { @decided.wake_all() }
-  :direct(DirectRun {
-    rank: @rank,
-    number,
-    is_agreed: is_agreed(verdict),
-    slots: List.filled(schedule.labels.size, none),
-    schedule,
-    reuse,
-    combine: combine_of(caller.call.operation),
-    whole: Span { start: 0, end: caller.call.items },
-    offset,
-    pieces,
-  })
-}
-
-fn Member.next_number(edit self) -> Size { replace(edit @operations_begun, @operations_begun + 1) }
 
 fn Member.schedule(edit self, kind: Kind, pattern: Pattern, root: Size) -> Frozen<Schedule> {
   (size, rank) = (@team_size, @rank)

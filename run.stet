@@ -8,6 +8,30 @@ type Run = direct(DirectRun) | short(ShortRun) | relayed(RelayedRun)
 // the position of the first total that didn't fit, if any.
 type Progress = done(Int?) | needs_desk | needs_channel
 
+// Where each member has a block, a script grows with the square of the team's size. Beyond this
+// many members, that's too much for one thread.
+const most_scripted_blocks = 64
+
+// `held` is the part of the whole array that the member has.
+fn Member.run_for(edit self, caller: Caller, plan: Plan, held: Span) -> Run fails Error {
+  kind = kind_of(caller.call.operation)
+  if patterns.block_count(kind, plan.pattern, @team_size) <= most_scripted_blocks {
+    if plan.pieces == 1 and caller.call.items <= short_limit {
+      return :short(ShortRun.new(@next_number(), caller, plan.pattern, held))
+    }
+
+    if kind is :all_gather | :all_to_all and @team_size > 1 {
+      return :relayed(RelayedRun { number: @next_number(), caller, plan })
+    }
+  }
+
+  schedule = @schedule(kind, plan.pattern, root_of(caller.call.operation))
+  reuse = reuse_in(kind, plan.pattern, schedule.rounds, @capacity)
+  @begin_direct(caller, schedule, plan.pieces, held.start, reuse)
+}
+
+fn Member.next_number(edit self) -> Size { replace(edit @operations_begun, @operations_begun + 1) }
+
 // Returns what to wait on before the run can go further, or none if it's done.
 fn Member.advance<T: Item>(edit self, edit run: Run, edit items: [T]) -> Notify? fails Error {
   progress = match edit run {

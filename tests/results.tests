@@ -35,6 +35,20 @@ test "so does an array in one piece, whether or not it's short enough for the tr
   }
 }
 
+test "so does a team on either side of the largest that shares a script" {
+  set_time_limit(120s)
+  (size, operation, pattern) =
+    (each(64, 65), each(Operation.all_gather, :all_to_all), each(Pattern.all))
+  arrays = arrays_for(operation, size, 150)
+  with Team = new_team(size, tight) {
+    tasks.each_index(size, rank => {
+      var me = collective.join(rank), mine = copy arrays[rank]
+      me.perform(operation, edit mine, pattern)
+      expect mine == model(operation, arrays, rank)
+    })
+  }
+}
+
 type Rows = List<[F64; 10]> where 1 <= it.size <= 9
 
 fn float_bits(
