@@ -73,7 +73,7 @@ fn DirectRun.advance<T: Item>(edit self, edit items: [T], edit recycler: Recycle
     @next_step = 0
     @piece += 1
     recycler.give_back()
-    recycler.call_in(@number, @piece)
+    if @piece < @pieces and @check_roll() { recycler.call_in(@number, @piece) }
   }
 
   if @check_roll() { :done(@first_overflow) } else { :needs_desk }

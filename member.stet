@@ -137,7 +137,8 @@ fn Member.begin(
   is_uneven = operation is :all_to_all and size % @team_size != 0
   if size != held.size() or is_uneven { fail @give_up(:bad_size(caller, size)) }
 
-  @recycler.call_in(@operations_begun, 0)
+  // Everyone has called the last operation, so they've finished those before it.
+  @recycler.call_in(@operations_begun - 1, 0)
   @recycler.give_back()
   @run_for(caller, @plan(operation, size, pattern), held)
 }

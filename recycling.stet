@@ -29,6 +29,11 @@ fn reuse_in(kind: Kind, pattern: Pattern, rounds: Size, capacity: Capacity) -> R
 
 // `wanted` is how many spares to fetch, if the member has none.
 fn Recycler.pack<T: Item>(edit self, items: [T], wanted: Size = 1) -> Frozen<Parcel> {
+  // A spare that changed shelves would have to be replaced, and the pool would grow with each call.
+  if @ready.last() is some(spare) and room_for(spare.size()) != room_for(items.size) {
+    @give_back()
+  }
+
   if @ready.is_empty() and is_worth_pooling(items.size) {
     @ready = Team.take_spares(desk_key, T.item_type, items.size, wanted)
   }
@@ -43,11 +48,11 @@ fn Recycler.put_later(edit self, take loan: Loan) {
   if is_worth_pooling(loan.parcel.size()) { @loans.push_back(loan) }
 }
 
-// Ends the loans that are over by the start of a piece. Everyone has finished an operation by the
-// time that the next is agreed.
-fn Recycler.call_in(edit self, operation: Size, piece: Size) {
+// Ends the loans that are over by the start of a piece of the first operation that someone may
+// still be in.
+fn Recycler.call_in(edit self, operation: Int, piece: Size) {
   while @loans.first() is some(loan)
-      and (loan.operation + 2 <= operation
+      and (loan.operation < operation
         or (loan.operation == operation and piece - loan.piece > loan.lag)) {
     if take @loans.pop_front() is some(over) { @ready.push(take over.parcel) }
   }

@@ -10,7 +10,7 @@ pub fn pack_into<T: Item>(take spare: Frozen<Parcel>?, items: [T]) -> Frozen<Par
 }
 
 // Parcels of about the same size get the same room, so that one can be repacked as another.
-fn room_for(items: Size) -> Size {
+pub fn room_for(items: Size) -> Size {
   if is_worth_pooling(items) { 1 << (items - 1).bit_width() } else { items }
 }
 

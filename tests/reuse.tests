@@ -56,3 +56,23 @@ test "spares don't pile up, since no more come back than were asked for" {
       <= Team.take_spares.calls.sum(call => call.args.wanted)
   }
 }
+
+// Returns how many parcels were made because the pool had none, in eight calls by two members.
+fn parcels_made(operation: Operation, items: Size, piece_limit: collective.PieceLimit) -> Int {
+  with Team = new_team(2, Options { ..options, piece_limit }) {
+    on_threads((edit me) => {
+      var zeros = List.filled(items, 0)
+      for _ in 0..8 { me.perform(operation, edit zeros, :ring) }
+    })
+
+    Team.take_spares.calls.sum(call => call.args.wanted - (call.result?.size else 0))
+  }
+}
+
+test "one large call after another needs only a few parcels" {
+  expect parcels_made(each(Operation.broadcast(0), :all_reduce(:sum)), 40 * 2048, 2048) <= 8
+}
+
+test "so do pieces whose sizes are on either side of a power of two" {
+  expect parcels_made(:all_to_all, 2 * (2049 + 2048), 2049) <= 6
+}
