@@ -150,9 +150,6 @@ fn Member.schedule(edit self, kind: Kind, pattern: Pattern, root: Size) -> Froze
   })
 }
 
-// Waking a thread that has gone to sleep takes about as long as this many looks at a key.
-const most_looks = 400
-
 // May return before a wake, so the caller has to try again and see.
 fn Member.wait(edit self, key: Notify) fails Error {
   // A member that shares its core sleeps at once, since it may be holding up the one it waits for.
@@ -165,12 +162,18 @@ fn Member.wait(edit self, key: Notify) fails Error {
   }
 }
 
-// Keeps the thread awake, while its other tasks still get their turns.
+// This makes about 20 us, which is how long it takes to wake a thread that has gone to sleep.
+const most_yields = 48
+
+// Keeps the thread awake, while its other tasks still get their turns. The yields get further
+// apart, because a simulation takes a run that has thousands of them for one that never ends.
 fn is_woken_soon(key: Notify) -> Bool {
   key.watch(watch => {
-    for _ in 0..most_looks {
+    for turn in 0..most_yields {
       if tasks.sleep(0s) is not :woke { return false }
-      if watch.was_woken() { return true }
+      for _ in 0..=4 * turn {
+        if watch.was_woken() { return true }
+      }
     }
 
     false
