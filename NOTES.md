@@ -4,6 +4,7 @@
 - **"Overlapping pieces"** is read as pieces that overlap in time: one piece is on its way while the next is being sent. No item is in two pieces, and there are no ghost cells.
 - **An integer total that doesn't fit** isn't mentioned. It's an error, and only the true total counts, since a partial sum that overflows in one pattern may not in another.
 - **Floats** aren't promised to agree between patterns, because patterns add in different orders. They do agree between members.
+- **Which thread takes a member's steps** isn't said. For a short array, and for the sends and receives of an all-gather or an all-to-all, the last member to arrive takes everyone's, over channels of one message. The cost model still prices a schedule as if each member took its own.
 
 ## Rules that must always hold
 1. I get exactly the same integers whichever pattern runs, however my array is cut up.
@@ -25,4 +26,5 @@
 - A team is used once: a rank that has left can't join again.
 - Where shares differ in size, the lower ranks have the larger ones.
 - Float `:min` and `:max` pass a NaN on, and put -0 below 0.
+- In a team of more than four, an all-to-all's pieces may be smaller than `piece_limit` allows, down to a limit of 4,096 items of each block.
 - Plans with equal costs are preferred in the order tree, ring, doubling, and then by fewer pieces.

@@ -81,28 +81,43 @@ member 3
 
 A block is copied once by its owner and once by each member who wants it. Those in between pass on a pointer. A large array is cut into pieces that each follow the schedule, so in a broadcast, a gather or a reduce, several are on their way at once.
 
+Waking a thread costs more than most steps do, so in two cases the last member to arrive takes the others' steps too. It follows the same schedules, and the results are the same.
+- If the array is one piece of up to 32 items, it takes all of them. The arrays are copied to it and back.
+- In an all-gather or an all-to-all, it takes the sends and receives. An all-gather's pieces then travel together, as many at a time as a channel holds.
+
+Neither applies to a schedule of more than 64 blocks.
+
 `new_team` takes a `collective.Options`: the messages that a channel holds (`capacity`, 4), the most items in a piece of a block (`piece_limit`, 16,384), and `costs`. Pass an earlier `me.costs` to skip the measuring, which takes about 4 ms for four threads.
 
 ## Speed
-bench/main.stet times each pattern beside its prediction. These are the chosen patterns' times for four threads and F64s, on a virtual machine with four cores.
+These times are from a virtual machine with four cores, where runs often differ by a third.
+
+bench/solver.stet makes an iterative solver's calls, with an `all_gather` of 120,000 floats and two short totals in each step. It takes about 2.8 s for 20,000 steps on 4 threads, 0.7 s for 2,000 on 6, and 1 s for 1,000 on 16. Most of that is moving items between cores. Its peak is 236 MB, of which 195 MB is the solver's own arrays.
+
+bench/main.stet times each pattern beside its prediction. These are the chosen patterns' times for four threads and F64s.
 
 | Items | broadcast | gather | reduce | all_gather | all_to_all | all_reduce |
 |-|-|-|-|-|-|-|
-| 1 | 3 us | 4 us | 4 us | 5 us | 5 us | 5 us |
-| 30,000 | 22 us | 15 us | 43 us | 28 us | 21 us | 44 us |
-| 1,000,000 | 0.9 ms | 0.5 ms | 0.9 ms | 0.8 ms | 0.7 ms | 1.5 ms |
+| 1 | 3 us | 3 us | 3 us | 3 us | 3 us | 3 us |
+| 30,000 | 16 us | 10 us | 19 us | 16 us | 22 us | 34 us |
+| 1,000,000 | 0.6 ms | 0.4 ms | 0.7 ms | 0.5 ms | 0.7 ms | 1.1 ms |
 
-About 2 us of each call goes to checking that the calls match. The model is measured on data that's in the cache, so it predicts about half the real time for arrays of many megabytes. Members can also be tasks that share a thread, which is how to go beyond the 256 threads of `cores.each`. A team's setup grows with the square of its size.
+About 2 us of each call goes to checking that the calls match. The model is measured on data that's in the cache, so it predicts about half the real time for arrays of many megabytes. It also counts a wait for every round, so it overstates the differences between patterns where one thread takes all the steps.
+
+If each member has a core, one that has to wait stays awake for about 20 us first. A team keeps its buffers for reuse until it ends. Inside `tasks.isolated`, reusing one costs an extra copy, and large exchanges can take half as long again.
+
+Members can also be tasks that share a thread, which is how to go beyond the 256 threads of `cores.each`. A team's setup grows with the square of its size.
 
 ## What's proved
-- No other pattern, with any number of pieces that the planner considers, has a lower predicted cost than the plan that it returns. That members follow that plan is only tested, and how close the predictions are is only measured.
-- A channel never holds more messages than its capacity.
+- No other pattern, with any number of pieces that the planner considers, has a lower predicted cost than the plan that it returns. That members remember that plan and follow it is only tested, and how close the predictions are is only measured.
+- A channel between members that take their own steps never holds more messages than its capacity. Where one member takes everyone's steps, it's only tested that a channel holds at most one.
 - The shares of an array follow one another with no gap or overlap, and differ in size by at most one.
 - The roll, where members sign in for each operation, refuses a call that differs from those before it, and agrees only when it has as many calls as members. After an error it agrees to nothing more, and keeps that first error. That members wait for it before they change an array or return is only tested.
 
 ## What's only tested
 - Every schedule finishes on channels of one message and puts each block where it belongs, for teams of 1 to 34 and of 63 to 65. It also runs on real threads with up to 300 members.
-- Every pattern gives a plain model's integers, whatever the pieces, and overflow is reported exactly. Float totals agree between members.
+- Every pattern gives a plain model's integers, whatever the pieces, and overflow is reported exactly. Float totals agree between members, and have the same bits whoever takes the steps.
+- Reused buffers never mix up items, and don't pile up.
 - After a mismatch, a departure, a panic or a deadline, nobody hangs. A mismatch gives everyone the same error and changes no array. Many of these tests run under different orders of threads.
 
 Indexes and arithmetic that aren't proved are checked at run time.
