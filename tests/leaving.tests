@@ -1,0 +1,138 @@
+// A member may leave at any point of an operation, however late.
+
+import collective { Error, Member, Operation, Options, Pattern, Pending, Team, join, new_team }
+import tasks
+import ./helpers { arrays_for, every_operation, model, on_threads, tight }
+
+// Each item of a block is a piece, so that an operation has many points to leave at.
+const slow = Options { ..tight, piece_limit: 1 }
+
+type Player { me: Member, pending: Pending<Int> }
+
+// One thread starts an operation for every member, polls them in the order of `turns`, and drops
+// the leaver. Each of the others has to get the model's array or else the error. Returns how many
+// got their arrays.
+fn finishers(
+  operation: Operation,
+  pattern: Pattern,
+  items: Size,
+  turns: [Int],
+  leaver: Size,
+) -> Int {
+  size = collective.team_size()
+  arrays = arrays_for(operation, size, items)
+  var players = List.filled_by(size, rank => {
+    var me = join(rank)
+    pending = me.start(operation, arrays[rank], pattern)
+    Player { me, pending }
+  })
+
+  for rank in turns { players[rank].poll() }
+  _ = players.remove(leaver)
+  var waiting = players.size
+  for _ in 0..(items + size) * 2 * size {
+    if waiting == 0 { break }
+    waiting = 0
+    for edit player in players { waiting += Int(not player.poll()) }
+  }
+
+  expect waiting == 0
+  var finished = 0
+  for player in take players {
+    var me = take player.me
+    array = me.finish(take player.pending) catch error {
+      expect error == :left(leaver)
+      continue
+    }
+
+    expect array == model(operation, arrays, me.rank)
+    finished += 1
+  }
+
+  finished
+}
+
+fn Player.poll(edit self) -> ignorable Bool { @me.poll(@pending) }
+
+fn by_turns(size: Size, polls: Size) -> List<Int> { List.filled_by(polls, turn => turn % size) }
+
+// There are 40 trips to the depot. Member 0 starts with one and member 1 with two, and each poll
+// brings two more.
+test "the last of a pair finishes an exchange just if the leaver had brought all its pieces" {
+  (operation, leaver) = (each(Operation.all_gather, :all_to_all), each(0, 1))
+  for polls in 0..=21 {
+    with Team = new_team(2, slow) {
+      expect finishers(operation, :ring, 80, by_turns(2, 2 * polls), leaver)
+        == Int(1 + leaver + 2 * polls >= 40)
+    }
+  }
+}
+
+test "nobody hangs, whoever leaves after however many polls" {
+  (operation, pattern, leaver) = (each(every_operation(1, 15)), each(Pattern.all), each(0..3))
+  var polls = 0
+  while with Team = new_team(3, slow) {
+    finishers(operation, pattern, 15, by_turns(3, polls), leaver) < 2
+  } {
+    polls += 1
+    expect polls < 100
+  }
+
+  expect polls > 0
+}
+
+type TeamSize = Size where 2 <= it <= 6
+type Small = Size where 1 <= it <= 3
+
+test "nor in any order of polls" (
+  size: TeamSize,
+  capacity: Small,
+  pick: u8,
+  pattern: Pattern,
+  items: u8,
+  turns: List<u8>,
+  leaver: u8,
+) {
+  operations = every_operation(items % size, items)
+  operation = operations[pick % operations.size]
+  with Team = new_team(size, Options { ..slow, capacity }) {
+    _ = finishers(operation, pattern, items, turns.map(turn => Int(turn) % size), leaver % size)
+  }
+}
+
+// The members take turns, so that none can feed another the whole operation within one call.
+fn get_under_way(edit me: Member, operation: Operation) -> Pending<Int> {
+  _ = tasks.sleep(1m * me.rank)
+  pending = me.start(operation, arrays_for(operation, me.team_size, 80)[me.rank], :ring)
+  for _ in 0..4 {
+    _ = tasks.sleep(10m)
+    expect not me.poll(pending)
+  }
+
+  pending
+}
+
+const long_operations = [Operation.all_gather, :all_to_all, :all_reduce(:sum), :broadcast(1)]
+
+test "members who are asleep are woken when another leaves late" {
+  operation = each(long_operations)
+  with Team = new_team(each(2, 3), slow) {
+    simulate(only: [], () => on_threads((edit me) => {
+      pending = get_under_way(edit me, operation)
+      if me.rank == 1 { _ = tasks.sleep(1h) } else { expect me.finish(pending) fails :left(1) }
+    }))
+  }
+}
+
+test "a deadline that passes late in an operation ends it for the others" {
+  operation = each(long_operations)
+  with Team = new_team(3, slow) {
+    simulate(only: [], () => on_threads((edit me) => {
+      tasks.limit_waits(if me.rank == 1 { 1h } else { 24h }, () => {
+        pending = get_under_way(edit me, operation)
+        if me.rank == 0 { _ = tasks.sleep(2h) }
+        expect me.finish(pending) fails :canceled(1)
+      })
+    }))
+  }
+}
