@@ -4,7 +4,8 @@
 // array or finish until everyone has signed in with the same call. So even a member that only
 // sends learns of a mismatch, and only one operation is ever open.
 
-import ./error { Caller, Error }
+import ./attendance { Attendance }
+import ./error { Call, Caller, Error }
 
 pub type Roll {
   pub readonly size: Size,
@@ -13,20 +14,42 @@ pub type Roll {
   // The first error that ended the team.
   pub readonly failure: Error? = none,
   first: Caller? = none,
-  signed: Size = 0,
+  // Who has signed in for the open operation.
+  signed: Attendance,
+  // The call that each member last signed in with.
+  calls: ProofOnly<SpecMap<Int, Call>> = proof_only(SpecMap<Int, Call>()),
   has_joined: List<Bool>,
 }
+  claim @signed.is_present.size == @size and @has_joined.size == @size
+  claim every rank, has_signed in @signed.is_present {
+    if has_signed { @first is some(first) and @calls.get(rank) == first.call }
+  }
+  claim if @first is some(first) { first.rank < @size and @signed.is_present[first.rank] }
   // Once a team has ended, nothing more is agreed, and everyone is told the same error.
   claim every pub method {
     if old @failure is not none { @failure == old @failure and @agreed == old @agreed }
   }
+  claim every method except [sign_in] { @agreed == old @agreed and @signed == old @signed }
 
 pub type Verdict = agreed | open | failed(Error)
 
-pub fn Roll.new(size: Size) -> Roll { Roll { size, has_joined: List.filled(size, false) } }
+pub fn Roll.new(size: Size) -> Roll {
+  claim result.size == size and result.agreed == 0 and result.failure is none
+  claim result.signed.is_empty() and not result.has_joined.has(true)
+
+  Roll { size, signed: Attendance.new(size), has_joined: List.filled(size, false) }
+}
 
 // Returns false, and ends the team, if the rank isn't free.
 pub fn Roll.join(edit self, rank: Int) -> Bool {
+  // No two members get the same rank.
+  claim result == (0 <= rank < @size and not (old @has_joined)[rank])
+  claim if result {
+    @has_joined == (old @has_joined).with_item_at(rank, true) and @failure == old @failure
+  } else {
+    @has_joined == old @has_joined and @failure is not none
+  }
+
   is_free = 0 <= rank < @has_joined.size and not replace(edit @has_joined[rank], true)
   if not is_free { _ = @end(:bad_rank(rank)) }
   is_free
@@ -34,29 +57,41 @@ pub fn Roll.join(edit self, rank: Int) -> Bool {
 
 // Signs a member in for the open operation.
 pub fn Roll.sign_in(edit self, caller: Caller) -> Verdict {
-  spec differs = old @first is some(earlier) and earlier.call != caller.call
-
-  claim (result is :failed(_)) == (old @failure is not none or differs)
-  claim if result is :failed(error) { @failure == error }
-  claim (result is :agreed) == (result is not :failed(_) and old @signed + 1 >= @size)
-  claim @agreed == old @agreed + Int(result is :agreed)
-  claim if result is :open {
-    @signed == old @signed + 1 and @first is some(kept) and kept.call == caller.call
+  spec differs = any rank, has_signed in old @signed.is_present {
+    has_signed and (old @calls).get(rank) != caller.call
   }
 
-  claim if result is :agreed { @signed == 0 and @first is none }
+  claim (result is :failed(_)) == (old @failure is not none or differs)
+  claim if result is :failed(error) {
+    @failure == error
+  } else {
+    @failure is none and @calls == (old @calls).with_entry(caller.rank, caller.call)
+  }
+
+  // An operation is agreed just when each of the members has signed in for it, with the same call.
+  claim (result is :agreed) == (result is not :failed(_) and (old @signed).has_all_but(caller.rank))
+  claim if result is :agreed {
+    every rank in 0..@size { @calls.get(rank) == caller.call }
+  }
+
+  claim @agreed == old @agreed + Int(result is :agreed)
+  claim if result is :open {
+    @signed.is_present == (old @signed.is_present).with_item_at(caller.rank, true)
+  }
+
+  claim if result is :agreed { @signed.is_empty() and @first is none }
 
   if @failure is some(error) { return :failed(error) }
   first = @first else caller
   if first.call != caller.call { return :failed(@end(:mismatch(first, caller))) }
-  if @signed + 1 < @size {
+  @calls = proof_only(@calls.with_entry(caller.rank, caller.call))
+  if not @signed.arrive(caller.rank) {
     @first = first
-    @signed += 1
     return :open
   }
 
   @first = none
-  @signed = 0
+  @signed.clear()
   @agreed += 1
   :agreed
 }
@@ -73,6 +108,8 @@ pub fn Roll.verdict(self, operation: Size) -> Verdict {
 
 // Ends the team, and returns the first error that did.
 pub fn Roll.end(edit self, error: Error) -> Error {
+  claim result == ((old @failure) else error) and @failure == result
+
   first = @failure else error
   @failure = first
   first

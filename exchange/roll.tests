@@ -1,4 +1,5 @@
-import ./error { Call }
+import sim
+import tasks
 
 fn caller(rank: Size, items: Size) -> Caller {
   Caller { rank, call: Call { operation: :broadcast(0), item_type: :int, items, pattern: none } }
@@ -29,4 +30,13 @@ test "a rank can be taken once" {
   expect roll.join(1) and roll.failure is none
   rank = each(-1, 1, 2)
   expect not roll.join(rank) and roll.failure == :bad_rank(rank)
+}
+
+test "a member can't sign in for another by signing twice" {
+  sim.allow_panics(1)
+  expect tasks.isolated(() => {
+    var roll = Roll.new(2)
+    _ = roll.sign_in(caller(0, 5))
+    roll.sign_in(caller(0, 5))
+  }) fails tasks.StopReport(_)
 }
