@@ -2,6 +2,7 @@
 // which only move pointers, and then each member fetches what has reached it. That's one *trip*.
 
 import ../planning/script { Block, Script }
+import ./attendance { Attendance }
 import ./parcel { Parcel }
 
 // A member's parcels, by the block of its array that each is from or for.
@@ -11,24 +12,49 @@ pub type Depot {
   members: Size,
   // How many trips have been routed, which is also the number of the open one.
   trips: Size = 0,
-  arrivals: Size = 0,
+  // Who has come to the open trip.
+  arrivals: Attendance,
   // These have the members' bundles one after another. They're apart because a quick member may
   // bring its next bundle before a slow one has fetched its last.
   brought: Bundle = [],
   routed: Bundle = [],
+  // The earliest of the departures.
   loss: Loss? = none,
+  // Who brought each bundle so far.
+  bringers: ProofOnly<List<Size>> = proof_only([]),
+  departures: ProofOnly<List<Departure>> = proof_only([]),
 }
+  claim @arrivals.is_present.size == @members
+  // A trip is only routed once it has a bundle from each member.
+  claim every member, has_come in @arrivals.is_present {
+    @bringers.count(bringer => bringer == member) == @trips + Int(has_come)
+  }
+  claim every departure in @departures { @loss is some(loss) and loss.trip <= departure.bundles }
+  claim if @loss is some(loss) {
+    @departures.has(Departure { leaver: loss.leaver, bundles: loss.trip })
+  }
+  claim every method except [bring] { @bringers == old @bringers }
+  claim every method except [close] { @departures == old @departures }
 
 // The first trip that can't be completed, because this member left before it.
 type Loss { trip: Size, leaver: Size }
 
+// A member left when it had brought this many bundles.
+spec data Departure { leaver: Int, bundles: Int }
+
 pub type Fetched = bundle(Bundle) | not_yet | left(Size)
 
-pub fn Depot.new(members: Size) -> Depot { Depot { members } }
+pub fn Depot.new(members: Size) -> Depot { Depot { members, arrivals: Attendance.new(members) } }
 
 // Returns true if this member was the last, and then the trip has to be routed.
 pub fn Depot.bring(edit self, member: Size, take bundle: Bundle) -> Bool {
   require bundle.size == @members
+
+  claim @bringers == old @bringers + [member]
+  claim result == @has_everyone()
+
+  // What's waiting to be fetched isn't disturbed.
+  claim every at, parcel in old @routed { at < @routed.size and identical(@routed[at], parcel) }
 
   if @brought.is_empty() {
     @brought.grow_to(@members * @members, none)
@@ -36,12 +62,19 @@ pub fn Depot.bring(edit self, member: Size, take bundle: Bundle) -> Bool {
   }
 
   for block, parcel in take bundle { @brought[member * @members + block] = parcel }
-  @arrivals += 1
-  @arrivals == @members
+  @bringers = proof_only(@bringers + [member])
+  @arrivals.arrive(member)
+}
+
+pub spec fn Depot.has_everyone(self) -> Bool {
+  every has_come in @arrivals.is_present { has_come }
 }
 
 // Unless parcels are shared, each goes to just one member, who can then reuse it.
 pub fn Depot.route(edit self, script: Script, are_shared: Bool) {
+  proved require @has_everyone()
+  claim @trips == old @trips + 1
+
   members = @members
   edit brought = @brought
   script.play(
@@ -59,11 +92,22 @@ pub fn Depot.route(edit self, script: Script, are_shared: Bool) {
   )
 
   for edit parcel in brought { parcel = none }
-  @arrivals = 0
+  @arrivals.clear()
   @trips += 1
 }
 
 pub fn Depot.fetch(edit self, trip: Size, member: Size) -> Fetched {
+  claim (result is :bundle(_)) == (trip < @trips)
+
+  // Nobody waits for a trip that a member has left without coming to, and no other trip is lost.
+  claim if result is :not_yet {
+    every departure in @departures { trip < departure.bundles }
+  }
+
+  claim if result is :left(leaver) {
+    any departure in @departures { departure.leaver == leaver and departure.bundles <= trip }
+  }
+
   if trip >= @trips {
     return if @loss is some(loss) and loss.trip <= trip { :left(loss.leaver) } else { :not_yet }
   }
@@ -78,9 +122,15 @@ pub fn Depot.take_routed(edit self, member: Size) -> Bundle {
 
 // Notes that a member won't come again. What it has already brought is still delivered.
 pub fn Depot.close(edit self, leaver: Size) {
-  has_come = @arrivals > 0
-    and @brought[leaver * @members..(leaver + 1) * @members].any(parcel => parcel is not none)
-  trip = @trips + Int(has_come)
+  spec departure = Departure {
+    leaver,
+    bundles: (old @bringers).count(bringer => bringer == leaver),
+  }
+
+  claim @departures == old @departures + [departure]
+
+  @departures = proof_only(@departures + [departure])
+  trip = @trips + Int(@arrivals.is_present[leaver])
   if @loss is some(loss) and loss.trip <= trip { return }
   @loss = Loss { trip, leaver }
 }
