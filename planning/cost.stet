@@ -35,8 +35,79 @@ Plan is Shown {
   }
 }
 
+// The patterns and the numbers of pieces that a plan may have.
+spec fn is_considered(
+  pattern: Pattern,
+  pieces: Int,
+  tally: Tally,
+  items: Size,
+  limit: PieceLimit,
+  only: Pattern?,
+) -> Bool {
+  (only is none or only == pattern)
+    and any halvings in 0..=most_halvings { piece_count(tally, items, limit, halvings) == pieces }
+}
+
+// A plan is preferred to one that costs more. A tie goes to the tree, then to the ring, and then to
+// the fewer pieces.
+spec fn Plan.is_as_good_as(self, pattern: Pattern, pieces: Int, predicted_ns: F64) -> Bool {
+  if @predicted_ns != predicted_ns { return @predicted_ns < predicted_ns }
+  if @pattern == pattern { @pieces <= pieces } else { @pattern is :tree or pattern is :doubling }
+}
+
+// The plan is one of those that are considered, and is preferred to all the others.
+pub spec fn is_the_best(
+  plan: Plan,
+  costs: Costs,
+  tallies: Tallies,
+  items: Size,
+  limit: PieceLimit,
+  only: Pattern?,
+) -> Bool {
+  own = tallies.of(plan.pattern)
+  is_considered(plan.pattern, plan.pieces, own, items, limit, only)
+    and identical(plan.predicted_ns, costs.predict(own, items, plan.pieces))
+    and plan.pieces * limit * own.blocks >= items
+    and every pattern: Pattern {
+      if only is none or only == pattern {
+        plan.beats_every_cut(costs, pattern, tallies.of(pattern), items, limit)
+      }
+    }
+}
+
+spec fn Plan.beats_every_cut(
+  self,
+  costs: Costs,
+  pattern: Pattern,
+  tally: Tally,
+  items: Size,
+  limit: PieceLimit,
+) -> Bool {
+  every halvings in 0..=most_halvings {
+    if piece_count(tally, items, limit, halvings) is some(pieces) {
+      @is_as_good_as(pattern, pieces, costs.predict(tally, items, pieces))
+    }
+  }
+}
+
+// Only one plan is the best, so members who have the same costs choose the same.
+pub proof fn the_best_is_unique(
+  a: Plan,
+  b: Plan,
+  costs: Costs,
+  tallies: Tallies,
+  items: Size,
+  limit: PieceLimit,
+  only: Pattern?,
+) {
+  require is_the_best(a, costs, tallies, items, limit, only)
+  require is_the_best(b, costs, tallies, items, limit, only)
+
+  claim a.pattern == b.pattern and a.pieces == b.pieces
+}
+
 // Returns the plan with the lowest predicted cost, for an array of `items` items. If `only` names a
-// pattern, the others aren't considered. A tie goes to the earlier pattern and the fewer pieces.
+// pattern, the others aren't considered.
 pub fn choose(
   costs: Costs,
   tallies: Tallies,
@@ -44,21 +115,7 @@ pub fn choose(
   limit: PieceLimit,
   only: Pattern?,
 ) -> Plan {
-  claim only is none or only == result.pattern
-  claim identical(
-    result.predicted_ns,
-    costs.predict(tallies.of(result.pattern), items, result.pieces),
-  )
-  claim result.pieces * limit * tallies.of(result.pattern).blocks >= items
-  claim every pattern: Pattern {
-    if only is none or only == pattern {
-      every halvings in 0..=most_halvings {
-        if piece_count(tallies.of(pattern), items, limit, halvings) is some(pieces) {
-          not (costs.predict(tallies.of(pattern), items, pieces) < result.predicted_ns)
-        }
-      }
-    }
-  }
+  claim is_the_best(result, costs, tallies, items, limit, only)
 
   first = only else :tree
   fewest = fewest_pieces(tallies.of(first), items, limit)
@@ -79,16 +136,14 @@ fn Costs.improve(
   items: Size,
   limit: PieceLimit,
 ) -> Plan {
+  proved require not plan.predicted_ns.is_nan()
+  proved require plan.is_as_good_as(pattern, fewest_pieces(tally, items, limit), plan.predicted_ns)
   claim identical(result, plan)
     or (result.predicted_ns < plan.predicted_ns
-      and result.pattern == pattern
+      and is_considered(result.pattern, result.pieces, tally, items, limit, pattern)
       and identical(result.predicted_ns, @predict(tally, items, result.pieces))
       and result.pieces * limit * tally.blocks >= items)
-  claim every halvings in 0..=most_halvings {
-    if piece_count(tally, items, limit, halvings) is some(pieces) {
-      not (@predict(tally, items, pieces) < result.predicted_ns)
-    }
-  }
+  claim result.beats_every_cut(self, pattern, tally, items, limit)
 
   var best = plan
   for halvings in 0..most_halvings + 1 {
@@ -120,6 +175,8 @@ fn piece_count(tally: Tally, items: Size, limit: PieceLimit, halvings: Size) -> 
 // An operation takes as long as its longest chain of steps, unless there's more work in all than
 // the cores can do in that time.
 fn Costs.predict(self, tally: Tally, items: Size, pieces: Size) -> F64 {
+  claim not result.is_nan()
+
   count = F64(pieces)
   parcel_items = F64(items) / (F64(tally.blocks) * count)
   first_piece = F64(tally.rounds) * @latency + @time(tally.path, parcel_items)
@@ -128,7 +185,10 @@ fn Costs.predict(self, tally: Tally, items: Size, pieces: Size) -> F64 {
   // When members share cores, each wait for a message is a switch between them, which is work too.
   waits = F64(tally.total.messages / 2) * (if tally.is_one_way { 1.0 } else { count })
   all_work = count * @time(tally.total, parcel_items) + waits * @latency
-  max(first_piece + (count - 1.0) * later_piece, all_work / @cores)
+  time = max(first_piece + (count - 1.0) * later_piece, all_work / @cores)
+
+  // A time that overflows may come out as NaN, and no other plan would be cheaper than that.
+  if time.is_nan() { F64.infinity() } else { time }
 }
 
 fn Costs.time(self, work: Work, parcel_items: F64) -> F64 {

@@ -45,6 +45,22 @@ test "an array that fits one parcel is still cut, if the pieces gain by overlapp
   expect choose(usual, tallies, 16, 16384, :ring).pieces == 1
 }
 
+test "a prediction that's too large for a float loses to one that isn't" {
+  costs = Costs { ..usual, parcel: F64.max_value() / 27.0 }
+  tallies = Tallies.new(:all_to_all, 4)
+  expect choose(costs, tallies, 4, 16384, :tree).predicted_ns == F64.infinity()
+  expect choose(costs, tallies, 4, 16384, none).pattern == :ring
+}
+
+test "a tie goes to the tree, then to the ring, and then to the fewer pieces" {
+  free = Costs { ..usual, latency: 0.0, message: 0.0, parcel: 0.0, copy_item: 0.0 }
+  expect choose(free, Tallies.new(:broadcast, 4), 1000, 400, none)
+    == Plan { pattern: :tree, pieces: 3, predicted_ns: 0.0 }
+
+  // A pair's ring is the same as its doubling.
+  expect choice(:all_gather, 2, 1000, 2.0) == :ring
+}
+
 type TeamSize = Size where 1 <= it <= 12
 
 test "no plan is predicted to cost less than the chosen one" (

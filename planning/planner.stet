@@ -1,7 +1,7 @@
 // Plans one kind of operation. A solver makes the same few calls over and over, so the last few
 // plans are kept.
 
-import ./cost { Costs, PieceLimit, Plan }
+import ./cost { Costs, PieceLimit, Plan, is_the_best }
 import ./operation { Kind, Pattern }
 import ./tally { Tallies }
 
@@ -12,7 +12,16 @@ const plans_kept = 4
 const all_to_all_piece_items = 65_536
 const least_all_to_all_limit = 4096
 
-pub type Planner { costs: Costs, tallies: Tallies, limit: PieceLimit, kept: List<Kept> = [] }
+pub type Planner {
+  pub readonly costs: Costs,
+  pub readonly tallies: Tallies,
+  pub readonly limit: PieceLimit,
+  kept: List<Kept> = [],
+}
+  claim every kept in @kept {
+    is_the_best(kept.plan, @costs, @tallies, kept.items, @limit, kept.only)
+  }
+
 type Kept { items: Size, only: Pattern?, plan: Plan }
 
 pub fn Planner.new(costs: Costs, tallies: Tallies, limit: PieceLimit) -> Planner {
@@ -21,6 +30,9 @@ pub fn Planner.new(costs: Costs, tallies: Tallies, limit: PieceLimit) -> Planner
 
 // Returns what `cost.choose` does.
 pub fn Planner.plan(edit self, items: Size, only: Pattern?) -> Plan {
+  claim is_the_best(result, @costs, @tallies, items, @limit, only)
+  claim identical(self, Planner { ..old self, kept: @kept })
+
   for kept in @kept {
     if kept.items == items and kept.only == only { return kept.plan }
   }
