@@ -25,7 +25,7 @@ import ./planning/patterns
 import ./planning/planner { Planner, limit_for }
 import ./planning/probes
 import ./planning/schedule { Schedule, Step, Use }
-import ./planning/script { Script }
+import ./planning/script { Script, Scripts, Subject }
 import ./planning/shares
 import ./planning/tally { Tallies }
 

@@ -69,3 +69,23 @@ test "a bad rank doesn't leave the others waiting to measure" {
     tasks.each_index(2, _ => { expect join(0) fails :bad_rank(0) })
   }
 }
+
+// Every pattern moves the same items, so only the desk can tell which one was played.
+test "the desk plays the script of the plan's pattern, and no other" {
+  (operation, items) = (each(Operation.all_gather, :all_to_all), each(8, 800))
+  named: Pattern? = each(none, :tree, :ring, :doubling)
+  costs = Costs { ..unmeasured, latency: 600.0, cores: 8.0 }
+  var team = new_team(8, Options { costs, piece_limit: 40 })
+  with Team = edit team {
+    tasks.each_index(8, rank => {
+      var me = join(rank), zeros = List.filled(items, 0)
+      expect me.plan(operation, items).pattern == :doubling
+      me.perform(operation, edit zeros, named)
+    })
+  }
+
+  expect team[desk_key].subjects()
+    == [Subject { kind: kind_of(operation), pattern: named else :doubling, root: 0 }]
+}
+
+fn Station.subjects(self) -> List<Subject> { @role.as_desk().scripts.written.keys() }

@@ -22,6 +22,10 @@ pub unique type Member {
   ended: Map<Size, Outcome> = Map(),
   next_ticket: Size = 0,
 } where 0 <= rank < team_size cleanup withdraw(rank, team_size, :left(rank))
+  // No planner is left over from other costs.
+  claim every planner in @planners {
+    if planner is some(known) { identical(known.costs, @costs) }
+  }
 
 // Takes the place that has this rank, from 0 up to the team's size. Unless the team was given its
 // costs, this waits for the others, and measures them together for a few milliseconds.
@@ -104,6 +108,16 @@ pub fn Member.perform<T: Item>(
 // Returns how an operation on an array of `items` items would run. It doesn't involve the others.
 pub fn Member.plan(edit self, operation: Operation, items: Size, pattern: Pattern? = none) -> Plan
     uses Team {
+  claim @planners.get(Int(kind_of(operation))) is some(some(planner))
+    and cost.is_the_best(
+      result,
+      old @costs,
+      planner.tallies,
+      whole_size(operation, items),
+      planner.limit,
+      pattern,
+    )
+
   (kind, size) = (kind_of(operation), whole_size(operation, items))
   edit slot = @planners[Int(kind)]
   if slot is none {
@@ -127,6 +141,10 @@ fn Member.begin(
   size: Size,
   pattern: Pattern?,
 ) -> Run fails Error {
+  claim before Member.run_for(_, _, plan, _) {
+    last Member.plan(_, operation, size, pattern) returned chosen and identical(plan, chosen)
+  }
+
   items = whole_size(operation, size)
   caller = Caller { rank: @rank, call: Call { operation, item_type, items, pattern } }
   root = root_of(operation)

@@ -14,6 +14,8 @@ type RelayedRun {
 }
 
 fn Member.relay<T: Item>(edit self, edit run: RelayedRun, edit items: [T]) -> Progress fails Error {
+  claim identical(run, RelayedRun { ..old run, away: run.away })
+
   while run.away.start < run.plan.pieces {
     fetched = if run.away.size() == 0 {
       @begin_trip(edit run, items)
@@ -61,10 +63,18 @@ fn Member.begin_trip<T: Item>(edit self, edit run: RelayedRun, items: [T]) -> Bu
     }
   }
 
-  arrived = Team.bring(desk_key, run.caller, first == 0, run.plan.pattern, bundle)
+  arrived = run.bring(bundle)
   @trips_begun += 1
   if arrived is not none { @decided.wake_all() }
   arrived
+}
+
+fn RelayedRun.bring(self, take bundle: Bundle) -> Bundle? fails Error {
+  claim before Team.bring(_, caller, _, pattern, _) {
+    caller == @caller and pattern == @plan.pattern
+  }
+
+  Team.bring(desk_key, @caller, @away.start == 0, @plan.pattern, bundle)
 }
 
 // Returns the part of a block that's at the depot.

@@ -14,6 +14,18 @@ const most_scripted_blocks = 64
 
 // `held` is the part of the whole array that the member has.
 fn Member.run_for(edit self, caller: Caller, plan: Plan, held: Span) -> Run fails Error {
+  claim if succeeds {
+    match result {
+      :short(run) => run.pattern == plan.pattern and plan.pieces == 1 and run.caller == caller
+      :relayed(run) => identical(run.plan, plan) and run.caller == caller
+      :direct(run) => run.pieces == plan.pieces
+        and any Member.schedule(_, kind, pattern, root) returned schedule {
+          identical(run.schedule, schedule)
+            and Subject { kind, pattern, root } == subject_of(caller.call, plan.pattern)
+        }
+    }
+  }
+
   kind = kind_of(caller.call.operation)
   if patterns.block_count(kind, plan.pattern, @team_size) <= most_scripted_blocks {
     if plan.pieces == 1 and caller.call.items <= short_limit {

@@ -26,12 +26,17 @@ fn ShortRun.advance<T: Item>(edit self, edit items: [T], decided: Notify) -> Pro
   collected = if replace(edit @has_handed_in, true) {
     Team.collect(desk_key, @number, T.item_type, @place) else return :needs_desk
   } else {
-    results =
-      Team.hand_in(desk_key, @caller, @pattern, T.wrap(copy items), @place) else return :needs_desk
+    results = @hand_in(T.wrap(copy items)) else return :needs_desk
     decided.wake_all()
     results
   }
 
   items.copy_from(T.view(collected.items))
   :done(collected.first_overflow)
+}
+
+fn ShortRun.hand_in(self, items: Items) -> Collected? fails Error {
+  claim before Team.hand_in(_, caller, pattern, _, _) { caller == @caller and pattern == @pattern }
+
+  Team.hand_in(desk_key, @caller, @pattern, items, @place)
 }

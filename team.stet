@@ -74,22 +74,19 @@ type Desk {
   bells: Bells,
   depot: Depot,
   tallies: Map<Kind, Tallies> = Map(),
-  scripts: Scripts = Map(),
+  scripts: Scripts,
   tray: Tray = Tray.new(),
   pool: Pool = Pool.new(),
 }
 
-// The scripts that have been played, by kind, pattern and root.
-type Scripts = Map<(Kind, Pattern, Int), Script>
+spec fn is_script_for(script: Script, call: Call, pattern: Pattern) -> Bool {
+  script.subject.kind == kind_of(call.operation)
+    and script.subject.pattern == pattern
+    and script.subject.root == root_of(call.operation)
+}
 
-fn script_for(
-  edit scripts: Scripts,
-  operation: Operation,
-  pattern: Pattern,
-  size: Size,
-) -> edit Script {
-  (kind, root) = (kind_of(operation), root_of(operation))
-  scripts.get_or_insert_by((kind, pattern, root), () => Script.new(kind, pattern, size, root))
+fn subject_of(call: Call, pattern: Pattern) -> Subject {
+  Subject { kind: kind_of(call.operation), pattern, root: root_of(call.operation) }
 }
 
 type Bells = Frozen<List<Notify>>
@@ -109,6 +106,7 @@ pub fn new_team(size: Size, options: Options = Options {}) -> List<Station> uses
     decided: Notify.new(),
     bells,
     depot: Depot.new(size),
+    scripts: Scripts.new(size),
   }
 
   var stations: List<Station> = [Station { role: :desk(Box.of(desk)) }]
@@ -179,14 +177,19 @@ pub Station is Team {
     items: Items,
     place: Span,
   ) -> Collected? fails Error {
+    claim before Tray.play(_, script, _, _, _) { is_script_for(script, caller.call, pattern) }
+
     edit desk = @role.as_desk()
     is_last = is_agreed(desk.roll.sign_in(caller))
     (call, size) = (caller.call, desk.roll.size)
     desk.tray.hand_in(items, place.start, size * call.items)
     if not is_last { return none }
 
-    script = script_for(edit desk.scripts, call.operation, pattern, size)
-    desk.tray.play(script, call.item_type, call.items, combine_of(call.operation))
+    edit tray = desk.tray
+    desk.scripts.with_script(subject_of(call, pattern), script => {
+      tray.play(script, call.item_type, call.items, combine_of(call.operation))
+    })
+
     desk.tray.collect(call.item_type, place)
   }
 
@@ -205,13 +208,17 @@ pub Station is Team {
     pattern: Pattern,
     take bundle: Bundle,
   ) -> Bundle? fails Error {
+    claim before Depot.route(_, script, _) { is_script_for(script, caller.call, pattern) }
+
     edit desk = @role.as_desk()
     if is_first and desk.roll.sign_in(caller) is :failed(error) { fail error }
     if not desk.depot.bring(caller.rank, bundle) { return none }
 
-    operation = caller.call.operation
-    script = script_for(edit desk.scripts, operation, pattern, desk.roll.size)
-    desk.depot.route(script, operation is :all_gather)
+    edit depot = desk.depot
+    desk.scripts.with_script(subject_of(caller.call, pattern), script => {
+      depot.route(script, caller.call.operation is :all_gather)
+    })
+
     desk.depot.take_routed(caller.rank)
   }
 

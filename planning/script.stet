@@ -22,7 +22,11 @@ type Move =
   | receive(Cell, Cell)
   | merge(Cell, Cell)
 
+// What a script is for.
+pub data Subject { kind: Kind, pattern: Pattern, root: Size }
+
 pub type Script {
+  pub readonly subject: ProofOnly<Subject>,
   pub readonly members: Size,
   pub readonly blocks: Size,
   cells: Size,
@@ -31,6 +35,11 @@ pub type Script {
 
 pub fn Script.new(kind: Kind, pattern: Pattern, size: Size, root: Size) -> Script {
   require root < size
+
+  claim result.subject == Subject { kind, pattern, root } and result.members == size
+  claim before patterns.schedule(its_kind, its_pattern, its_size, its_root, _) {
+    (its_kind, its_pattern, its_size, its_root) == (kind, pattern, size, root)
+  }
 
   var writer = Writer {}
   for member in 0..size {
@@ -41,6 +50,7 @@ pub fn Script.new(kind: Kind, pattern: Pattern, size: Size, root: Size) -> Scrip
   moves.reserve(writer.half_rounds.sum(half => half.size))
   for half in take writer.half_rounds { moves.extend(half) }
   Script {
+    subject: proof_only(Subject { kind, pattern, root }),
     members: size,
     blocks: patterns.block_count(kind, pattern, size),
     cells: writer.cells,
@@ -68,6 +78,21 @@ pub inline fn Script.play<Store, Handle: Plain>(
       :merge(from, slot) => cells[slot] = combine(edit store, cells[slot], cells[from])
     }
   }
+}
+
+// The scripts that one team has played.
+pub type Scripts { members: Size, pub readonly written: Map<Subject, Script> = Map() }
+  claim every subject, script in @written {
+    script.subject == subject and script.members == @members
+  }
+
+pub fn Scripts.new(members: Size) -> Scripts { Scripts { members } }
+
+pub fn Scripts.with_script(edit self, subject: Subject, play: fn(Script)) {
+  members = @members
+  play(@written.get_or_insert_by(subject, () => {
+    Script.new(subject.kind, subject.pattern, members, subject.root)
+  }))
 }
 
 type Writer {
