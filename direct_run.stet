@@ -33,6 +33,10 @@ fn Member.begin_direct(
   offset: Size,
   reuse: Reuse = :no,
 ) -> Run fails Error {
+  claim if succeeds and result is :direct(run) and run.is_agreed {
+    Team.sign_in(caller: caller) returned :agreed
+  }
+
   number = @next_number()
   verdict = Team.sign_in(desk_key, caller)
   if verdict is not :open { @decided.wake_all() }
@@ -53,6 +57,13 @@ fn Member.begin_direct(
 // Fails with `:left` if a channel is closed, or with the roll's error.
 fn DirectRun.advance<T: Item>(edit self, edit items: [T], edit recycler: Recycler) -> Progress
     fails Error {
+  // Until everyone has made the same call, the array stays as it is and the run doesn't end.
+  claim @is_agreed or identical(items, old items)
+  claim if succeeds and result is :done(_) { @is_agreed }
+
+  // It's only safe to sleep on the bell once the roll has nothing more to say.
+  claim if succeeds and result is :needs_channel { @is_agreed }
+
   schedule = @schedule
   while @piece < @pieces {
     while @next_step < schedule.steps.size {
@@ -81,6 +92,8 @@ fn DirectRun.advance<T: Item>(edit self, edit items: [T], edit recycler: Recycle
 
 // Returns whether every member has made this same call.
 fn DirectRun.check_roll(edit self) -> Bool fails Error {
+  claim @is_agreed == (old @is_agreed or Team.verdict(operation: @number) returned :agreed)
+
   if not @is_agreed { @is_agreed = is_agreed(Team.verdict(desk_key, @number)) }
   @is_agreed
 }

@@ -23,6 +23,8 @@ fn ShortRun.new(number: Size, caller: Caller, pattern: Pattern, held: Span) -> S
 }
 
 fn ShortRun.advance<T: Item>(edit self, edit items: [T], decided: Notify) -> Progress fails Error {
+  claim (succeeds and result is :done(_)) or identical(items, old items)
+
   collected = if replace(edit @has_handed_in, true) {
     Team.collect(desk_key, @number, T.item_type, @place) else return :needs_desk
   } else {

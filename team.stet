@@ -178,6 +178,7 @@ pub Station is Team {
     place: Span,
   ) -> Collected? fails Error {
     claim before Tray.play(_, script, _, _, _) { is_script_for(script, caller.call, pattern) }
+    claim if succeeds and result is not none { Roll.sign_in(caller: caller) returned :agreed }
 
     edit desk = @role.as_desk()
     is_last = is_agreed(desk.roll.sign_in(caller))
@@ -195,6 +196,8 @@ pub Station is Team {
 
   fn collect(self, _key: Int, operation: Size, item_type: ItemType, place: Span) -> Collected?
       fails Error {
+    claim if succeeds and result is not none { Roll.verdict(operation: operation) returned :agreed }
+
     desk = @role.as_desk()
     if not is_agreed(desk.roll.verdict(operation)) { return none }
     desk.tray.collect(item_type, place)
@@ -223,6 +226,8 @@ pub Station is Team {
   }
 
   fn fetch(edit self, _key: Int, operation: Size, trip: Size, rank: Size) -> Bundle? fails Error {
+    claim if succeeds and result is not none { Roll.verdict(operation: operation) returned :agreed }
+
     edit desk = @role.as_desk()
     if not is_agreed(desk.roll.verdict(operation)) { return none }
     match desk.depot.fetch(trip, rank) {
