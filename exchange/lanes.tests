@@ -1,7 +1,7 @@
 test "each item is visited once" {
   for size in 0..1100 {
     var visits = List.filled(size, 0)
-    in_lanes(size, (at, count) => for edit times in visits[at..at + count] { times += 1 })
+    in_lanes(size, (_, at, count) => for edit times in visits[at..at + count] { times += 1 })
     expect visits.all(times => times == 1)
   }
 }
