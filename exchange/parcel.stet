@@ -1,7 +1,8 @@
 // What messages carry, and the arithmetic that combines it.
 
 import ../planning/operation { Combine }
-import ./lanes { copy_in_lanes, pair_in_lanes }
+import ./lanes { copy_in_lanes, in_lanes, pair_in_lanes, run_of }
+import ./totals { are_low_bits, combined_ints, combined_floats, fits, is_first_overflow }
 
 // An array of any type that a team can exchange, so that one channel can carry them all.
 pub type Items = ints(List<Int>) | floats(List<F64>)
@@ -15,14 +16,58 @@ pub table ItemType | title: Str {
 // what was lost: an item's true total is its value plus its carry times 2^64. The list is empty
 // until something wraps.
 pub type Parcel { items: Items, carries: List<Int> = [] }
+  claim @carries.size <= (if @items is :ints(ints) { ints.size } else { 0 })
+
+// The true totals that a parcel of integers stands for.
+pub spec fn totals_in(parcel: Parcel) -> [Int] {
+  :ints(ints) = parcel.items else return []
+  range_list(0, ints.size).map(i => true_total(ints, parcel.carries, i))
+}
+
+spec fn true_total(values: [Int], carries: [Int], i: Int) -> Int {
+  require 0 <= i < values.size
+
+  values[i] + (carries.get(i) else 0) * (1 << 64)
+}
+
+// Only a sum can outgrow an Int, so `min` and `max` never meet a total that has.
+spec fn can_combine(how: Combine, a: [Int], b: [Int]) -> Bool {
+  a.size == b.size and (how is :sum or every i in 0..a.size { fits(a[i]) and fits(b[i]) })
+}
+
+spec fn each_combined(how: Combine, a: [Int], b: [Int]) -> [Int] {
+  require a.size == b.size
+
+  range_list(0, a.size).map(i => combined_ints(how, a[i], b[i]))
+}
 
 // Members agree on the type before they look inside a parcel, so these never get another's items.
 pub trait Item: Plain {
   const item_type: ItemType
   wrap(take items: List<Self>) -> Items uses nothing
+
   view(items: Items) -> [Self] uses nothing
+    claim identical(Self.wrap(result), items)
+
   unwrap(take items: Items) -> List<Self> uses nothing
+    claim identical(Self.wrap(result), items)
+
   combine(edit totals: [Self], edit carries: List<Int>, more: [Self], how: Combine) uses nothing
+    claim match (Self.wrap(old totals), Self.wrap(more), Self.wrap(totals)) {
+      (:ints(before), :ints(items), :ints(after)) => before.size == items.size
+        and after.size == items.size
+        and carries.size <= max(old carries.size, items.size)
+        and (how is :sum or carries == old carries)
+        and every i, item in items {
+          if how is :sum {
+            true_total(after, carries, i) == true_total(before, old carries, i) + item
+          } else {
+            after[i] == combined_ints(how, before[i], item)
+          }
+        }
+      (:floats(_), :floats(_), :floats(_)) => carries == old carries
+      else => false
+    }
 }
 
 pub Int is Item {
@@ -61,10 +106,16 @@ pub F64 is Item {
   }
 }
 
-pub fn Parcel.pack<T: Item>(items: [T]) -> Parcel { Parcel { items: T.wrap(copy items) } }
+pub fn Parcel.pack<T: Item>(items: [T]) -> Parcel {
+  claim if T.wrap(items) is :ints(ints) { totals_in(result) == ints }
+
+  Parcel { items: T.wrap(copy items) }
+}
 
 // Does what `pack` does, with room to be repacked with up to `room` items.
 pub fn Parcel.pack_with_room<T: Item>(items: [T], room: Size) -> Parcel {
+  claim identical(result, Parcel.pack(items))
+
   var packed = List<T>()
   packed.reserve(room)
   packed.extend(items)
@@ -73,6 +124,8 @@ pub fn Parcel.pack_with_room<T: Item>(items: [T], room: Size) -> Parcel {
 
 // Does what `pack` does, in this parcel's memory if it holds the same type.
 pub fn Parcel.repack<T: Item>(edit self, items: [T]) {
+  claim identical(self, Parcel.pack(items))
+
   var packed: List<T> = if @item_type() == T.item_type {
     T.unwrap(replace(edit @items, :ints([])))
   } else {
@@ -96,9 +149,18 @@ pub fn Parcel.size(self) -> Size {
   }
 }
 
-pub fn Parcel.unpack<T: Item>(self, edit into: [T]) { copy_in_lanes(edit into, T.view(@items)) }
+pub fn Parcel.unpack<T: Item>(self, edit into: [T]) {
+  claim identical(T.wrap(into), @items)
+  claim if T.wrap(into) is :ints(ints) { are_low_bits(ints, totals_in(self)) }
+
+  copy_in_lanes(edit into, T.view(@items))
+}
 
 pub fn Parcel.add_own<T: Item>(edit self, own: [T], how: Combine) {
+  claim if T.wrap(own) is :ints(ints) and can_combine(how, totals_in(old self), ints) {
+    totals_in(self) == each_combined(how, totals_in(old self), ints)
+  }
+
   var totals = T.unwrap(replace(edit @items, :ints([])))
   T.combine(edit totals, edit @carries, own, how)
   @items = T.wrap(totals)
@@ -106,12 +168,23 @@ pub fn Parcel.add_own<T: Item>(edit self, own: [T], how: Combine) {
 
 // Does the work of `add_own`, `unpack` and `first_overflow` in one pass.
 pub fn Parcel.add_to<T: Item>(self, edit own: [T], how: Combine) -> Int? {
+  claim if T.wrap(old own) is :ints(ints) and can_combine(how, totals_in(self), ints) {
+    totals = each_combined(how, totals_in(self), ints)
+    T.wrap(own) is :ints(items)
+      and are_low_bits(items, totals)
+      and is_first_overflow(result, totals)
+  }
+
   var carries = copy @carries
   T.combine(edit own, edit carries, T.view(@items), how)
   carries.find_where(carry => carry != 0)
 }
 
 pub fn Parcel.merge(edit self, other: Parcel, how: Combine) {
+  claim if can_combine(how, totals_in(old self), totals_in(other)) {
+    totals_in(self) == each_combined(how, totals_in(old self), totals_in(other))
+  }
+
   match other.items {
     :ints(ints) => @add_own(ints, how)
     :floats(floats) => @add_own(floats, how)
@@ -122,7 +195,11 @@ pub fn Parcel.merge(edit self, other: Parcel, how: Combine) {
 }
 
 // Returns the position of the first total that doesn't fit in an Int.
-pub fn Parcel.first_overflow(self) -> Int? { @carries.find_where(carry => carry != 0) }
+pub fn Parcel.first_overflow(self) -> Int? {
+  claim is_first_overflow(result, totals_in(self))
+
+  @carries.find_where(carry => carry != 0)
+}
 
 fn wrong_type() -> never { panic("a parcel holds another type than the team agreed on") }
 
@@ -130,24 +207,73 @@ fn wrong_type() -> never { panic("a parcel holds another type than the team agre
 simd fn combine_ints(edit totals: [Int], more: [Int], how: Combine) -> Bool {
   require totals.size == more.size
 
-  var signs = 0
-  match how {
-    :sum => pair_in_lanes(edit totals, more, (total, item) => {
-      sum = total +% item
+  claim result == (how is :sum and any i, item in more { not fits((old totals)[i] + item) })
+  claim every i, item in more {
+    totals[i]
+      == if how is :sum {
+        (old totals)[i] +% item
+      } else {
+        combined_ints(how, (old totals)[i], item)
+      }
+  }
 
-      // A sum has wrapped if its sign differs from that of both its terms.
-      signs |= (total ^ sum) & (item ^ sum)
-      sum
-    })
+  match how {
+    :sum => return add_in_lanes(edit totals, more)
     :min => pair_in_lanes(edit totals, more, (total, item) => min(total, item))
     :max => pair_in_lanes(edit totals, more, (total, item) => max(total, item))
   }
 
+  false
+}
+
+inline fn add_in_lanes(edit totals: [Int], more: [Int]) -> Bool {
+  require totals.size == more.size
+
+  claim result == any i, item in more { not fits((old totals)[i] + item) }
+  claim every i, item in more { totals[i] == (old totals)[i] +% item }
+
+  spec before = totals
+  var signs = 0
+  in_lanes(more.size, (run, at, size) => {
+    invariant every i, item in more {
+      totals[i] == if run_of(i, more.size) < run { before[i] +% item } else { before[i] }
+    }
+
+    invariant (signs < 0)
+      == any i, item in more { run_of(i, more.size) < run and not fits(before[i] + item) }
+
+    add_run(edit totals[at..at + size], more[at..at + size], edit signs)
+  })
+
   signs < 0
+}
+
+// Makes `signs` negative if a sum wraps.
+inline fn add_run(edit totals: [Int], more: [Int], edit signs: Int) {
+  require totals.size == more.size
+
+  claim (signs < 0) == (old signs < 0 or any i, item in more { not fits((old totals)[i] + item) })
+  claim every i, item in more { totals[i] == (old totals)[i] +% item }
+
+  for i, item in more {
+    sum = totals[i] +% item
+
+    // A sum has wrapped if its sign differs from that of both its terms.
+    signs |= (totals[i] ^ sum) & (item ^ sum)
+    totals[i] = sum
+  }
 }
 
 // Works out, after `more` was added to `totals`, which sums wrapped and in which direction.
 fn count_carries(edit carries: List<Int>, totals: [Int], more: [Int]) {
+  require totals.size == more.size
+
+  claim carries.size == max(old carries.size, totals.size)
+  claim every i, total in totals {
+    true_total(totals, carries, i)
+      == (total -% more[i]) + more[i] + ((old carries).get(i) else 0) * (1 << 64)
+  }
+
   carries.grow_to(totals.size, 0)
   for i, total in totals {
     before = total -% more[i]
@@ -159,6 +285,10 @@ fn count_carries(edit carries: List<Int>, totals: [Int], more: [Int]) {
 // doesn't matter. That isn't so in generic code.
 simd fn combine_floats(edit totals: [F64], more: [F64], how: Combine) {
   require totals.size == more.size
+
+  claim every i, item in more {
+    identical(totals[i], combined_floats(how, (old totals)[i], item))
+  }
 
   match how {
     :sum => pair_in_lanes(edit totals, more, (total, item) => total + item)

@@ -4,6 +4,9 @@
 import ./parcel { Item, ItemType, Parcel }
 
 pub fn pack_into<T: Item>(take spare: Frozen<Parcel>?, items: [T]) -> Frozen<Parcel> {
+  // Nothing is left of what the spare held.
+  claim identical(result.value, Parcel.pack(items))
+
   var parcel = take spare else return Frozen.of(Parcel.pack_with_room(items, room_for(items.size)))
   parcel.edit_value((edit old_one) => old_one.repack(items))
   parcel
@@ -53,6 +56,8 @@ pub fn Lent.new() -> Lent { Lent {} }
 // The others are done with `latest` if a whole operation has been agreed since, and with `earlier`
 // because they've all come to the depot since.
 pub fn Lent.pack<T: Item>(edit self, operation: Size, items: [T]) -> Frozen<Parcel> {
+  claim identical(result.value, Parcel.pack(items))
+
   if operation < @operation + 2 { swap(edit @latest, edit @earlier) }
   parcel = pack_into(@latest.take(), items)
   @latest = parcel
