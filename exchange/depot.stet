@@ -130,7 +130,7 @@ pub fn Depot.close(edit self, leaver: Size) {
   claim @departures == old @departures + [departure]
 
   @departures = proof_only(@departures + [departure])
-  trip = @trips + Int(@arrivals.is_present[leaver])
+  trip = @trips + Int(@arrivals.has(leaver))
   if @loss is some(loss) and loss.trip <= trip { return }
   @loss = Loss { trip, leaver }
 }
