@@ -1,7 +1,7 @@
 // Members bring their parcels to the depot. The last to come takes everyone's sends and receives,
 // which only move pointers, and then each member fetches what has reached it. That's one *trip*.
 
-import ../planning/script { Block, Script }
+import ../planning/script { Block, Script, sources_in_block, sources_in_cell, sources_of }
 import ./attendance { Attendance }
 import ./parcel { Parcel }
 
@@ -74,22 +74,41 @@ pub spec fn Depot.has_everyone(self) -> Bool {
 pub fn Depot.route(edit self, script: Script, are_shared: Bool) {
   proved require @has_everyone()
   claim @trips == old @trips + 1
+  claim every to: Block {
+    is_routed(@routed, old @brought, @members, sources_of(script, to), to)
+  }
 
   members = @members
   edit brought = @brought
-  script.play(
-    edit @routed,
-    0,
-    block => place_of(block, members),
-    (edit _, _, _) => panic("the depot doesn't combine"),
-    (edit routed, from, block) => {
-      routed[place_of(block, members)] = if are_shared {
-        copy brought[from]
-      } else {
-        brought[from].take()
+  spec before = brought
+  var places = List.filled(script.cells, 0)
+  for done in 0..script.move_count() {
+    invariant every cell, place in places {
+      if sources_in_cell(script, done, cell) is [from] {
+        place == from.member * members + from.index
       }
-    },
-  )
+    }
+
+    invariant every at, parcel in brought { parcel is none or identical(parcel, before[at]) }
+    invariant every to: Block {
+      is_routed(@routed, before, members, sources_in_block(script, done, to), to)
+    }
+
+    script.make_move(
+      done,
+      edit @routed,
+      edit places,
+      block => place_of(block, members),
+      (edit _, _, _) => panic("the depot doesn't combine"),
+      (edit routed, from, block) => {
+        routed[place_of(block, members)] = if are_shared {
+          copy brought[from]
+        } else {
+          brought[from].take()
+        }
+      },
+    )
+  }
 
   for edit parcel in brought { parcel = none }
   @arrivals.clear()
@@ -135,4 +154,23 @@ pub fn Depot.close(edit self, leaver: Size) {
   @loss = Loss { trip, leaver }
 }
 
-fn place_of(block: Block, members: Size) -> Int { block.member * members + block.index }
+fn place_of(block: Block, members: Size) -> Int {
+  require block.index < members
+
+  block.member * members + block.index
+}
+
+// A block never gets another parcel than the one that the script sends to it.
+spec fn is_routed(
+  routed: Bundle,
+  brought: Bundle,
+  members: Int,
+  sources: [Block],
+  to: Block,
+) -> Bool {
+  [from] = sources else return true
+  some(some(parcel)) = routed.get(to.member * members + to.index) else return true
+  from == to
+    or to.index >= members
+    or identical(brought.get(from.member * members + from.index), some(some(parcel)))
+}

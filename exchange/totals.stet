@@ -11,6 +11,14 @@ pub spec fn combined_ints(how: Combine, a: Int, b: Int) -> Int {
   }
 }
 
+pub spec fn is_total(total: Int, terms: [Int], how: Combine) -> Bool {
+  match how {
+    :sum => total == terms.sum()
+    :min => terms.has(total) and every term in terms { total <= term }
+    :max => terms.has(total) and every term in terms { term <= total }
+  }
+}
+
 pub spec fn fits(total: Int) -> Bool { -(1 << 63) <= total < 1 << 63 }
 
 // A member gets the low 64 bits of each total, and the position of the first that doesn't fit.
@@ -42,11 +50,7 @@ spec fn Grouping.items(self) -> [Int] {
 }
 
 spec fn Grouping.total(self, how: Combine) -> Int {
-  claim match how {
-    :sum => result == @items().sum()
-    :min => @items().has(result) and every item in @items() { result <= item }
-    :max => @items().has(result) and every item in @items() { item <= result }
-  }
+  claim is_total(result, @items(), how)
 
   match self {
     :item(item) => item

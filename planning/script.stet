@@ -29,7 +29,7 @@ pub type Script {
   pub readonly subject: ProofOnly<Subject>,
   pub readonly members: Size,
   pub readonly blocks: Size,
-  cells: Size,
+  pub readonly cells: Size,
   moves: List<Move>,
 }
 
@@ -58,25 +58,55 @@ pub fn Script.new(kind: Kind, pattern: Pattern, size: Size, root: Size) -> Scrip
   }
 }
 
-// Takes all the steps. The parcels stay in `store`, and what travels is a handle to each. `combine`
-// has to make a new parcel, since another member may still hold the old ones.
-pub inline fn Script.play<Store, Handle: Plain>(
+// The blocks that have been combined into a cell's parcel, after `done` moves. Each stands for the
+// items that it had at the start.
+pub spec fn sources_in_cell(script: Script, done: Int, cell: Int) -> [Block] {
+  if done <= 0 or done > script.moves.size { return [] }
+  before = sources_in_cell(script, done - 1, cell)
+  match script.moves[done - 1] {
+    :pack(block, to) if to == cell => [block]
+    :add_own(block, to) if to == cell => before + [block]
+    :send(from, to) | :receive(from, to) if to == cell => sources_in_cell(script, done - 1, from)
+    :merge(from, to) if to == cell => before + sources_in_cell(script, done - 1, from)
+    else => before
+  }
+}
+
+// The same, for a block of a member's array.
+pub spec fn sources_in_block(script: Script, done: Int, block: Block) -> [Block] {
+  if done <= 0 or done > script.moves.size { return [block] }
+  if script.moves[done - 1] is :unpack(from, to) and to == block {
+    sources_in_cell(script, done - 1, from)
+  } else {
+    sources_in_block(script, done - 1, block)
+  }
+}
+
+// The blocks that the whole script combines into this one.
+pub spec fn sources_of(script: Script, block: Block) -> [Block] {
+  sources_in_block(script, script.moves.size, block)
+}
+
+pub fn Script.move_count(self) -> Size { @moves.size }
+
+// Makes the next move, after `done` others. The parcels stay in `store`, and what travels between
+// the cells is a handle to each. `combine` has to make a new parcel, since another member may still
+// hold the old ones.
+pub inline fn Script.make_move<Store, Handle: Plain>(
   self,
+  done: Size,
   edit store: Store,
-  empty: Handle,
+  edit cells: [Handle],
   pack: fn(Block) -> Handle,
   combine: fn(edit Store, Handle, Handle) -> Handle,
   unpack: fn(edit Store, Handle, Block),
 ) {
-  var cells = List.filled(@cells, empty)
-  for move in @moves {
-    match move {
-      :pack(block, slot) => cells[slot] = pack(block)
-      :unpack(slot, block) => unpack(edit store, cells[slot], block)
-      :add_own(block, slot) => cells[slot] = combine(edit store, cells[slot], pack(block))
-      :send(from, to) | :receive(from, to) => cells[to] = cells[from]
-      :merge(from, slot) => cells[slot] = combine(edit store, cells[slot], cells[from])
-    }
+  match @moves[done] {
+    :pack(block, slot) => cells[slot] = pack(block)
+    :unpack(slot, block) => unpack(edit store, cells[slot], block)
+    :add_own(block, slot) => cells[slot] = combine(edit store, cells[slot], pack(block))
+    :send(from, to) | :receive(from, to) => cells[to] = cells[from]
+    :merge(from, slot) => cells[slot] = combine(edit store, cells[slot], cells[from])
   }
 }
 

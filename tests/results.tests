@@ -199,3 +199,62 @@ test "whoever gets a total that doesn't fit is told, and the team goes on" {
     })
   }
 }
+
+type IntRows = List<[Int; 5]> where 1 <= it.size <= 9
+
+// Works out in 128 bits what a member who gets the totals should have, and be told.
+fn exact_answer(how: Combine, rows: IntRows) -> (List<Int>, Int?) {
+  totals = List.filled_by(5, at => {
+    column = rows.map(row => i128(row[at])).sorted()
+    match how {
+      :sum => column.sum()
+      :min => column[0]
+      :max => column[column.size - 1]
+    }
+  })
+
+  (totals.map(total => Int.wrap(total)), totals.find_where(total => Int.of(total) is none))
+}
+
+fn check_exactly(how: Combine, rows: IntRows) {
+  (totals, overflow) = exact_answer(how, rows)
+  root = rows.size / 2
+  for options in [roomy, tight] {
+    with Team = new_team(rows.size, options) {
+      tasks.each_index(rows.size, rank => {
+        var me = collective.join(rank)
+        for pattern in Pattern.all {
+          for operation in [Operation.all_reduce(how), :reduce(how, root)] {
+            var items = rows[rank], error: collective.Error? = none
+            me.perform(operation, edit items, pattern) catch found { error = found }
+            if operation is :all_reduce(_) or rank == root {
+              expect items == totals and error == overflow.map(at => collective.Error.overflow(at))
+            } else {
+              expect items == rows[rank] and error is none
+            }
+          }
+        }
+      })
+    }
+  }
+}
+
+test "any integers give the same totals and overflow, in every pattern, on the tray or off it" (
+  how: Combine,
+  rows: IntRows,
+) {
+  check_exactly(how, rows)
+}
+
+test "so do totals at the very ends of an Int's range, and those that wrap right around" {
+  bottom = Int.min_value()
+  column = each(
+    [top, 1, -1],
+    [top, 1, 0],
+    [bottom, -1, 1],
+    [bottom, -1, 0],
+    [top, top, 2],
+    [bottom, bottom, 0],
+  )
+  check_exactly(each(Combine.all), column.map(item => [1, 2, 3, item, item]))
+}
