@@ -9,6 +9,10 @@ pub data Tree { pattern: Pattern, size: Size, root: Size } where root < size
 pub fn Tree.parent(self, member: Size) -> Size? {
   require member < @size
 
+  claim never panics
+  claim (result is none) == (member == @root)
+  claim if result is some(parent) { parent < @size and @level(parent) < @level(member) }
+
   if member == @root { return none }
   @member_at(parent_position(@pattern, @position(member)))
 }
@@ -17,17 +21,16 @@ pub fn Tree.parent(self, member: Size) -> Size? {
 pub fn Tree.children(self, member: Size) -> List<Size> {
   require member < @size
 
-  position = @position(member)
-  positions: List<Int> = match @pattern {
-    :tree => [2 * position + 1, 2 * position + 2]
-    :ring => [position + 1]
-    :doubling => {
-      first = position.bit_width()
-      List.filled_by(@height() - first, i => position + (1 << (first + i)))
-    }
+  claim every child in result { child < @size and @parent(child) == member }
+  claim every child in 0..@size {
+    if @parent(child) == member { result.has(child) }
   }
 
-  positions.filter(child => child < @size).map(child => @member_at(child))
+  claim every j, later in result {
+    every i in 0..j { result[i] != later and @level(result[i]) <= @level(later) }
+  }
+
+  child_positions(@pattern, @size, @position(member)).map(child => @member_at(child))
 }
 
 // Returns a member and all those below it.
@@ -60,6 +63,9 @@ pub fn Tree.outside(self, member: Size) -> List<Size> {
 pub fn Tree.level(self, member: Size) -> Size {
   require member < @size
 
+  claim never panics
+  claim result <= @height()
+
   level_at(@pattern, @position(member))
 }
 
@@ -67,9 +73,54 @@ pub fn Tree.level(self, member: Size) -> Size {
 pub fn Tree.height(self) -> Size { level_at(@pattern, @size - 1) }
 
 // A position counts from the root, so that a tree has one shape whoever its root is.
-fn Tree.position(self, member: Size) -> Size { (member - @root).floor_mod(@size) }
+fn Tree.position(self, member: Size) -> Size {
+  require member < @size
 
-fn Tree.member_at(self, position: Size) -> Size { (@root + position) % @size }
+  claim result == if member >= @root { member - @root } else { member - @root + @size }
+
+  (member - @root).floor_mod(@size)
+}
+
+fn Tree.member_at(self, position: Size) -> Size {
+  require position < @size
+
+  claim result < @size and @position(result) == position
+
+  (@root + position) % @size
+}
+
+fn child_positions(pattern: Pattern, size: Size, position: Size) -> List<Int> {
+  require position < size
+
+  claim every child in result {
+    0 < child < size and parent_position(pattern, child) == position
+  }
+
+  claim every child in 1..size {
+    if parent_position(pattern, child) == position { result.has(child) }
+  }
+
+  claim every j, later in result {
+    every i in 0..j { result[i] < later }
+  }
+
+  positions: List<Int> = match pattern {
+    :tree => [2 * position + 1, 2 * position + 2]
+    :ring => [position + 1]
+    :doubling => {
+      first = position.bit_width()
+      List.filled_by(level_at(pattern, size - 1) - first, i => position + (1 << (first + i)))
+    }
+  }
+
+  prove every child in 1..size {
+    if pattern is :doubling and parent_position(pattern, child) == position {
+      positions.get(child.bit_width() - 1 - position.bit_width()) == child
+    }
+  }
+
+  positions.filter(child => child < size)
+}
 
 fn parent_position(pattern: Pattern, position: Size) -> Size {
   require position > 0
