@@ -5,46 +5,46 @@ import ./schedule { Builder, Schedule, block }
 // Passes a message of `parcels` parcels around the ring, for `rounds` rounds.
 pub fn relay(size: Size, member: Size, parcels: Size, rounds: Size) -> Schedule {
   labels = List.filled_by(parcels, block)
-  var builder = Builder.new(member)
-  for round in 0..rounds {
-    builder.send(round, next(member, size), labels)
-    builder.receive(round, previous(member, size), labels)
+  var builder = Builder.new(member, size)
+  for _ in 0..rounds {
+    builder.send(0, next(member, size), labels)
+    builder.receive(0, previous(member, size), labels)
+    builder.end_phase(:shift(1))
   }
 
-  builder.end_phase(rounds)
   builder.finish(parcels)
 }
 
 // Has each even member send a parcel to the next, without waiting for anything in return.
 pub fn stream(size: Size, member: Size) -> Schedule {
-  var builder = Builder.new(member)
+  var builder = Builder.new(member, size)
   if member % 2 == 1 {
     builder.receive(0, member - 1, [block(0)])
   } else if member + 1 < size {
     builder.send(0, member + 1, [block(0)])
   }
 
-  builder.end_phase(1)
+  builder.end_phase(:pair_up)
   builder.finish(1)
 }
 
 // Copies each member's array to the next member's.
 pub fn copying(size: Size, member: Size) -> Schedule {
-  var builder = Builder.new(member)
+  var builder = Builder.new(member, size)
   builder.keeps = :everything
   builder.send(0, next(member, size), [block(0)])
   builder.receive(0, previous(member, size), [block(0)])
-  builder.end_phase(1)
+  builder.end_phase(:shift(1))
   builder.finish(1)
 }
 
 // Packs the first block, and passes it around the ring while the others are combined into it.
 pub fn combining(size: Size, member: Size, blocks: Size) -> Schedule {
-  var builder = Builder.new(member)
+  var builder = Builder.new(member, size)
   for index in 1..blocks {
     builder.send(0, next(member, size), [block(index - 1)])
     builder.receive_total(0, previous(member, size), block(index))
-    builder.end_phase(1)
+    builder.end_phase(:shift(1))
   }
 
   builder.finish(blocks)

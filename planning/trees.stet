@@ -21,16 +21,20 @@ pub fn Tree.parent(self, member: Size) -> Size? {
 pub fn Tree.children(self, member: Size) -> List<Size> {
   require member < @size
 
-  claim every child in result { child < @size and @parent(child) == member }
-  claim every child in 0..@size {
-    if @parent(child) == member { result.has(child) }
-  }
-
-  claim every j, later in result {
-    every i in 0..j { result[i] != later and @level(result[i]) <= @level(later) }
-  }
+  claim @has_children(member, result)
 
   child_positions(@pattern, @size, @position(member)).map(child => @member_at(child))
+}
+
+// The list has just the members whose parent this is, each once, from the top level down.
+pub spec fn Tree.has_children(self, member: Size, children: [Size]) -> Bool {
+  (every child in children { child < @size and @parent(child) == member })
+    and (every child in 0..@size { @parent(child) != member or children.has(child) })
+    and every j, later in children {
+      every i in 0..j {
+        children[i] != later and @level(children[i]) <= @level(later)
+      }
+    }
 }
 
 // Returns a member and all those below it.
