@@ -1,0 +1,217 @@
+// Why schedules finish on channels of one message, for a team of any size.
+
+import ./operation { Kind, Pattern }
+import ./patterns { phases_of }
+import ./phases { Phase, Transfer, are_in_order, half_round_of, is_part_in, total_rounds }
+import ./schedule { Schedule, transfers_in }
+import ./trees { Tree }
+
+// A member has done the first `done` of its sends and receives.
+pub spec data Progress { transfers: List<Transfer>, done: Int } where 0 <= done <= transfers.size
+
+spec fn Progress.next(self) -> Transfer? { @transfers.get(@done) }
+
+spec fn Progress.count_done(self, peer: Int, is_receive: Bool) -> Int {
+  @transfers[..@done].count(transfer => transfer.peer == peer and transfer.is_receive == is_receive)
+}
+
+// How many messages a channel holds.
+spec fn backlog(team: [Progress], from: Int, to: Int) -> Int {
+  require 0 <= from < team.size, 0 <= to < team.size
+
+  team[from].count_done(to, false) - team[to].count_done(from, true)
+}
+
+// The member's next step is to send on an empty channel, or to receive a message that's there.
+spec fn can_move(team: [Progress], member: Int) -> Bool {
+  require 0 <= member < team.size
+
+  next = team[member].next() else return false
+  0 <= next.peer < team.size
+    and if next.is_receive {
+      backlog(team, next.peer, member) > 0
+    } else {
+      backlog(team, member, next.peer) < 1
+    }
+}
+
+// However far each member has got, someone can move, unless they've all finished. Each move uses up
+// a step, so they finish in any order of turns. No message is left over for the next operation.
+pub proof fn schedules_never_get_stuck(
+  kind: Kind,
+  pattern: Pattern,
+  size: Size,
+  root: Size,
+  team: [Progress],
+) {
+  require root < size, team.size == size
+  require every member in 0..size {
+    patterns.schedule(kind, pattern, size, root, member) returns _
+  }
+
+  require every member in 0..size {
+    team[member].transfers
+      == transfers_in(patterns.schedule(kind, pattern, size, root, member).steps)
+  }
+
+  claim if any member in team { member.next() is not none } {
+    any member in 0..size { can_move(team, member) }
+  } else {
+    every from in 0..size {
+      every to in 0..size { backlog(team, from, to) == 0 }
+    }
+  }
+
+  phases = phases_of(kind, Tree { pattern, size, root })
+  prove follows(team, phases)
+  if furthest_behind(team) is some(member) {
+    the_last_can_move(team, phases, member)
+  } else {
+    prove every from in 0..size {
+      every to in 0..size { backlog(team, from, to) == 0 }
+    } by {
+      nothing_is_left(team, phases, from, to)
+    }
+  }
+}
+
+spec fn follows(team: [Progress], phases: [Phase]) -> Bool {
+  team.size <= 1 << 56
+    and every member, progress in team { is_part_in(progress.transfers, member, phases, team.size) }
+}
+
+// Nobody has a transfer left from before this half of a round.
+spec fn has_reached(team: [Progress], half: Int) -> Bool {
+  every member in team {
+    if member.next() is some(next) { half_round_of(next) >= half }
+  }
+}
+
+spec fn furthest_behind(team: [Progress]) -> Int? {
+  claim if result is some(member) {
+    0 <= member < team.size
+      and team[member].next() is some(next)
+      and has_reached(team, half_round_of(next))
+  } else {
+    every member in team { member.next() is none }
+  }
+
+  last = team.last() else return none
+  rival = furthest_behind(team[..team.size - 1])
+  next = last.next() else return rival
+  if rival is some(member)
+      and team[member].next() is some(other)
+      and half_round_of(other) <= half_round_of(next) {
+    rival
+  } else {
+    team.size - 1
+  }
+}
+
+proof fn the_last_can_move(team: [Progress], phases: [Phase], member: Int) {
+  require follows(team, phases), 0 <= member < team.size
+  require team[member].next() is some(next) and has_reached(team, half_round_of(next))
+
+  claim can_move(team, member)
+
+  if team[member].next() is some(next) {
+    Transfer { round, peer, is_receive } = next
+    unfold is_part_in(team[member].transfers, member, phases, team.size)
+    prove team[member].transfers.has(next) and 0 <= peer < team.size
+    unfold is_part_in(team[peer].transfers, peer, phases, team.size)
+    has_done_no_later_ones(team[member], next)
+    if is_receive {
+      has_done_the_earlier_ones(team[peer], member, false, round + 1)
+      sends_match_receives(team, phases, peer, member, round + 1)
+      one_more_round(team[member].transfers, peer, true, round)
+    } else {
+      has_done_the_earlier_ones(team[peer], member, true, round)
+      sends_match_receives(team, phases, member, peer, round)
+    }
+  }
+}
+
+proof fn nothing_is_left(team: [Progress], phases: [Phase], from: Int, to: Int) {
+  require follows(team, phases), 0 <= from < team.size, 0 <= to < team.size
+  require team[from].next() is none, team[to].next() is none
+
+  claim backlog(team, from, to) == 0
+
+  rounds = total_rounds(phases, team.size)
+  unfold is_part_in(team[from].transfers, from, phases, team.size)
+  unfold is_part_in(team[to].transfers, to, phases, team.size)
+  prove every transfer in team[from].transfers {
+    team[from].transfers.has(transfer) and transfer.round < rounds
+  }
+
+  prove every transfer in team[to].transfers {
+    team[to].transfers.has(transfer) and transfer.round < rounds
+  }
+
+  prove team[from].count_done(to, false) == count_before(team[from].transfers, to, false, rounds)
+  prove team[to].count_done(from, true) == count_before(team[to].transfers, from, true, rounds)
+  sends_match_receives(team, phases, from, to, rounds)
+}
+
+// How many of the transfers at one end of a channel are in earlier rounds than this.
+spec fn count_before(transfers: [Transfer], peer: Int, is_receive: Bool, round: Int) -> Int {
+  transfers.count(
+    transfer => transfer.peer == peer
+      and transfer.is_receive == is_receive
+      and transfer.round < round
+  )
+}
+
+proof fn sends_match_receives(team: [Progress], phases: [Phase], from: Int, to: Int, round: Int) {
+  require follows(team, phases), 0 <= from < team.size, 0 <= to < team.size, round >= 0
+  decreases round
+
+  claim count_before(team[from].transfers, to, false, round)
+    == count_before(team[to].transfers, from, true, round)
+
+  (sends, receives) = (team[from].transfers, team[to].transfers)
+  unfold is_part_in(sends, from, phases, team.size)
+  unfold is_part_in(receives, to, phases, team.size)
+  if round > 0 {
+    sends_match_receives(team, phases, from, to, round - 1)
+    one_more_round(sends, to, false, round - 1)
+    one_more_round(receives, from, true, round - 1)
+  } else {
+    prove every transfer in sends { sends.has(transfer) and transfer.round >= 0 }
+    prove every transfer in receives { receives.has(transfer) and transfer.round >= 0 }
+  }
+}
+
+proof fn one_more_round(transfers: [Transfer], peer: Int, is_receive: Bool, round: Int) {
+  require are_in_order(transfers)
+
+  claim count_before(transfers, peer, is_receive, round + 1)
+    == count_before(transfers, peer, is_receive, round)
+      + Int(transfers.has(Transfer { round, peer, is_receive }))
+
+  if transfers.size > 0 {
+    one_more_round(transfers[..transfers.size - 1], peer, is_receive, round)
+  }
+}
+
+proof fn has_done_the_earlier_ones(member: Progress, peer: Int, is_receive: Bool, round: Int) {
+  require are_in_order(member.transfers)
+  require if member.next() is some(next) { half_round_of(next) > 2 * (round - 1) + Int(is_receive) }
+
+  claim member.count_done(peer, is_receive)
+    >= count_before(member.transfers, peer, is_receive, round)
+
+  prove count_before(member.transfers[member.done..], peer, is_receive, round) == 0
+  prove count_before(member.transfers[..member.done], peer, is_receive, round)
+    <= member.count_done(peer, is_receive)
+}
+
+proof fn has_done_no_later_ones(member: Progress, next: Transfer) {
+  require are_in_order(member.transfers), member.next() == next
+
+  claim member.count_done(next.peer, next.is_receive)
+    <= count_before(member.transfers, next.peer, next.is_receive, next.round)
+
+  prove member.count_done(next.peer, next.is_receive)
+    == count_before(member.transfers[..member.done], next.peer, next.is_receive, next.round)
+}
