@@ -75,6 +75,36 @@ pub proof fn schedules_never_get_stuck(
   }
 }
 
+// A script takes the members through each half of a round together. Then no message is received
+// before it's sent, and no channel is sent a second while it holds one.
+pub proof fn one_message_is_enough_in_step(
+  team: [Progress],
+  phases: [Phase],
+  half: Size,
+  from: Int,
+  to: Int,
+) {
+  require follows(team, phases), 0 <= from < team.size, 0 <= to < team.size
+  require has_reached(team, half), every member in team { member.has_not_passed(half) }
+
+  claim 0 <= backlog(team, from, to) <= 1
+
+  (sender, receiver, round) = (team[from], team[to], half / 2)
+  unfold is_part_in(sender.transfers, from, phases, team.size)
+  unfold is_part_in(receiver.transfers, to, phases, team.size)
+  has_done_the_earlier_ones(sender, to, false, (half + 1) / 2)
+  has_done_the_earlier_ones(receiver, from, true, round)
+  has_done_no_later_ones(sender, to, false, round + 1)
+  has_done_no_later_ones(receiver, from, true, (half + 1) / 2)
+  sends_match_receives(team, phases, from, to, round)
+  sends_match_receives(team, phases, from, to, round + 1)
+  one_more_round(sender.transfers, to, false, round)
+}
+
+spec fn Progress.has_not_passed(self, half: Int) -> Bool {
+  every transfer in @transfers[..@done] { half_round_of(transfer) <= half }
+}
+
 spec fn follows(team: [Progress], phases: [Phase]) -> Bool {
   team.size <= 1 << 56
     and every member, progress in team { is_part_in(progress.transfers, member, phases, team.size) }
@@ -119,7 +149,7 @@ proof fn the_last_can_move(team: [Progress], phases: [Phase], member: Int) {
     unfold is_part_in(team[member].transfers, member, phases, team.size)
     prove team[member].transfers.has(next) and 0 <= peer < team.size
     unfold is_part_in(team[peer].transfers, peer, phases, team.size)
-    has_done_no_later_ones(team[member], next)
+    has_done_no_later_ones(team[member], peer, is_receive, round)
     if is_receive {
       has_done_the_earlier_ones(team[peer], member, false, round + 1)
       sends_match_receives(team, phases, peer, member, round + 1)
@@ -206,12 +236,15 @@ proof fn has_done_the_earlier_ones(member: Progress, peer: Int, is_receive: Bool
     <= member.count_done(peer, is_receive)
 }
 
-proof fn has_done_no_later_ones(member: Progress, next: Transfer) {
-  require are_in_order(member.transfers), member.next() == next
+proof fn has_done_no_later_ones(member: Progress, peer: Int, is_receive: Bool, round: Int) {
+  spec done = member.transfers[..member.done]
 
-  claim member.count_done(next.peer, next.is_receive)
-    <= count_before(member.transfers, next.peer, next.is_receive, next.round)
+  require every transfer in done {
+    if transfer.peer == peer and transfer.is_receive == is_receive { transfer.round < round }
+  }
 
-  prove member.count_done(next.peer, next.is_receive)
-    == count_before(member.transfers[..member.done], next.peer, next.is_receive, next.round)
+  claim member.count_done(peer, is_receive)
+    <= count_before(member.transfers, peer, is_receive, round)
+
+  prove member.count_done(peer, is_receive) == count_before(done, peer, is_receive, round)
 }

@@ -32,6 +32,28 @@ pub type Script {
   pub readonly cells: Size,
   moves: List<Move>,
 }
+  claim needs_room_for_one(@moves)
+
+// No cell of a channel is sent a parcel while it has one, or is received from while it's empty, or
+// has a parcel at the end.
+spec fn needs_room_for_one(moves: [Move]) -> Bool {
+  opaque
+
+  every cell: Cell {
+    waiting(moves, moves.size, cell) == 0
+      and every done in 0..=moves.size { 0 <= waiting(moves, done, cell) <= 1 }
+  }
+}
+
+// How many more parcels have been sent to a cell than received from it, after `done` moves.
+spec fn waiting(moves: [Move], done: Int, cell: Int) -> Int {
+  if done <= 0 or done > moves.size { return 0 }
+  waiting(moves, done - 1, cell) + match moves[done - 1] {
+    :send(_, to) if to == cell => 1
+    :receive(from, _) | :merge(from, _) if from == cell => -1
+    else => 0
+  }
+}
 
 pub fn Script.new(kind: Kind, pattern: Pattern, size: Size, root: Size) -> Script {
   require root < size
@@ -49,6 +71,7 @@ pub fn Script.new(kind: Kind, pattern: Pattern, size: Size, root: Size) -> Scrip
   var moves = List<Move>()
   moves.reserve(writer.half_rounds.sum(half => half.size))
   for half in take writer.half_rounds { moves.extend(half) }
+  if not keeps_to_one_message(moves, writer.cells) { panic("a script misuses a channel") }
   Script {
     subject: proof_only(Subject { kind, pattern, root }),
     members: size,
@@ -56,6 +79,31 @@ pub fn Script.new(kind: Kind, pattern: Pattern, size: Size, root: Size) -> Scrip
     cells: writer.cells,
     moves,
   }
+}
+
+fn keeps_to_one_message(moves: [Move], cells: Size) -> Bool {
+  claim if result { needs_room_for_one(moves) }
+
+  var is_full = List.filled(cells, false)
+  for done, move in moves {
+    invariant every cell: Cell {
+      waiting(moves, done, cell) == Int(is_full.get(cell) else false)
+    }
+
+    invariant every cell: Cell {
+      every earlier in 0..done { 0 <= waiting(moves, earlier, cell) <= 1 }
+    }
+
+    match move {
+      :send(_, cell) => if replace(edit is_full[cell], true) { return false }
+      :receive(cell, _) | :merge(cell, _) => if not replace(edit is_full[cell], false) {
+        return false
+      }
+      :pack(_, _) | :unpack(_, _) | :add_own(_, _) => {}
+    }
+  }
+
+  not is_full.has(true)
 }
 
 // The blocks that have been combined into a cell's parcel, after `done` moves. Each stands for the
