@@ -10,14 +10,14 @@ const slow = Options { ..tight, piece_limit: 1 }
 type Player { me: Member, pending: Pending<Int> }
 
 // One thread starts an operation for every member, polls them in the order of `turns`, and drops
-// the leaver. Each of the others has to get the model's array or else the error. Returns how many
+// the leavers. Each of the others has to get the model's array or else the error. Returns how many
 // got their arrays.
 fn finishers(
   operation: Operation,
   pattern: Pattern,
   items: Size,
   turns: [Int],
-  leaver: Size,
+  leavers: [Int],
 ) -> Int {
   size = collective.team_size()
   arrays = arrays_for(operation, size, items)
@@ -28,7 +28,7 @@ fn finishers(
   })
 
   for rank in turns { players[rank].poll() }
-  _ = players.remove(leaver)
+  for leaver in leavers { players.retain(player => player.me.rank != leaver) }
   var waiting = players.size
   for _ in 0..(items + size) * 2 * size {
     if waiting == 0 { break }
@@ -41,7 +41,7 @@ fn finishers(
   for player in take players {
     var me = take player.me
     array = me.finish(take player.pending) catch error {
-      expect error == :left(leaver)
+      expect error == :left(leavers[0])
       continue
     }
 
@@ -62,7 +62,7 @@ test "the last of a pair finishes an exchange just if the leaver had brought all
   (operation, leaver) = (each(Operation.all_gather, :all_to_all), each(0, 1))
   for polls in 0..=21 {
     with Team = new_team(2, slow) {
-      expect finishers(operation, :ring, 80, by_turns(2, 2 * polls), leaver)
+      expect finishers(operation, :ring, 80, by_turns(2, 2 * polls), [leaver])
         == Int(1 + leaver + 2 * polls >= 40)
     }
   }
@@ -72,13 +72,25 @@ test "nobody hangs, whoever leaves after however many polls" {
   (operation, pattern, leaver) = (each(every_operation(1, 15)), each(Pattern.all), each(0..3))
   var polls = 0
   while with Team = new_team(3, slow) {
-    finishers(operation, pattern, 15, by_turns(3, polls), leaver) < 2
+    finishers(operation, pattern, 15, by_turns(3, polls), [leaver]) < 2
   } {
     polls += 1
     expect polls < 100
   }
 
   expect polls > 0
+}
+
+// The second may be further behind than the first, and so be needed sooner.
+test "nor if two leave" {
+  (operation, pattern, first) = (each(every_operation(1, 16)), each(Pattern.all), each(0..4))
+  for polls in 0..12 {
+    for ahead in 1..4 {
+      with Team = new_team(4, slow) {
+        _ = finishers(operation, pattern, 16, by_turns(4, polls), [first, (first + ahead) % 4])
+      }
+    }
+  }
 }
 
 type TeamSize = Size where 2 <= it <= 6
@@ -96,7 +108,7 @@ test "nor in any order of polls" (
   operations = every_operation(items % size, items)
   operation = operations[pick % operations.size]
   with Team = new_team(size, Options { ..slow, capacity }) {
-    _ = finishers(operation, pattern, items, turns.map(turn => Int(turn) % size), leaver % size)
+    _ = finishers(operation, pattern, items, turns.map(turn => Int(turn) % size), [leaver % size])
   }
 }
 
@@ -121,6 +133,24 @@ test "members who are asleep are woken when another leaves late" {
       pending = get_under_way(edit me, operation)
       if me.rank == 1 { _ = tasks.sleep(1h) } else { expect me.finish(pending) fails :left(1) }
     }))
+  }
+}
+
+// With 65, the members of an exchange take their own steps.
+test "so are those of a large team, wherever the leaver is" {
+  (operation, pattern, size) = (each(long_operations[..3]), each(Pattern.all), each(9, 65))
+  leaver = each(0, size - 2)
+  with Team = new_team(size, slow) {
+    tasks.each_index(size, rank => {
+      var me = join(rank)
+      if rank != leaver { _ = tasks.sleep(1m) }
+      pending = me.start(operation, List.filled(3 * size, rank), pattern)
+      if rank == leaver {
+        _ = tasks.sleep(1h)
+      } else {
+        expect me.finish(pending) fails :left(leaver)
+      }
+    })
   }
 }
 
