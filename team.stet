@@ -99,6 +99,8 @@ type Lane { channel: Channel, is_sender_waiting: Bool = false }
 pub fn new_team(size: Size, options: Options = Options {}) -> List<Station> uses tasks {
   require size >= 1
 
+  claim every station in result { station.has_capacity(options.capacity) }
+
   bells = Frozen.of(List.filled_by(size, _ => Notify.new()))
   desk = Desk {
     roll: Roll.new(size),
@@ -116,6 +118,12 @@ pub fn new_team(size: Size, options: Options = Options {}) -> List<Station> uses
   }
 
   stations
+}
+
+spec fn Station.has_capacity(self, capacity: Capacity) -> Bool {
+  if @role is :inbox(inbox) {
+    every lane in inbox.lanes { lane.channel.capacity == capacity }
+  }
 }
 
 // Returns how many members have to join.

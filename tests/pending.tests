@@ -102,3 +102,24 @@ test "a member that leaves in the middle of an operation doesn't hang the others
     }))
   }
 }
+
+test "a member sends as many pieces as a channel holds, and no more until one is received" {
+  capacity = each(1, 2, 5)
+  with Team = new_team(2, Options { ..tight, capacity }) {
+    var me = join(0)
+    pending = me.start(:broadcast(0), List.filled(40, 7))
+    expect not me.poll(pending)
+    expect Team.send.calls.count(call => call.result is some((:done, _))) == capacity
+  }
+}
+
+test "nor does an all-gather take more pieces to the depot at once" {
+  capacity = each(1, 2, 5)
+  with Team = new_team(2, Options { ..tight, capacity }) {
+    var me = join(0)
+    pending = me.start(:all_gather, List.filled(120, 7))
+    expect not me.poll(pending)
+    expect Team.bring.calls.map(call => call.args.bundle[0]?.size() else 0)
+      == [capacity * tight.piece_limit]
+  }
+}
