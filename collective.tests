@@ -89,3 +89,34 @@ test "the desk plays the script of the plan's pattern, and no other" {
 }
 
 fn Station.subjects(self) -> List<Subject> { @role.as_desk().scripts.written.keys() }
+
+test "a member plans each kind of operation for its own team, costs and limit" {
+  size = each(1, 2, 5, 20)
+  costs = Costs {
+    latency: 600.0,
+    message: 150.0,
+    parcel: 20.0,
+    copy_item: 0.5,
+    combine_item: 0.75,
+    cores: 4.0,
+  }
+
+  with Team = new_team(size, Options { costs, piece_limit: 10_000 }) {
+    var me = join(size / 2)
+    for items in [0, 20, 3_000_000, 20] {
+      operations: List<Operation> = [
+        :broadcast(0),
+        :gather(0, items),
+        :reduce(:min, 0),
+        :all_gather,
+        :all_to_all,
+        :all_reduce(:sum),
+      ]
+      for i, kind in Kind.all {
+        limit = limit_for(kind, size, 10_000)
+        expect me.plan(operations[i], items)
+          == cost.choose(costs, Tallies.new(kind, size), items, limit, none)
+      }
+    }
+  }
+}

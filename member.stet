@@ -22,6 +22,15 @@ pub unique type Member {
   ended: Map<Size, Outcome> = Map(),
   next_ticket: Size = 0,
 } where 0 <= rank < team_size cleanup withdraw(rank, team_size, :left(rank))
+  claim Size.of(@team_size) is not none
+  // A remembered schedule is the one that would be made afresh.
+  claim every key, schedule in @schedules {
+    (kind, pattern, root) = key
+    if root < @team_size
+        and patterns.schedule(kind, pattern, @team_size, root, @rank) returns fresh {
+      identical(schedule.value, fresh)
+    }
+  }
   // No planner is left over from other costs.
   claim every planner in @planners {
     if planner is some(known) { identical(known.costs, @costs) }
@@ -162,6 +171,12 @@ fn Member.begin(
 }
 
 fn Member.schedule(edit self, kind: Kind, pattern: Pattern, root: Size) -> Frozen<Schedule> {
+  require root < @team_size
+
+  claim if patterns.schedule(kind, pattern, @team_size, root, @rank) returns fresh {
+    identical(result.value, fresh)
+  }
+
   (size, rank) = (@team_size, @rank)
   @schedules.get_or_insert_by((kind, pattern, root), () => {
     Frozen.of(patterns.schedule(kind, pattern, size, root, rank))

@@ -26,6 +26,8 @@ pub data Tallies { tree: Tally, ring: Tally, doubling: Tally }
 pub fn Tallies.new(kind: Kind, size: Size) -> Tallies {
   require size >= 1
 
+  claim every pattern: Pattern { result.of(pattern) == tally(kind, pattern, size) }
+
   Tallies {
     tree: tally(kind, :tree, size),
     ring: tally(kind, :ring, size),

@@ -1,5 +1,5 @@
-import collective { Options, Pattern, Team, describe, join, new_team }
-import ./helpers { costs, every_operation, on_threads }
+import collective { Operation, Options, Pattern, Team, describe, join, new_team }
+import ./helpers { arrays_for, costs, every_operation, on_threads }
 
 test "a schedule is printed for the whole team" {
   expect describe(:all_reduce(:sum), :doubling, 3) == """
@@ -46,6 +46,37 @@ test "the plan is what runs" {
     })
 
     expect Team.send.calls.size == messages
+  }
+}
+
+// Reads the sender and the receiver of each message from a printed schedule.
+fn printed_messages(text: Str) -> List<(Int, Int)> {
+  var messages = List<(Int, Int)>()
+  for from, steps in text.split_text("\nmember ").list()[1..] {
+    for rest in steps.split_text("] to ").list()[1..] {
+      messages.push((from, rest[..1].to_int() else panic("a rank should follow")))
+    }
+  }
+
+  messages.sorted()
+}
+
+test "members send just the messages that are printed, as they change from pattern to pattern" {
+  operation = each(Operation.broadcast(2), :gather(2, 70), :reduce(:sum, 2), :all_reduce(:sum))
+  arrays = arrays_for(operation, 7, 70)
+  with Team = new_team(7, Options { capacity: 100, costs }) {
+    var members = List.filled_by(7, rank => join(rank))
+    for pattern in Pattern.all {
+      earlier = Team.send.calls.size
+      tickets = List.filled_by(7, rank => members[rank].start(operation, arrays[rank], pattern))
+      for _ in 0..20 {
+        for rank, edit me in members { me.poll(tickets[rank]) }
+      }
+
+      // An inbox's key is one more than its owner's rank.
+      sent = Team.send.calls[earlier..].map(call => (Int(call.args.from), call.args.key - 1))
+      expect sent.sorted() == printed_messages(describe(operation, pattern, 7))
+    }
   }
 }
 
