@@ -72,9 +72,12 @@ fn check_floats(how: Combine, pattern: Pattern, rows: Rows) {
     expect float_bits(roomy, operation, pattern, rows)
       == float_bits(Options { ..tight, piece_limit: 1 }, operation, pattern, rows)
   }
+
+  totals = float_bits(roomy, :all_reduce(how), pattern, rows)
+  expect totals.all(own => own == totals[0])
 }
 
-test "floats get the same bits whoever takes the steps" (
+test "floats get the same bits on every member, whoever takes the steps" (
   how: Combine,
   pattern: Pattern,
   rows: Rows,
