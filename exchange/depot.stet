@@ -52,6 +52,7 @@ pub fn Depot.bring(edit self, member: Size, take bundle: Bundle) -> Bool {
 
   claim @bringers == old @bringers + [member]
   claim result == @has_everyone()
+  claim every block, parcel in bundle { identical(@brought[member * @members + block], parcel) }
 
   // What's waiting to be fetched isn't disturbed.
   claim every at, parcel in old @routed { at < @routed.size and identical(@routed[at], parcel) }
@@ -135,6 +136,14 @@ pub fn Depot.fetch(edit self, trip: Size, member: Size) -> Fetched {
 }
 
 pub fn Depot.take_routed(edit self, member: Size) -> Bundle {
+  spec first = member * old @members
+
+  // A member gets its own row, and leaves the others' alone.
+  claim result.size == @members
+  claim every at, parcel in old @routed {
+    identical(parcel, if first <= at < first + @members { result[at - first] } else { @routed[at] })
+  }
+
   edit row = @routed[member * @members..(member + 1) * @members]
   List.filled_by(row.size, block => row[block].take())
 }
