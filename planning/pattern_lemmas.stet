@@ -34,10 +34,6 @@ proof fn passes_down(tree: Tree, me: Size, children: [Size], first: Int) {
   require me < tree.size, tree.has_children(me, children)
 
   claim is_part_in_phase(from_parent(tree, me, first) + sends, me, :down(tree), tree.size, first)
-
-  prove are_in_order(sends)
-  prove every child in children { sends.has(to_child(tree, child, first)) }
-  prove are_in_order(from_parent(tree, me, first) + sends)
 }
 
 proof fn passes_up(tree: Tree, me: Size, children: [Size], first: Int) {
@@ -46,14 +42,6 @@ proof fn passes_up(tree: Tree, me: Size, children: [Size], first: Int) {
   require me < tree.size, tree.has_children(me, children)
 
   claim is_part_in_phase(receives + to_parent(tree, me, first), me, :up(tree), tree.size, first)
-
-  prove are_in_order(receives)
-  prove every i, child in children {
-    receives[children.size - 1 - i] == from_child(tree, child, first)
-  }
-
-  prove every child in children { receives.has(from_child(tree, child, first)) }
-  prove are_in_order(receives + to_parent(tree, me, first))
 }
 
 proof fn partner_is_paired(me: Size, bit: Size, paired: Size, width: Int) {

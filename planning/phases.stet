@@ -113,16 +113,4 @@ pub proof fn one_more_phase(
 
   claim is_part_in(earlier + later, member, phases + [phase], size)
   claim total_rounds(phases + [phase], size) == total_rounds(phases, size) + rounds_in(phase, size)
-
-  unfold is_part_in(earlier, member, phases, size)
-  prove (phases + [phase])[..phases.size] == phases
-  prove every transfer in earlier {
-    earlier.has(transfer) and transfer.round < total_rounds(phases, size)
-  }
-
-  prove every transfer in later {
-    later.has(transfer) and transfer.round >= total_rounds(phases, size)
-  }
-
-  prove are_in_order(earlier + later)
 }

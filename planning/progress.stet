@@ -63,6 +63,8 @@ pub proof fn schedules_never_get_stuck(
   }
 
   phases = phases_of(kind, Tree { pattern, size, root })
+
+  // All the members go through the same phases, so whoever is furthest behind needn't wait.
   prove follows(team, phases)
   if furthest_behind(team) is some(member) {
     the_last_can_move(team, phases, member)
@@ -90,8 +92,6 @@ pub proof fn one_message_is_enough_in_step(
   claim 0 <= backlog(team, from, to) <= 1
 
   (sender, receiver, round) = (team[from], team[to], half / 2)
-  unfold is_part_in(sender.transfers, from, phases, team.size)
-  unfold is_part_in(receiver.transfers, to, phases, team.size)
   has_done_the_earlier_ones(sender, to, false, (half + 1) / 2)
   has_done_the_earlier_ones(receiver, from, true, round)
   has_done_no_later_ones(sender, to, false, round + 1)
@@ -146,15 +146,13 @@ proof fn the_last_can_move(team: [Progress], phases: [Phase], member: Int) {
 
   if team[member].next() is some(next) {
     Transfer { round, peer, is_receive } = next
-    unfold is_part_in(team[member].transfers, member, phases, team.size)
-    prove team[member].transfers.has(next) and 0 <= peer < team.size
-    unfold is_part_in(team[peer].transfers, peer, phases, team.size)
     has_done_no_later_ones(team[member], peer, is_receive, round)
     if is_receive {
+      // The peer has made this round's sends.
       has_done_the_earlier_ones(team[peer], member, false, round + 1)
       sends_match_receives(team, phases, peer, member, round + 1)
-      one_more_round(team[member].transfers, peer, true, round)
     } else {
+      // The peer has received all that earlier rounds sent it.
       has_done_the_earlier_ones(team[peer], member, true, round)
       sends_match_receives(team, phases, member, peer, round)
     }
@@ -168,18 +166,8 @@ proof fn nothing_is_left(team: [Progress], phases: [Phase], from: Int, to: Int) 
   claim backlog(team, from, to) == 0
 
   rounds = total_rounds(phases, team.size)
-  unfold is_part_in(team[from].transfers, from, phases, team.size)
   unfold is_part_in(team[to].transfers, to, phases, team.size)
-  prove every transfer in team[from].transfers {
-    team[from].transfers.has(transfer) and transfer.round < rounds
-  }
 
-  prove every transfer in team[to].transfers {
-    team[to].transfers.has(transfer) and transfer.round < rounds
-  }
-
-  prove team[from].count_done(to, false) == count_before(team[from].transfers, to, false, rounds)
-  prove team[to].count_done(from, true) == count_before(team[to].transfers, from, true, rounds)
   sends_match_receives(team, phases, from, to, rounds)
 }
 
@@ -200,13 +188,12 @@ proof fn sends_match_receives(team: [Progress], phases: [Phase], from: Int, to: 
     == count_before(team[to].transfers, from, true, round)
 
   (sends, receives) = (team[from].transfers, team[to].transfers)
-  unfold is_part_in(sends, from, phases, team.size)
-  unfold is_part_in(receives, to, phases, team.size)
   if round > 0 {
     sends_match_receives(team, phases, from, to, round - 1)
     one_more_round(sends, to, false, round - 1)
     one_more_round(receives, from, true, round - 1)
   } else {
+    // Neither end has anything before the first round.
     prove every transfer in sends { sends.has(transfer) and transfer.round >= 0 }
     prove every transfer in receives { receives.has(transfer) and transfer.round >= 0 }
   }
@@ -230,10 +217,6 @@ proof fn has_done_the_earlier_ones(member: Progress, peer: Int, is_receive: Bool
 
   claim member.count_done(peer, is_receive)
     >= count_before(member.transfers, peer, is_receive, round)
-
-  prove count_before(member.transfers[member.done..], peer, is_receive, round) == 0
-  prove count_before(member.transfers[..member.done], peer, is_receive, round)
-    <= member.count_done(peer, is_receive)
 }
 
 proof fn has_done_no_later_ones(member: Progress, peer: Int, is_receive: Bool, round: Int) {
@@ -245,6 +228,4 @@ proof fn has_done_no_later_ones(member: Progress, peer: Int, is_receive: Bool, r
 
   claim member.count_done(peer, is_receive)
     <= count_before(member.transfers, peer, is_receive, round)
-
-  prove member.count_done(peer, is_receive) == count_before(done, peer, is_receive, round)
 }

@@ -6,7 +6,7 @@
 //
 // Schedules finish with channels of one message because of two things. A message is received in the
 // round that it's sent in, and within a round a member sends before it receives, at most once on
-// each channel. So whoever is furthest behind never has to wait.
+// each channel. So whoever is furthest behind never has to wait. progress.stet has the proof.
 
 import ./phases {
   Phase, Transfer, is_part_in, is_part_in_phase, one_more_phase, rounds_in, total_rounds,

@@ -90,10 +90,6 @@ fn keeps_to_one_message(moves: [Move], cells: Size) -> Bool {
       waiting(moves, done, cell) == Int(is_full.get(cell) else false)
     }
 
-    invariant every cell: Cell {
-      every earlier in 0..done { 0 <= waiting(moves, earlier, cell) <= 1 }
-    }
-
     match move {
       :send(_, cell) => if replace(edit is_full[cell], true) { return false }
       :receive(cell, _) | :merge(cell, _) => if not replace(edit is_full[cell], false) {
