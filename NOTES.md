@@ -27,4 +27,4 @@
 - Where shares differ in size, the lower ranks have the larger ones.
 - Float `:min` and `:max` pass a NaN on, and put -0 below 0.
 - In a team of more than four, an all-to-all's pieces may be smaller than `piece_limit` allows, down to a limit of 4,096 items of each block.
-- Plans with equal costs are preferred in the order tree, ring, doubling, and then by fewer pieces.
+- Plans with equal costs are preferred in the order tree, ring, doubling, and then by fewer pieces. A prediction that's too large for a float is infinite.

@@ -109,15 +109,39 @@ If each member has a core, one that has to wait stays awake for about 20 us firs
 Members can also be tasks that share a thread, which is how to go beyond the 256 threads of `cores.each`. A team's setup grows with the square of its size.
 
 ## What's proved
-- No other pattern, with any number of pieces that the planner considers, has a lower predicted cost than the plan that it returns. That members remember that plan and follow it is only tested, and how close the predictions are is only measured.
-- A channel between members that take their own steps never holds more messages than its capacity. Where one member takes everyone's steps, it's only tested that a channel holds at most one.
+The proofs are about the package's parts, for calls that return. None follows a whole operation across threads, so each point says where its proof stops.
+
+**Finishing**
+- For every operation, pattern, root and team size, the schedules can't get stuck on channels of one message, and leave no message behind. That a schedule is built without a panic, that a member takes just its steps, and that a sleeping member is woken are only tested.
+- A channel has the capacity that the team asked for, and never holds more. It gives out its messages in order, and loses or repeats none.
+- One message is also room enough if the whole team goes through each round together, as it does when one member takes everyone's steps. That the merged steps do keep to one is checked at run time.
+- Where one member passes on the parcels of an all-gather or an all-to-all, a member is never told to wait for parcels that a leaver didn't bring, and is only refused those. That a member who leaves is reported there is only tested.
+
+**Integers**
+- Packing, adding to and merging parcels keep the true totals, however often a sum wraps. Each item of a long array is copied or combined exactly once, and a reused buffer keeps none of its old items.
+- Where one member takes all the steps for a short array, each block gets the true totals of the blocks that those steps bring to it.
+- Either way, what's read out is the low 64 bits of each true total, and the position of the first that doesn't fit. A true total is the same in any order and grouping.
+- That each pattern brings every member's items to the right place just once is only tested. So is finding the first overflow among several pieces.
+
+**Plans**
+- A member's plan, new or remembered, has the lowest predicted cost of any pattern, with any number of pieces that the planner considers. A tie goes to the tree, then the ring, and then the fewer pieces, so only one plan qualifies. That the planner is given the right counts of work and the right piece limit is only tested, and how close the predictions are is only measured.
+- Each kind of run is given the schedules of the plan's pattern, whichever member takes the steps.
 - The shares of an array follow one another with no gap or overlap, and differ in size by at most one.
-- The roll, where members sign in for each operation, refuses a call that differs from those before it, and agrees only when it has as many calls as members. After an error it agrees to nothing more, and keeps that first error. That members wait for it before they change an array or return is only tested.
+
+**Mismatches**
+- The roll, where members sign in for each operation, gives out each rank once. It refuses a call that differs from those before it, and agrees just when each of the members has signed in with the same call. After an error it agrees to nothing more, and keeps that first error.
+- A member that takes its own steps, or has a short array, neither changes its array nor finishes until the roll has agreed. For the other all-gathers and all-to-alls that's only tested, as is that a member asks about the right operation.
+
+## What's checked at run time
+A failed check is a panic.
+- When a team's schedules are first merged for one member to take, no step overwrites a parcel that's in a channel, or receives one that isn't there, and none is left over.
+- No member signs in twice for one operation, or brings parcels twice for one exchange.
+- Indexes and arithmetic that aren't proved.
 
 ## What's only tested
-- Every schedule finishes on channels of one message and puts each block where it belongs, for teams of 1 to 34 and of 63 to 65. It also runs on real threads with up to 300 members.
+- Every schedule puts each block where it belongs, for teams of 1 to 34 and of 63 to 65. Merged schedules do for every team of up to 64, and for some of up to 400. The package also runs on real threads with up to 300 members.
 - Every pattern gives a plain model's integers, whatever the pieces, and overflow is reported exactly. Float totals agree between members, and have the same bits whoever takes the steps.
-- Reused buffers never mix up items, and don't pile up.
-- After a mismatch, a departure, a panic or a deadline, nobody hangs. A mismatch gives everyone the same error and changes no array. Many of these tests run under different orders of threads.
-
-Indexes and arithmetic that aren't proved are checked at run time.
+- Measuring the costs finishes on channels of one message, and gives every member the same costs.
+- The messages that members send to each other are those that `describe` prints.
+- Reused buffers don't pile up.
+- After a mismatch, a panic, a deadline, or a departure at any point of an operation, nobody hangs. A mismatch gives everyone the same error and changes no array. Many of these tests run under different orders of threads.
