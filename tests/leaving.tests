@@ -121,6 +121,8 @@ fn get_under_way(edit me: Member, operation: Operation) -> Pending<Int> {
     expect not me.poll(pending)
   }
 
+  // A member that's in `finish` no longer takes turns, so this lets the others poll first.
+  _ = tasks.sleep(10m)
   pending
 }
 
