@@ -1,0 +1,3 @@
+// No code calls these proofs, so this file keeps them in the package.
+
+import ./planning/progress
