@@ -163,10 +163,14 @@ pub Station is Team {
   }
 
   fn sign_in(edit self, _key: Int, caller: Caller) -> Verdict {
+    claim Roll.sign_in(caller: caller) returned result
+
     @role.as_desk().roll.sign_in(caller)
   }
 
   fn verdict(self, _key: Int, operation: Size) -> Verdict {
+    claim Roll.verdict(operation: operation) returned result
+
     @role.as_desk().roll.verdict(operation)
   }
 
