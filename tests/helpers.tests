@@ -10,6 +10,9 @@ pub const costs = Costs {
   cores: 4.0,
 }
 
+// Members that share a core go to sleep at once, where others would first take a second look.
+pub const crowded = Costs { ..costs, cores: 1.0 }
+
 // The hardest setting: channels hold one message, and even a short array is cut into pieces.
 pub const tight = Options { capacity: 1, piece_limit: 2, costs }
 

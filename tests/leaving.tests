@@ -2,7 +2,7 @@
 
 import collective { Error, Member, Operation, Options, Pattern, Pending, Team, join, new_team }
 import tasks
-import ./helpers { arrays_for, every_operation, model, on_threads, tight }
+import ./helpers { arrays_for, crowded, every_operation, model, on_threads, tight }
 
 // Each item of a block is a piece, so that an operation has many points to leave at.
 const slow = Options { ..tight, piece_limit: 1 }
@@ -152,6 +152,18 @@ test "so are those of a large team, wherever the leaver is" {
       } else {
         expect me.finish(pending) fails :left(leaver)
       }
+    })
+  }
+}
+
+test "a member doesn't go to sleep waiting for one who has already left" {
+  operation = each(long_operations)
+  with Team = new_team(2, Options { ..slow, costs: crowded }) {
+    on_threads((edit me) => {
+      pending = get_under_way(edit me, operation)
+      if me.rank == 1 { return }
+      _ = tasks.sleep(1h)
+      expect me.finish(pending) fails :left(1)
     })
   }
 }
