@@ -225,6 +225,11 @@ pub Station is Team {
   ) -> Bundle? fails Error {
     claim before Depot.route(_, script, _) { is_script_for(script, caller.call, pattern) }
 
+    // A member is only told to wait on the word of the depot, which knows who has left.
+    claim if succeeds and result is none {
+      Depot.fetch(trip: (old @role).as_desk().depot.trips) returned :not_yet
+    }
+
     edit desk = @role.as_desk()
     if is_first and desk.roll.sign_in(caller) is :failed(error) { fail error }
     if not desk.depot.bring(caller.rank, bundle) { return none }
@@ -239,6 +244,9 @@ pub Station is Team {
 
   fn fetch(edit self, _key: Int, operation: Size, trip: Size, rank: Size) -> Bundle? fails Error {
     claim if succeeds and result is not none { Roll.verdict(operation: operation) returned :agreed }
+    claim if succeeds and result is none {
+      Roll.verdict(operation: operation) returned :open or Depot.fetch(trip: trip) returned :not_yet
+    }
 
     edit desk = @role.as_desk()
     if not is_agreed(desk.roll.verdict(operation)) { return none }

@@ -11,7 +11,7 @@ pub type Bundle = List<Frozen<Parcel>?>
 pub type Depot {
   members: Size,
   // How many trips have been routed, which is also the number of the open one.
-  trips: Size = 0,
+  pub readonly trips: Size = 0,
   // Who has come to the open trip.
   arrivals: Attendance,
   // These have the members' bundles one after another. They're apart because a quick member may

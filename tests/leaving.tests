@@ -112,6 +112,37 @@ test "nor in any order of polls" (
   }
 }
 
+// Each member polls for a while. Then the leaver leaves, and the others go to sleep in `finish`.
+test "nor whenever each member goes to sleep" (
+  size: TeamSize,
+  pattern: Pattern,
+  items: u8,
+  polls: [u8; 6],
+  leaver: u8,
+) {
+  for operation in every_operation(items % size, items) {
+    arrays = arrays_for(operation, size, items)
+    with Team = new_team(size, Options { ..slow, costs: crowded }) {
+      tasks.each_index(size, rank => {
+        var me = join(rank)
+        pending = me.start(operation, arrays[rank], pattern)
+        for _ in 0..polls[rank] % 16 {
+          _ = tasks.sleep(1m)
+          me.poll(pending)
+        }
+
+        if rank == leaver % size { return }
+        array = me.finish(pending) catch error {
+          expect error is :left(_)
+          return
+        }
+
+        expect array == model(operation, arrays, rank)
+      })
+    }
+  }
+}
+
 // The members take turns, so that none can feed another the whole operation within one call.
 fn get_under_way(edit me: Member, operation: Operation) -> Pending<Int> {
   _ = tasks.sleep(1m * me.rank)
