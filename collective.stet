@@ -13,7 +13,7 @@ part team, member, run, direct_run, short_run, relayed_run, recycling, pending, 
 
 import tasks { Notify }
 import ./exchange/channel { Channel, Message, Received, Sent }
-import ./exchange/depot { Bundle, Depot }
+import ./exchange/depot { Bundle, Depot, Fetched }
 import ./exchange/error
 import ./exchange/parcel { Items, Parcel }
 import ./exchange/roll { Roll, Verdict }

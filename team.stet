@@ -89,6 +89,14 @@ fn subject_of(call: Call, pattern: Pattern) -> Subject {
   Subject { kind: kind_of(call.operation), pattern, root: root_of(call.operation) }
 }
 
+fn bundle_in(take fetched: Fetched) -> Bundle? fails Error {
+  match take fetched {
+    :bundle(bundle) => bundle
+    :not_yet => none
+    :left(leaver) => fail Error.left(leaver)
+  }
+}
+
 type Bells = Frozen<List<Notify>>
 
 // There's a lane for each sender. `awaited` is the sender that the owner last found nothing from.
@@ -232,14 +240,15 @@ pub Station is Team {
 
     edit desk = @role.as_desk()
     if is_first and desk.roll.sign_in(caller) is :failed(error) { fail error }
-    if not desk.depot.bring(caller.rank, bundle) { return none }
-
     edit depot = desk.depot
-    desk.scripts.with_script(subject_of(caller.call, pattern), script => {
-      depot.route(script, caller.call.operation is :all_gather)
-    })
+    trip = depot.trips
+    if depot.bring(caller.rank, bundle) {
+      desk.scripts.with_script(subject_of(caller.call, pattern), script => {
+        depot.route(script, caller.call.operation is :all_gather)
+      })
+    }
 
-    desk.depot.take_routed(caller.rank)
+    bundle_in(depot.fetch(trip, caller.rank))
   }
 
   fn fetch(edit self, _key: Int, operation: Size, trip: Size, rank: Size) -> Bundle? fails Error {
@@ -250,11 +259,7 @@ pub Station is Team {
 
     edit desk = @role.as_desk()
     if not is_agreed(desk.roll.verdict(operation)) { return none }
-    match desk.depot.fetch(trip, rank) {
-      :bundle(bundle) => bundle
-      :not_yet => none
-      :left(leaver) => fail Error.left(leaver)
-    }
+    bundle_in(desk.depot.fetch(trip, rank))
   }
 
   fn take_spares(

@@ -135,7 +135,7 @@ pub fn Depot.fetch(edit self, trip: Size, member: Size) -> Fetched {
   :bundle(@take_routed(member))
 }
 
-pub fn Depot.take_routed(edit self, member: Size) -> Bundle {
+fn Depot.take_routed(edit self, member: Size) -> Bundle {
   spec first = member * old @members
 
   // A member gets its own row, and leaves the others' alone.
