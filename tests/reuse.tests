@@ -76,3 +76,17 @@ test "one large call after another needs only a few parcels" {
 test "so do pieces whose sizes are on either side of a power of two" {
   expect parcels_made(:all_to_all, 2 * (2049 + 2048), 2049) <= 6
 }
+
+test "so do calls that take turns between integers and floats" {
+  with Team = new_team(2, options) {
+    on_threads((edit me) => {
+      var ints = List.filled(10_000, 0), floats = List.filled(10_000, 0.0)
+      for _ in 0..20 {
+        me.perform(:all_reduce(:sum), edit ints[..5000], :ring)
+        me.perform(:all_reduce(:sum), edit floats, :ring)
+      }
+    })
+
+    expect Team.take_spares.calls.count(call => call.result is some([])) <= 12
+  }
+}
