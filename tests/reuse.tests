@@ -1,5 +1,5 @@
-import collective { Member, Operation, Options, Pattern, Team, new_team }
-import ./helpers { on_threads, roomy }
+import collective { ItemType, Member, Operation, Options, Pattern, Team, new_team }
+import ./helpers { every_operation, on_threads, roomy }
 
 // Every block has several pieces that are large enough for the pool.
 const options = Options { ..roomy, capacity: 1, piece_limit: 2500 }
@@ -54,6 +54,47 @@ test "spares don't pile up, since no more come back than were asked for" {
     on_threads((edit me) => for round in 0..4 { check(edit me, operation, pattern, round) })
     expect Team.put_spares.calls.sum(call => call.args.parcels.size)
       <= Team.take_spares.calls.sum(call => call.args.wanted)
+  }
+}
+
+data Request { operation: u8, root: u8, pattern: Pattern, item_type: ItemType, share: u8 }
+
+// These make one piece of a block or several, on either side of the least size that's pooled.
+const shares = [683, 2048, 2500, 4095, 4097, 5000]
+
+fn Request.make(self, edit me: Member) {
+  total = size * shares[@share % shares.size]
+  operations = every_operation(@root % size, total)
+  operation = operations[@operation % operations.size]
+  items = if operation is :gather(root, _) and root != me.rank { total / size } else { total }
+  match @item_type {
+    :int => _ = me.finish(me.start(operation, List.filled(items, 0), @pattern))
+    :float => _ = me.finish(me.start(operation, List.filled(items, 0.0), @pattern))
+  }
+}
+
+// A spare is only given out for its own type, and for sizes up to the same power of two.
+fn sort_of(item_type: ItemType, items: Size) -> (ItemType, Int) {
+  (item_type, (items - 1).bit_width())
+}
+
+test "nor do those of any one sort, in any series of calls" (requests: [Request; 12]) {
+  with Team = new_team(size, options) {
+    on_threads((edit me) => for request in requests { request.make(edit me) })
+    var owed = Map<(ItemType, Int), Int>()
+    for call in Team.take_spares.calls {
+      // A member that gets no spare makes one.
+      taken = max(1, call.result?.size else 0)
+      owed.get_or_insert(sort_of(call.args.item_type, call.args.items), 0) += taken
+    }
+
+    for call in Team.put_spares.calls {
+      for parcel in call.args.parcels {
+        owed.get_or_insert(sort_of(parcel.item_type(), parcel.size()), 0) -= 1
+      }
+    }
+
+    expect owed.all((_, count) => count >= 0)
   }
 }
 
