@@ -17,7 +17,7 @@ import ./exchange/depot { Bundle, Depot, Fetched }
 import ./exchange/error
 import ./exchange/parcel { Items, Parcel }
 import ./exchange/roll { Roll, Verdict }
-import ./exchange/spares { Lent, Pool, is_worth_pooling, pack_into, room_for }
+import ./exchange/spares { Lent, Pool, is_worth_pooling, pack_into, shelf_for, shelf_of }
 import ./exchange/tray { Collected, Tray }
 import ./planning/cost
 import ./planning/operation { Kind, combine_of, kind_of, root_of }

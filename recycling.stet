@@ -30,7 +30,7 @@ fn reuse_in(kind: Kind, pattern: Pattern, rounds: Size, capacity: Capacity) -> R
 // `wanted` is how many spares to fetch, if the member has none.
 fn Recycler.pack<T: Item>(edit self, items: [T], wanted: Size = 1) -> Frozen<Parcel> {
   // A spare that changed shelves would have to be replaced, and the pool would grow with each call.
-  if @ready.last() is some(spare) and room_for(spare.size()) != room_for(items.size) {
+  if @ready.last() is some(spare) and shelf_of(spare.value) != shelf_for(T.item_type, items.size) {
     @give_back()
   }
 

@@ -13,22 +13,30 @@ pub fn pack_into<T: Item>(take spare: Frozen<Parcel>?, items: [T]) -> Frozen<Par
 }
 
 // Parcels of about the same size get the same room, so that one can be repacked as another.
-pub fn room_for(items: Size) -> Size {
+fn room_for(items: Size) -> Size {
   if is_worth_pooling(items) { 1 << (items - 1).bit_width() } else { items }
 }
 
 // A smaller parcel takes less time to allocate than to fetch.
 pub fn is_worth_pooling(items: Size) -> Bool { items >= 2048 }
 
-// A team's spare parcels, by their type and room. It never has more of one sort than were in use at
-// once.
-pub type Pool { shelves: Map<(ItemType, Size), List<Frozen<Parcel>>> = Map() }
+// A spare is only repacked with items that would put it back on the same shelf.
+pub data Shelf { item_type: ItemType, room: Size }
+
+pub fn shelf_for(item_type: ItemType, items: Size) -> Shelf {
+  Shelf { item_type, room: room_for(items) }
+}
+
+pub fn shelf_of(parcel: Parcel) -> Shelf { shelf_for(parcel.item_type(), parcel.size()) }
+
+// A team's spare parcels. No shelf has more of them than were in use at once.
+pub type Pool { shelves: Map<Shelf, List<Frozen<Parcel>>> = Map() }
 
 pub fn Pool.new() -> Pool { Pool {} }
 
 pub fn Pool.put(edit self, take parcels: List<Frozen<Parcel>>) {
   for parcel in take parcels {
-    @shelves.get_or_insert((parcel.item_type(), room_for(parcel.size())), []).push(parcel)
+    @shelves.get_or_insert(shelf_of(parcel.value), []).push(parcel)
   }
 }
 
@@ -39,7 +47,7 @@ pub fn Pool.take_up_to(
   item_type: ItemType,
   items: Size,
 ) -> List<Frozen<Parcel>> {
-  edit shelf = @shelves.get((item_type, room_for(items))) else return []
+  edit shelf = @shelves.get(shelf_for(item_type, items)) else return []
   shelf.split_off(max(0, shelf.size - wanted))
 }
 
