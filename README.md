@@ -16,7 +16,7 @@ fn main() {
 }
 ```
 
-Add it with `stet add PATH/TO/THIS/FOLDER sci/collective`, and write `may use tasks, Clock` under its entry in package.stet. You start the threads, so it needs no other rights. Every rank has to join, or the others wait for it.
+Add it with `stet add PATH/TO/THIS/FOLDER sci/collective`, and write `may use tasks, Clock` under its entry in package.stet. You start the threads, so it needs no other rights. Every rank has to join, or the others wait for it. A member belongs to the `with` that it joined in, and it's a panic to use or drop it inside another team's.
 
 demo/main.stet is a conjugate gradient solver to start from: `stet build demo/main.stet -o tmp/demo && tmp/demo`.
 
@@ -135,6 +135,7 @@ The proofs are about the package's parts, for calls that return. None follows a 
 ## What's checked at run time
 A failed check is a panic.
 - When a team's schedules are first merged for one member to take, no step overwrites a parcel that's in a channel, or receives one that isn't there, and none is left over.
+- A member's calls go to its own team.
 - No member signs in twice for one operation, or brings parcels twice for one exchange.
 - Indexes and arithmetic that aren't proved.
 

@@ -1,7 +1,8 @@
 part of collective
 
 // One thread's place in a team. All the members have to call the same operations in the same order.
-// Dropping a member leaves the team, and anyone who still needs it gets an error.
+// Dropping a member leaves the team, and anyone who still needs it gets an error. It's a panic to
+// use or drop one inside another team's `with`.
 pub unique type Member {
   pub readonly rank: Int,
   pub readonly team_size: Int,
@@ -21,7 +22,7 @@ pub unique type Member {
   started: Deque<Started> = Deque(),
   ended: Map<Size, Outcome> = Map(),
   next_ticket: Size = 0,
-} where 0 <= rank < team_size cleanup withdraw(rank, team_size, :left(rank))
+} where 0 <= rank < team_size cleanup withdraw(rank, team_size, bell, :left(rank))
   claim Size.of(@team_size) is not none
   // A remembered schedule is the one that would be made afresh.
   claim every key, schedule in @schedules {
@@ -109,6 +110,7 @@ pub fn Member.perform<T: Item>(
   edit items: [T],
   pattern: Pattern? = none,
 ) fails Error uses Team, tasks {
+  check_own_team(@rank, @bell)
   while @advance_started() is some(key) { @wait(key) }
   var run = @begin(operation, T.item_type, items.size, pattern)
   while @advance(edit run, edit items) is some(key) { @wait(key) }
@@ -127,6 +129,7 @@ pub fn Member.plan(edit self, operation: Operation, items: Size, pattern: Patter
       pattern,
     )
 
+  check_own_team(@rank, @bell)
   (kind, size) = (kind_of(operation), whole_size(operation, items))
   edit slot = @planners[Int(kind)]
   if slot is none {
@@ -213,15 +216,23 @@ fn is_woken_soon(key: Notify) -> Bool {
   })
 }
 
-fn Member.give_up(self, error: Error) -> Error { withdraw(@rank, @team_size, error) }
+fn Member.give_up(self, error: Error) -> Error { withdraw(@rank, @team_size, @bell, error) }
 
 // Ends the team, and returns the first error that did. Members who are in the middle of an
 // operation no longer watch the roll, so they learn of it when they need its next parcel, and
 // give up in turn. Those who need nothing more from this member still finish.
-fn withdraw(rank: Size, team_size: Size, error: Error) -> Error {
+fn withdraw(rank: Size, team_size: Size, bell: Notify, error: Error) -> Error {
+  check_own_team(rank, bell)
   first = Team.end(desk_key, rank, error)
 
   // Its own inbox is closed first, so that a sender who's woken next finds it closed.
   for ahead in 0..team_size { Team.close(inbox_key((rank + ahead) % team_size), rank) }
   first
+}
+
+// A call goes to the nearest `with`, which needn't be the one that the member joined in.
+fn check_own_team(rank: Size, bell: Notify) {
+  if not Team.has_bell(inbox_key(rank), bell) {
+    panic("a member was used inside another team's `with`")
+  }
 }

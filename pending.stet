@@ -26,6 +26,7 @@ pub fn Member.start<T: Item>(
   take items: List<T>,
   pattern: Pattern? = none,
 ) -> Pending<T> uses Team, tasks {
+  check_own_team(@rank, @bell)
   ticket = @next_ticket
   @next_ticket += 1
   @started.push_back(Started { ticket, operation, pattern, items: T.wrap(items) })
@@ -38,6 +39,7 @@ pub fn Member.start<T: Item>(
 pub fn Member.poll<T: Item>(edit self, pending: Pending<T>) -> ignorable Bool uses Team, tasks {
   require pending.owner == @bell
 
+  check_own_team(@rank, @bell)
   _ = @advance_started()
   @ended.has(pending.ticket)
 }
@@ -47,6 +49,7 @@ pub fn Member.finish<T: Item>(edit self, take pending: Pending<T>) -> List<T> fa
     uses Team, tasks {
   require pending.owner == @bell
 
+  check_own_team(@rank, @bell)
   while @advance_started() is some(key) and not @ended.has(pending.ticket) { @wait(key) }
   match take @ended.swap_remove(pending.ticket) else panic("a ticket was used twice") {
     :done(items) => T.unwrap(items)

@@ -57,6 +57,9 @@ pub port Team {
   internal send(key: Int, from: Size, take message: Message) -> (Sent, Notify?)
   internal receive(key: Int, from: Size) -> (Received, Notify?)
 
+  // Returns whether the station is the inbox of the member who has this bell. No other team's is.
+  internal has_bell(key: Int, bell: Notify) -> Bool
+
   // Closes the inbox's channels to or from a member, and wakes its owner.
   internal close(key: Int, leaver: Size)
 }
@@ -291,6 +294,10 @@ pub Station is Team {
     if received is :empty { inbox.awaited = from }
     is_sender_waiting = replace(edit inbox.lanes[from].is_sender_waiting, false)
     (received, if is_sender_waiting { inbox.bells[from] } else { none })
+  }
+
+  fn has_bell(self, _key: Int, bell: Notify) -> Bool {
+    @role is :inbox(inbox) and inbox.bells[inbox.owner] == bell
   }
 
   fn close(edit self, _key: Int, leaver: Size) uses tasks {
