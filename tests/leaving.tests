@@ -2,7 +2,7 @@
 
 import collective { Error, Member, Operation, Options, Pattern, Pending, Team, join, new_team }
 import tasks
-import ./helpers { arrays_for, crowded, every_operation, model, on_threads, tight }
+import ./helpers { arrays_for, crowded, every_operation, model, on_threads, roomy, tight }
 
 // Each item of a block is a piece, so that an operation has many points to leave at.
 const slow = Options { ..tight, piece_limit: 1 }
@@ -209,5 +209,26 @@ test "a deadline that passes late in an operation ends it for the others" {
         expect me.finish(pending) fails :canceled(1)
       })
     }))
+  }
+}
+
+// Totals pass from member 2 to member 1, which is stuck, and then to the root.
+test "a deadline isn't blamed on a member who finished and left" {
+  with Team = new_team(3, roomy) {
+    on_threads((edit me) => {
+      var items = List.filled(100, 1)
+      if me.rank == 1 {
+        _ = me.start(:reduce(:sum, 0), items, :ring)
+        _ = tasks.sleep(1h)
+        return
+      }
+
+      _ = tasks.sleep(1m)
+      if me.rank == 2 { return me.perform(:reduce(:sum, 0), edit items, :ring) }
+      expect tasks.limit_waits(
+        1m,
+        () => me.perform(:reduce(:sum, 0), edit items, :ring),
+      ) fails :canceled(0)
+    })
   }
 }
