@@ -112,32 +112,40 @@ test "nor in any order of polls" (
   }
 }
 
-// Each member polls for a while. Then the leaver leaves, and the others go to sleep in `finish`.
-test "nor whenever each member goes to sleep" (
+// Each member polls for a while. Then the culprit leaves or runs out of time, and the others go to
+// sleep in `finish`. Those who finish leave at once.
+test "nor whenever each member goes to sleep, and only the culprit is ever blamed" (
   size: TeamSize,
   pattern: Pattern,
   items: u8,
   polls: [u8; 6],
-  leaver: u8,
+  pick: u8,
+  has_deadline: Bool,
 ) {
+  culprit = pick % size
+  cause: Error = if has_deadline { :canceled(culprit) } else { :left(culprit) }
   for operation in every_operation(items % size, items) {
     arrays = arrays_for(operation, size, items)
     with Team = new_team(size, Options { ..slow, costs: crowded }) {
       tasks.each_index(size, rank => {
-        var me = join(rank)
-        pending = me.start(operation, arrays[rank], pattern)
-        for _ in 0..polls[rank] % 16 {
-          _ = tasks.sleep(1m)
-          me.poll(pending)
-        }
+        minutes = polls[rank] % 16
+        tasks.limit_waits(if rank == culprit { 1m * minutes + 30s } else { forever }, () => {
+          var me = join(rank)
+          pending = me.start(operation, arrays[rank], pattern)
+          for _ in 0..minutes {
+            _ = tasks.sleep(1m)
+            me.poll(pending)
+          }
 
-        if rank == leaver % size { return }
-        array = me.finish(pending) catch error {
-          expect error is :left(_)
-          return
-        }
+          if rank == culprit and not has_deadline { return }
+          array = me.finish(pending) catch error {
+            expect error == cause
+            expect me.finish(me.start(operation, arrays[rank], pattern)) fails cause
+            return
+          }
 
-        expect array == model(operation, arrays, rank)
+          expect array == model(operation, arrays, rank)
+        })
       })
     }
   }
