@@ -19,7 +19,8 @@
 - Every operation waits until all members have called it, even at the root of a broadcast. That's how rule 3 reaches a member that only sends.
 - A bad root, an array that doesn't fit the shares, or a rank that's taken or out of range ends the team, as a mismatch does. An overflow doesn't.
 - An overflow names the first total that doesn't fit. Only members who get the totals are told, and their arrays then hold the low 64 bits of each.
-- If a member leaves or is canceled partway through an operation, those who need nothing more from it still finish. The others fail, and their arrays may be partly changed.
+- If a member leaves or is canceled partway through an operation, those who still have to send to it or hear from it fail, and so in turn do those who need them. Their arrays may be partly changed. The rest still finish.
+- Everyone who fails gets the first error that stopped any member's call. So a member who has left is only named if someone needed it.
 - A call's operation, root, way of combining, size, item type and named pattern must all match. A started call matches a plain one.
 - A member's operations run one at a time, in the order that they were called or started.
 - If a started operation fails, `finish` reports it and the array is dropped. Dropping a ticket doesn't stop its operation.

@@ -39,11 +39,12 @@ fn Member.begin_direct(
 
   number = @next_number()
   verdict = Team.sign_in(desk_key, caller)
-  if verdict is not :open { @decided.wake_all() }
+  if verdict is :failed(error) { fail @give_up(error) }
+  if verdict is :agreed { @decided.wake_all() }
   :direct(DirectRun {
     rank: @rank,
     number,
-    is_agreed: is_agreed(verdict),
+    is_agreed: verdict is :agreed,
     slots: List.filled(schedule.labels.size, none),
     schedule,
     reuse,

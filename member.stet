@@ -22,7 +22,7 @@ pub unique type Member {
   started: Deque<Started> = Deque(),
   ended: Map<Size, Outcome> = Map(),
   next_ticket: Size = 0,
-} where 0 <= rank < team_size cleanup withdraw(rank, team_size, bell, :left(rank))
+} where 0 <= rank < team_size cleanup withdraw(rank, team_size, bell)
   claim Size.of(@team_size) is not none
   // A remembered schedule is the one that would be made afresh.
   claim every key, schedule in @schedules {
@@ -216,18 +216,21 @@ fn is_woken_soon(key: Notify) -> Bool {
   })
 }
 
-fn Member.give_up(self, error: Error) -> Error { withdraw(@rank, @team_size, @bell, error) }
+// Returns the first error that any member gave up with, so that they all fail with the same.
+fn Member.give_up(self, error: Error) -> Error {
+  first = Team.report(desk_key, error)
+  withdraw(@rank, @team_size, @bell)
+  first
+}
 
-// Ends the team, and returns the first error that did. Members who are in the middle of an
-// operation no longer watch the roll, so they learn of it when they need its next parcel, and
-// give up in turn. Those who need nothing more from this member still finish.
-fn withdraw(rank: Size, team_size: Size, bell: Notify, error: Error) -> Error {
+// Ends the team. Members who are in the middle of an operation no longer watch the roll, so they
+// learn of it when they next need this one, and give up in turn. The rest still finish.
+fn withdraw(rank: Size, team_size: Size, bell: Notify) {
   check_own_team(rank, bell)
-  first = Team.end(desk_key, rank, error)
+  Team.leave(desk_key, rank)
 
   // Its own inbox is closed first, so that a sender who's woken next finds it closed.
   for ahead in 0..team_size { Team.close(inbox_key((rank + ahead) % team_size), rank) }
-  first
 }
 
 // A call goes to the nearest `with`, which needn't be the one that the member joined in.

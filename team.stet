@@ -15,7 +15,8 @@ pub port Team {
   internal tallies(key: Int, kind: Kind) -> Tallies
   internal sign_in(key: Int, caller: Caller) -> Verdict
   internal verdict(key: Int, operation: Size) -> Verdict
-  internal end(key: Int, leaver: Size, error: Error) -> Error
+  internal report(key: Int, error: Error) -> Error
+  internal leave(key: Int, leaver: Size)
 
   // Signs in with a short array, which goes in this place on the tray. Both return the member's
   // results once the operation is agreed.
@@ -185,11 +186,13 @@ pub Station is Team {
     @role.as_desk().roll.verdict(operation)
   }
 
-  fn end(edit self, _key: Int, leaver: Size, error: Error) -> Error uses tasks {
+  fn report(edit self, _key: Int, error: Error) -> Error { @role.as_desk().roll.report(error) }
+
+  fn leave(edit self, _key: Int, leaver: Size) uses tasks {
     edit desk = @role.as_desk()
     desk.decided.wake_all()
     desk.depot.close(leaver)
-    desk.roll.end(error)
+    _ = desk.roll.end(:left(leaver))
   }
 
   fn hand_in(

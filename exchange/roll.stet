@@ -11,8 +11,10 @@ pub type Roll {
   pub readonly size: Size,
   // How many operations everyone has agreed on, which is also the number of the open one.
   pub readonly agreed: Size = 0,
-  // The first error that ended the team.
+  // Why nothing more can be agreed. That may just be a member who left once its work was done.
   pub readonly failure: Error? = none,
+  // The first error that stopped a member's call.
+  reported: Error? = none,
   first: Caller? = none,
   // Who has signed in for the open operation.
   signed: Attendance,
@@ -25,10 +27,11 @@ pub type Roll {
     if has_signed { @first is some(first) and @calls.get(rank) == first.call }
   }
   claim if @first is some(first) { first.rank < @size and @signed.is_present[first.rank] }
-  // Once a team has ended, nothing more is agreed, and everyone is told the same error.
+  // Once a team has ended, nothing more is agreed.
   claim every pub method {
     if old @failure is not none { @failure == old @failure and @agreed == old @agreed }
   }
+  claim every method except [report] { @reported == old @reported }
   claim every method except [sign_in] { @agreed == old @agreed and @signed == old @signed }
 
 pub type Verdict = agreed | open | failed(Error)
@@ -112,5 +115,14 @@ pub fn Roll.end(edit self, error: Error) -> Error {
 
   first = @failure else error
   @failure = first
+  first
+}
+
+// Takes the error that has stopped a member's call, and returns the one that everyone is told.
+pub fn Roll.report(edit self, error: Error) -> Error {
+  claim result == ((old @reported) else error) and @reported == result
+
+  first = @reported else error
+  @reported = first
   first
 }

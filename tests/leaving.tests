@@ -10,8 +10,8 @@ const slow = Options { ..tight, piece_limit: 1 }
 type Player { me: Member, pending: Pending<Int> }
 
 // One thread starts an operation for every member, polls them in the order of `turns`, and drops
-// the leavers. Each of the others has to get the model's array or else the error. Returns how many
-// got their arrays.
+// the leavers. Each of the others has to get the model's array or else the same error. Returns how
+// many got their arrays.
 fn finishers(
   operation: Operation,
   pattern: Pattern,
@@ -37,11 +37,11 @@ fn finishers(
   }
 
   expect waiting == 0
-  var finished = 0
+  var finished = 0, errors = List<Error>()
   for player in take players {
     var me = take player.me
     array = me.finish(take player.pending) catch error {
-      expect error == :left(leavers[0])
+      errors.push(error)
       continue
     }
 
@@ -49,6 +49,7 @@ fn finishers(
     finished += 1
   }
 
+  expect leavers.any(leaver => errors.all(error => error == :left(leaver)))
   finished
 }
 
