@@ -120,3 +120,11 @@ test "a member plans each kind of operation for its own team, costs and limit" {
     }
   }
 }
+
+test "the arrays of dropped tickets don't pile up" {
+  with Team = new_team(1, Options { costs: unmeasured }) {
+    var me = join(0)
+    for _ in 0..20 { _ = me.start(:reduce(:sum, 0), [1, 2, 3]) }
+    expect me.ended.size <= 1
+  }
+}
