@@ -128,3 +128,28 @@ test "the arrays of dropped tickets don't pile up" {
     expect me.ended.size <= 1
   }
 }
+
+type TicketStep = start | poll(u8) | drop(u8) | finish(u8)
+
+test "a member keeps just the outcomes that it can still be asked for" (steps: List<TicketStep>) {
+  with Team = new_team(2, Options { costs: unmeasured }) {
+    var me = join(0), partner = join(1), held = List<Pending<Int>>()
+    for step in steps + [:start] {
+      match step {
+        :start => {
+          held.push(me.start(:all_reduce(:sum), [Int(me.next_ticket)]))
+          expect me.ended.all((ticket, _) => held.any(pending => pending.ticket == ticket))
+          _ = partner.start(:all_reduce(:sum), [100])
+        }
+        _ if held.is_empty() => {}
+        :poll(pick) => { expect me.poll(held[pick % held.size]) }
+        :drop(pick) => _ = held.remove(pick % held.size)
+        :finish(pick) => {
+          pending = held.remove(pick % held.size)
+          total = pending.ticket + 100
+          expect me.finish(pending) == [total]
+        }
+      }
+    }
+  }
+}
