@@ -23,7 +23,7 @@
 - Everyone who fails gets the first error that stopped any member's call. So a member who has left is only named if someone needed it.
 - A call's operation, root, way of combining, size, item type and named pattern must all match. A started call matches a plain one.
 - A member's operations run one at a time, in the order that they were called or started.
-- If a started operation fails, `finish` reports it and the array is dropped. Dropping a ticket doesn't stop its operation.
+- If a started operation fails, `finish` reports it and the array is dropped. Dropping a ticket doesn't stop its operation. The array is then freed once the operation has ended and the member has started another.
 - A team is used once: a rank that has left can't join again.
 - Where shares differ in size, the lower ranks have the larger ones.
 - Float `:min` and `:max` pass a NaN on, and put -0 below 0.

@@ -16,7 +16,7 @@ fn main() {
 }
 ```
 
-Add it with `stet add PATH/TO/THIS/FOLDER sci/collective`, and write `may use tasks, Clock` under its entry in package.stet. You start the threads, so it needs no other rights. Every rank has to join, or the others wait for it. A member belongs to the `with` that it joined in, and it's a panic to use or drop it inside another team's.
+Add it with `stet add PATH/TO/THIS/FOLDER sci/collective`, and write `may use tasks, Clock` under its entry in package.stet. You start the threads, so it needs no other rights. Every rank has to join, or the others wait for it. A member and its tickets belong to the `with` that it joined in, and it's a panic to use or drop them inside another team's.
 
 demo/main.stet is a conjugate gradient solver to start from: `stet build demo/main.stet -o tmp/demo && tmp/demo`.
 

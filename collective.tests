@@ -140,6 +140,7 @@ test "a member keeps just the outcomes that it can still be asked for" (steps: L
           held.push(me.start(:all_reduce(:sum), [Int(me.next_ticket)]))
           expect me.ended.all((ticket, _) => held.any(pending => pending.ticket == ticket))
           _ = partner.start(:all_reduce(:sum), [100])
+          expect partner.ended.size + partner.unwanted.size <= 1
         }
         _ if held.is_empty() => {}
         :poll(pick) => { expect me.poll(held[pick % held.size]) }
@@ -151,5 +152,20 @@ test "a member keeps just the outcomes that it can still be asked for" (steps: L
         }
       }
     }
+  }
+}
+
+test "an operation whose ticket is dropped while it's under way still runs, and isn't kept" {
+  with Team = new_team(2, Options { costs: unmeasured }) {
+    var me = join(0), root = join(1)
+    for step in 0..20 { _ = me.start(:reduce(:sum, 1), [step]) }
+    last = me.start(:reduce(:sum, 1), [20])
+    for step in 0..=20 {
+      expect root.finish(root.start(:reduce(:sum, 1), [100])) == [100 + step]
+      me.poll(last)
+    }
+
+    expect me.finish(last) == [20]
+    expect me.ended.is_empty() and me.unwanted.is_empty()
   }
 }

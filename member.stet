@@ -21,6 +21,8 @@ pub unique type Member {
   // The operations from `start` that are still going, oldest first, and those that have ended.
   started: Deque<Started> = Deque(),
   ended: Map<Size, Outcome> = Map(),
+  // The tickets that were dropped before their operations ended.
+  unwanted: Set<Size> = Set(),
   next_ticket: Size = 0,
 } where 0 <= rank < team_size cleanup withdraw(rank, team_size, bell)
   claim Size.of(@team_size) is not none

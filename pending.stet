@@ -3,8 +3,16 @@ part of collective
 // Operations that go on while their caller does other work. A member's operations run one at a
 // time, in the order that it called or started them.
 
-// A ticket for an operation that was started. Pass it to the same member's `finish`.
-pub unique type Pending<T> { owner: Notify, ticket: Size }
+// A ticket for an operation that was started. Pass it to the same member's `finish`. If it's
+// dropped instead, the operation still runs, and the member doesn't keep its array.
+pub unique type Pending<T> { rank: Size, owner: Notify, ticket: Size }
+  cleanup drop_ticket(rank, owner, ticket)
+
+// A ticket can't reach its member, so it leaves word in the inbox.
+fn drop_ticket(rank: Size, owner: Notify, ticket: Size) {
+  check_own_team(rank, owner)
+  Team.drop_ticket(inbox_key(rank), ticket)
+}
 
 // `run` is none until the operations before this one have ended.
 type Started {
@@ -27,11 +35,15 @@ pub fn Member.start<T: Item>(
   pattern: Pattern? = none,
 ) -> Pending<T> uses Team, tasks {
   check_own_team(@rank, @bell)
+  for dropped in Team.take_dropped_tickets(inbox_key(@rank)) {
+    if @ended.swap_remove(dropped) is none { @unwanted.add(dropped) }
+  }
+
   ticket = @next_ticket
   @next_ticket += 1
   @started.push_back(Started { ticket, operation, pattern, items: T.wrap(items) })
   _ = @advance_started()
-  Pending { owner: @bell, ticket }
+  Pending { rank: @rank, owner: @bell, ticket }
 }
 
 // Takes all started operations as far as they can go without waiting, and returns whether this one
@@ -50,8 +62,10 @@ pub fn Member.finish<T: Item>(edit self, take pending: Pending<T>) -> List<T> fa
   require pending.owner == @bell
 
   check_own_team(@rank, @bell)
-  while @advance_started() is some(key) and not @ended.has(pending.ticket) { @wait(key) }
-  match take @ended.swap_remove(pending.ticket) else panic("a ticket was used twice") {
+  ticket = pending.ticket
+  while @advance_started() is some(key) and not @ended.has(ticket) { @wait(key) }
+  pending.cancel_cleanup()
+  match take @ended.swap_remove(ticket) else panic("a ticket was used twice") {
     :done(items) => T.unwrap(items)
     :failed(error) => fail error
   }
@@ -62,7 +76,7 @@ fn Member.advance_started(edit self) -> Notify? {
   while @started.pop_front() is some(oldest) {
     var started = take oldest
     awaited = @advance_one(edit started) catch error {
-      @ended[started.ticket] = :failed(error)
+      @keep_outcome(started.ticket, :failed(error))
       continue
     }
 
@@ -71,10 +85,14 @@ fn Member.advance_started(edit self) -> Notify? {
       return awaited
     }
 
-    @ended[started.ticket] = :done(take started.items)
+    @keep_outcome(started.ticket, :done(take started.items))
   }
 
   none
+}
+
+fn Member.keep_outcome(edit self, ticket: Size, take outcome: Outcome) {
+  if not @unwanted.swap_remove(ticket) { @ended[ticket] = outcome }
 }
 
 fn Member.advance_one(edit self, edit started: Started) -> Notify? fails Error {

@@ -58,6 +58,9 @@ pub port Team {
   internal send(key: Int, from: Size, take message: Message) -> (Sent, Notify?)
   internal receive(key: Int, from: Size) -> (Received, Notify?)
 
+  internal drop_ticket(key: Int, ticket: Size)
+  internal take_dropped_tickets(key: Int) -> List<Size>
+
   // Returns whether the station is the inbox of the member who has this bell. No other team's is.
   internal has_bell(key: Int, bell: Notify) -> Bool
 
@@ -104,7 +107,14 @@ fn bundle_in(take fetched: Fetched) -> Bundle? fails Error {
 type Bells = Frozen<List<Notify>>
 
 // There's a lane for each sender. `awaited` is the sender that the owner last found nothing from.
-type Inbox { owner: Size, bells: Bells, lanes: List<Lane>, awaited: Size? = none }
+type Inbox {
+  owner: Size,
+  bells: Bells,
+  lanes: List<Lane>,
+  awaited: Size? = none,
+  dropped_tickets: List<Size> = [],
+}
+
 type Lane { channel: Channel, is_sender_waiting: Bool = false }
 
 // Makes a team of `size` members, which each have to `join` it once.
@@ -297,6 +307,14 @@ pub Station is Team {
     if received is :empty { inbox.awaited = from }
     is_sender_waiting = replace(edit inbox.lanes[from].is_sender_waiting, false)
     (received, if is_sender_waiting { inbox.bells[from] } else { none })
+  }
+
+  fn drop_ticket(edit self, _key: Int, ticket: Size) {
+    @role.as_inbox().dropped_tickets.push(ticket)
+  }
+
+  fn take_dropped_tickets(edit self, _key: Int) -> List<Size> {
+    replace(edit @role.as_inbox().dropped_tickets, [])
   }
 
   fn has_bell(self, _key: Int, bell: Notify) -> Bool {

@@ -22,7 +22,7 @@ test "a member never gets another team's totals" {
 }
 
 // These are all the ways in which a member reaches its team.
-type Use = perform | start | poll | finish | plan | drop
+type Use = perform | start | poll | finish | plan | drop | drop_ticket
 
 fn misuse(use: Use, rank: Int, inner_size: Size) {
   with Team = new_team(2, roomy) {
@@ -36,6 +36,7 @@ fn misuse(use: Use, rank: Int, inner_size: Size) {
         :finish => _ = me.finish(pending)
         :plan => _ = me.plan(:all_to_all, 2)
         :drop => _ = take me
+        :drop_ticket => _ = take pending
       }
     }
   }
