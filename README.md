@@ -130,7 +130,7 @@ The proofs are about the package's parts, for calls that return. None follows a 
 
 **Mismatches**
 - The roll, where members sign in for each operation, gives out each rank once. It refuses a call that differs from those before it, and agrees just when each of the members has signed in with the same call. After an error it agrees to nothing more, and keeps that first error.
-- A member that takes its own steps, or has a short array, neither changes its array nor finishes until the roll has agreed. For the other all-gathers and all-to-alls that's only tested, as is that a member asks about the right operation.
+- A member that takes its own steps, or has a short array, neither changes its array nor finishes until the roll has agreed. In the other all-gathers and all-to-alls, it doesn't change its array until it has been given parcels, and those are only passed on once every member has brought its own. That the roll has agreed by then is only tested, as is that a member numbers its operations as the roll does.
 
 ## What's checked at run time
 A failed check is a panic.

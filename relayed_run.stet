@@ -16,11 +16,14 @@ type RelayedRun {
 fn Member.relay<T: Item>(edit self, edit run: RelayedRun, edit items: [T]) -> Progress fails Error {
   claim identical(run, RelayedRun { ..old run, away: run.away })
 
+  // The array stays as it is until the desk has given out parcels.
+  claim identical(items, old items) or Team.bring returned some(_) or Team.fetch returned some(_)
+
   while run.away.start < run.plan.pieces {
     fetched = if run.away.size() == 0 {
       @begin_trip(edit run, items)
     } else {
-      Team.fetch(desk_key, run.number, @trips_begun - 1, @rank)
+      run.fetch(@trips_begun - 1)
     }
 
     var bundle = take fetched else return :needs_desk
@@ -75,6 +78,12 @@ fn RelayedRun.bring(self, take bundle: Bundle) -> Bundle? fails Error {
   }
 
   Team.bring(desk_key, @caller, @away.start == 0, @plan.pattern, bundle)
+}
+
+fn RelayedRun.fetch(self, trip: Size) -> Bundle? fails Error {
+  claim before Team.fetch(_, operation, _, rank) { operation == @number and rank == @caller.rank }
+
+  Team.fetch(desk_key, @number, trip, @caller.rank)
 }
 
 // Returns the part of a block that's at the depot.

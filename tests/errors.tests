@@ -139,13 +139,31 @@ test "an array that doesn't fit the shares is an error for everyone" {
 
 test "a rank that's taken twice doesn't leave the team waiting for the missing one" {
   wrong = each(-1, 0, 3)
+  (operation, items) = (each(Operation.all_reduce(:sum), :all_gather), each(3, 12))
   with Team = new_team(3, tight) {
     errors = tasks.map([0, 1, wrong], rank => {
       var me = join(rank) catch error { return error }
-      refused(edit me, :all_reduce(:sum), 3)
+      refused(edit me, operation, items)
     })
 
     expect errors == [:bad_rank(wrong); 3]
+  }
+}
+
+test "a bad rank also reaches a member who's waiting in a later operation" {
+  (operation, items) = (each(Operation.all_reduce(:sum), :all_gather), each(2, 12))
+  with Team = new_team(2, tight) {
+    on_threads((edit me) => {
+      var first = [1]
+      me.all_reduce(edit first, :sum)
+      if me.rank == 1 {
+        _ = tasks.sleep(1m)
+        expect join(2) fails :bad_rank(2)
+        _ = tasks.sleep(1h)
+      }
+
+      expect tasks.limit_waits(2m, () => refused(edit me, operation, items)) == :bad_rank(2)
+    })
   }
 }
 
