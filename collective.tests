@@ -1,3 +1,5 @@
+import clock { FakeClock }
+
 // What the probes would take on a machine that had exactly these costs.
 fn ideal_timings(costs: Costs, team_size: Size) -> Timings {
   turns = F64(team_size) / costs.cores
@@ -61,6 +63,17 @@ test "members that measure all get the same costs, on channels of one message" {
     })
 
     expect measured.all(costs => costs == measured[0])
+  }
+}
+
+// The simulated clock stands still while members work, so there every timing is 0.
+test "so do members whose own timings differ" {
+  with Team = new_team(3) {
+    measured = tasks.map_index(3, rank => {
+      with Clock = FakeClock { step: rank + 1 } { join(rank).costs }
+    })
+
+    expect measured[0].copy_item > 0.0 and measured.all(costs => costs == measured[0])
   }
 }
 

@@ -39,6 +39,14 @@ test "a prediction adds up the rounds, the messages and the copies" {
     == 3.0 * 600.0 + 6.0 * 170.0 + 4.0 * 500.0
 }
 
+test "combining has its own price, and where data flows both ways, each piece has its own waits" {
+  // Each of a pair sends, receives, makes three copies and combines once.
+  swap = Tallies.new(:all_reduce, 2).doubling
+  piece = 600.0 + 2.0 * 170.0 + 500.0 * (3.0 * 0.5 + 0.75)
+  expect usual.predict(swap, 1000, 2) == 2.0 * piece
+  expect Costs { ..usual, cores: 1.0 }.predict(swap, 1000, 2) == 4.0 * piece
+}
+
 test "an array that fits one parcel is still cut, if the pieces gain by overlapping" {
   tallies = Tallies.new(:reduce, 8)
   expect choose(usual, tallies, 16384, 16384, :ring).pieces == 16

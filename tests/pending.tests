@@ -1,4 +1,5 @@
 import collective { Operation, Options, Pattern, Team, join, new_team }
+import sim
 import tasks
 import ./helpers { arrays_for, every_operation, model, on_threads, tight }
 
@@ -80,6 +81,19 @@ test "each started operation reports its own outcome" {
       expect me.finish(fine) == [2]
       expect me.finish(too_large) fails :overflow(0)
     }))
+  }
+}
+
+test "another member's ticket is a panic, and doesn't get this member's array" {
+  only_polls = each(false, true)
+  sim.allow_panics(1)
+  with Team = new_team(2, tight) {
+    expect tasks.isolated(() => {
+      var first = join(0), second = join(1)
+      theirs = first.start(:all_to_all, [1, 2])
+      _own = second.start(:all_to_all, [3, 4])
+      if only_polls { _ = second.poll(theirs) } else { _ = second.finish(theirs) }
+    }) fails tasks.StopReport(_)
   }
 }
 

@@ -152,6 +152,26 @@ test "each operation has a method of its own" {
   }
 }
 
+test "the methods pass on any root and way of combining" {
+  operation = each(every_operation(each(0..3), 7))
+  arrays = arrays_for(operation, 3, 7)
+  with Team = new_team(3, tight) {
+    on_threads((edit me) => {
+      var mine = copy arrays[me.rank]
+      match operation {
+        :broadcast(root) => me.broadcast(edit mine, root)
+        :gather(root, total) => me.gather(edit mine, root, total)
+        :reduce(how, root) => me.reduce(edit mine, how, root)
+        :all_gather => me.all_gather(edit mine)
+        :all_to_all => me.all_to_all(edit mine)
+        :all_reduce(how) => me.all_reduce(edit mine, how)
+      }
+
+      expect mine == model(operation, arrays, me.rank)
+    })
+  }
+}
+
 test "every member gets the same floats" {
   pattern = each(Pattern.all)
   with Team = new_team(each(2..=7), each(tight, roomy)) {
