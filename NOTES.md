@@ -5,6 +5,10 @@
 - **An integer total that doesn't fit** isn't mentioned. It's an error, and only the true total counts, since a partial sum that overflows in one pattern may not in another.
 - **Floats** aren't promised to agree between patterns, because patterns add in different orders. They do agree between members.
 - **Which thread takes a member's steps** isn't said. For a short array, and for the sends and receives of an all-gather or an all-to-all, the last member to arrive takes everyone's, over channels of one message. The cost model still prices a schedule as if each member took its own.
+- **"Operations can proceed while callers do other work"** is read as: a started operation sends what it can, and the rest is done when its member polls or makes another call. So a member that doesn't poll holds up those who need it. The alternative is a helper thread for each member, which needs more rights from the importer.
+- **A member that never joins, or stays and never calls,** can't be told from a slow one, so the others wait until their own deadlines. The alternative is a time limit for the team.
+- **Whether a thread can be in two teams at once,** such as a row and a column of a grid, isn't said. It can't, since only the nearest `with` can be reached. Allowing it would change how teams are made and joined.
+- **A member's own failure** is now and then hidden, when `cores.each` reports another member's `:left` first. The alternative is for the package to start the threads, which also needs more rights.
 
 ## Rules that must always hold
 1. I get exactly the same integers whichever pattern runs, however my array is cut up.

@@ -106,7 +106,7 @@ About 2 us of each call goes to checking that the calls match. The model is meas
 
 If each member has a core, one that has to wait stays awake for about 20 us first. A team keeps its buffers for reuse until it ends. Inside `tasks.isolated`, reusing one costs an extra copy, and large exchanges can take half as long again.
 
-Members can also be tasks that share a thread, which is how to go beyond the 256 threads of `cores.each`. A team's setup grows with the square of its size.
+Members can also be tasks that share a thread, which is how to go beyond the 256 threads of `cores.each`. A team's setup grows with the square of its size, or with the cube if it gathers to each root in turn by `:ring`.
 
 ## What's proved
 The proofs are about the package's parts, for calls that return. None follows a whole operation across threads, so each point says where its proof stops.
@@ -115,7 +115,7 @@ The proofs are about the package's parts, for calls that return. None follows a 
 - For every operation, pattern, root and team size, the schedules can't get stuck on channels of one message, and leave no message behind. That a schedule is built without a panic, that a member takes just its steps, and that a sleeping member is woken are only tested.
 - A channel has the capacity that the team asked for, and never holds more. It gives out its messages in order, and loses or repeats none.
 - One message is also room enough if the whole team goes through each round together, as it does when one member takes everyone's steps. That the merged steps do keep to one is checked at run time.
-- Where one member passes on the parcels of an all-gather or an all-to-all, a member is never told to wait for parcels that a leaver didn't bring, and is only refused those. That a member who leaves is reported there is only tested.
+- Where one member passes on the parcels of an all-gather or an all-to-all, a member who brings or fetches some is never told to wait for parcels that a leaver didn't bring, and is only refused those. That a member who leaves is reported there is only tested.
 
 **Integers**
 - Packing, adding to and merging parcels keep the true totals, however often a sum wraps. Each item of a long array is copied or combined exactly once, and a reused buffer keeps none of its old items.
@@ -124,7 +124,7 @@ The proofs are about the package's parts, for calls that return. None follows a 
 - That each pattern brings every member's items to the right place just once is only tested. So is finding the first overflow among several pieces.
 
 **Plans**
-- A member's plan, new or remembered, has the lowest predicted cost of any pattern, with any number of pieces that the planner considers. A tie goes to the tree, then the ring, and then the fewer pieces, so only one plan qualifies. That the planner is given the right counts of work and the right piece limit is only tested, and how close the predictions are is only measured.
+- A member's plan, new or remembered, has the lowest predicted cost of any pattern, with any number of pieces that the planner considers. A tie goes to the tree, then the ring, and then the fewer pieces, so only one plan qualifies. The formula for the cost is only tested, as is that the planner is given the right counts of work and the right piece limit, and how close the predictions are is only measured.
 - Each kind of run is given the schedules of the plan's pattern, whichever member takes the steps.
 - The shares of an array follow one another with no gap or overlap, and differ in size by at most one.
 
@@ -144,5 +144,5 @@ A failed check is a panic.
 - Every pattern gives a plain model's integers, whatever the pieces, and overflow is reported exactly. Float totals agree between members, and have the same bits whoever takes the steps.
 - Measuring the costs finishes on channels of one message, and gives every member the same costs.
 - The messages that members send to each other are those that `describe` prints.
-- Reused buffers don't pile up.
-- After a mismatch, a panic, a deadline, or a departure at any point of an operation, nobody hangs. A mismatch gives everyone the same error and changes no array. Many of these tests run under different orders of threads.
+- Reused buffers don't pile up, and nor do the arrays of dropped tickets.
+- After a mismatch, a panic, a deadline, or a departure at any point of an operation, nobody hangs. Everyone who fails gets the same error, which doesn't name a leaver that nobody needed, and a mismatch changes no array. Many of these tests run under different orders of threads.
