@@ -1,14 +1,7 @@
 # Notes
 
 ## Open questions about the spec
-- **"Overlapping pieces"** is read as pieces that overlap in time: one piece is on its way while the next is being sent. No item is in two pieces, and there are no ghost cells.
-- **An integer total that doesn't fit** isn't mentioned. It's an error, and only the true total counts, since a partial sum that overflows in one pattern may not in another.
-- **Floats** aren't promised to agree between patterns, because patterns add in different orders. They do agree between members.
-- **Which thread takes a member's steps** isn't said. For a short array, and for the sends and receives of an all-gather or an all-to-all, the last member to arrive takes everyone's, over channels of one message. The cost model still prices a schedule as if each member took its own.
-- **"Operations can proceed while callers do other work"** is read as: a started operation sends what it can, and the rest is done when its member polls or makes another call. So a member that doesn't poll holds up those who need it. The alternative is a helper thread for each member, which needs more rights from the importer.
-- **A member that never joins, or stays and never calls,** can't be told from a slow one, so the others wait until their own deadlines. The alternative is a time limit for the team.
-- **Whether a thread can be in two teams at once,** such as a row and a column of a grid, isn't said. It can't, since only the nearest `with` can be reached. Allowing it would change how teams are made and joined.
-- **A member's own failure** is now and then hidden, when `cores.each` reports another member's `:left` first. The alternative is for the package to start the threads, which also needs more rights.
+None.
 
 ## Rules that must always hold
 1. I get exactly the same integers whichever pattern runs, however my array is cut up.
@@ -18,8 +11,15 @@
 5. The plan that runs is the one with the lowest predicted cost.
 6. A channel never holds more messages than its capacity.
 7. After `all_reduce`, we all hold the same numbers, even if they're floats.
+8. In an uneven exchange, every item that I send arrives exactly once, at the member that I addressed, in my order, whichever pattern runs.
+9. An uneven exchange finishes for any counts and team size, even on channels of one message. If it can't, we get an error and nobody hangs.
+10. The plan that an uneven exchange runs has the lowest predicted cost for the counts that we really passed.
 
 ## Other rules that a user would notice
+- Pieces overlap in time, and only need to in a broadcast, a gather or a reduce. No item is in two pieces, and there are no ghost cells.
+- An integer total that doesn't fit is an error. Only the true total counts, since a partial sum that overflows in one pattern may not in another.
+- Float totals agree between members, but needn't between patterns.
+- Any thread may take a member's steps, if it follows the printed schedule. The cost model prices a schedule as if each member took its own.
 - Every operation waits until all members have called it, even at the root of a broadcast. That's how rule 3 reaches a member that only sends.
 - A bad root, an array that doesn't fit the shares, or a rank that's taken or out of range ends the team, as a mismatch does. An overflow doesn't.
 - An overflow names the first total that doesn't fit. Only members who get the totals are told, and their arrays then hold the low 64 bits of each.
@@ -33,3 +33,21 @@
 - Float `:min` and `:max` pass a NaN on, and put -0 below 0.
 - In a team of more than four, an all-to-all's pieces may be smaller than `piece_limit` allows, down to a limit of 4,096 items of each block.
 - Plans with equal costs are preferred in the order tree, ring, doubling, and then by fewer pieces. A prediction that's too large for a float is infinite.
+
+### The uneven exchange
+- Each member passes an array and a count for each rank, and gets all that was sent to it in order of the senders' ranks, with a count for each. A member may send to itself, any count may be zero, and floats keep their bits.
+- Calls match if all are uneven exchanges with the same item type and named pattern. Sizes and counts may differ. It never matches the even all-to-all.
+- Counts are bad if there isn't one for each rank, if one is negative, or if they don't add up to the array's size. That ends the team as a mismatch does, and the error names the member and the first of those faults.
+- A member with nothing to send or receive still waits until all have called.
+- The ring sends each list straight to its receiver. The tree and doubling take it the way that an all-to-all would, so a member may be needed to pass on the lists of others.
+- Nothing is padded, no message travels without items, and a round with no message isn't counted. What a member sends to itself is in no message, and isn't in the prediction.
+- Each list is cut into the fewest pieces that keep within `piece_limit`. A plan's pieces are those of its longest list that travels. The printed schedule is the first piece's, and later pieces leave out the lists that have ended.
+- Time and memory follow the items really sent, and don't grow from call to call when the counts keep changing.
+- The plan is chosen afresh from all the members' counts in each call.
+- Asking for a plan or a schedule is a panic if the table isn't square, is empty or has a negative count. So is asking for a plan for another size of team.
+
+### Limits
+- A started operation sends what it can, and the rest is done when its member polls or makes another call. So a member that doesn't poll holds up those who need it.
+- A member that never joins, or stays and never calls, can't be told from a slow one, so the others wait until their own deadlines.
+- A thread can't be in two teams at once, such as a row and a column of a grid.
+- A member's own failure is now and then hidden, when `cores.each` reports another member's `:left` first.
