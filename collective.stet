@@ -24,6 +24,7 @@ import ./planning/operation { Kind, combine_of, kind_of, root_of }
 import ./planning/patterns
 import ./planning/planner { Planner, limit_for }
 import ./planning/probes
+import ./planning/routes { Routes, is_table, shipments_in }
 import ./planning/schedule { Schedule, Step, Use }
 import ./planning/script { Script, Scripts, Subject }
 import ./planning/shares
@@ -62,11 +63,27 @@ pub data Options {
 pub fn describe(operation: Operation, pattern: Pattern, team_size: Size) -> Text uses nothing {
   require 0 <= root_of(operation) < team_size
 
+  (kind, root) = (kind_of(operation), root_of(operation))
+  team_text("{operation} by {pattern.name}", team_size, member => {
+    patterns.schedule(kind, pattern, team_size, root, member)
+  })
+}
+
+// Does the same for an uneven exchange in which member a sends member b `counts[a][b]` items. These
+// are the steps for the first piece, and later ones leave out the lists that have ended.
+pub fn describe_uneven(counts: [List<Int>], pattern: Pattern) -> Text uses nothing {
+  require is_table(counts)
+
+  routes = Routes.new(pattern, counts.size, shipments_in(counts, Options {}.piece_limit))
+  team_text("uneven_exchange by {pattern.name}", counts.size, member => routes.schedule(member, 0))
+}
+
+fn team_text(title: Str, team_size: Size, schedule_of: fn(Size) -> Schedule) -> Text {
   var text = ""
   for member in 0..team_size {
-    schedule = patterns.schedule(kind_of(operation), pattern, team_size, root_of(operation), member)
+    schedule = schedule_of(member)
     if member == 0 {
-      text.add("{operation} by {pattern.name}: {schedule.rounds.with_noun("round", "rounds")}, ")
+      text.add("{title}: {schedule.rounds.with_noun("round", "rounds")}, ")
       text.add(schedule.blocks.with_noun("block", "blocks"))
     }
 

@@ -315,7 +315,7 @@ fn powers_of_two_below(limit: Size) -> List<Size> {
 }
 
 // In an all-to-all, a member's block for another lands in the block that has the sender's number.
-fn addressed(from: Size, to: Size) -> Label { Label { source: to, target: from } }
+pub fn addressed(from: Size, to: Size) -> Label { Label { source: to, target: from } }
 
 fn between(senders: [Size], receivers: [Size]) -> List<Label> {
   senders.flat_map(from => receivers.map(to => addressed(from, to)))

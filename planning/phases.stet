@@ -3,6 +3,8 @@
 
 import ./trees { Tree }
 
+pub data Link { from: Size, to: Size }
+
 pub type Phase =
   | down(Tree)    // Each member but the root gets a message from its parent.
   | up(Tree)      // Each member but the root sends one to its parent.
@@ -11,7 +13,8 @@ pub type Phase =
   | unfold(Size)  // The stand-ins send back.
   // Among the first so many, those whose ranks differ by this bit swap messages.
   | swap(Size, Size)
-  | pair_up  // Each even member sends to the next.
+  | pair_up                       // Each even member sends to the next.
+  | links(ProofOnly<List<Link>>)  // There's a message on each of these.
 
 pub fn rounds_in(phase: Phase, size: Size) -> Size {
   claim never panics
@@ -19,7 +22,7 @@ pub fn rounds_in(phase: Phase, size: Size) -> Size {
   match phase {
     :down(tree) | :up(tree) => tree.height()
     :fold(paired) | :unfold(paired) => Int(paired < size)
-    :shift(_) | :swap(_, _) | :pair_up => 1
+    :shift(_) | :swap(_, _) | :pair_up | :links(_) => 1
   }
 }
 
@@ -33,6 +36,7 @@ pub spec fn has_message(phase: Phase, size: Size, round: Int, from: Int, to: Int
     :unfold(paired) => to == from + paired
     :swap(paired, bit) => from < paired and to < paired and to == (from ^ bit)
     :pair_up => from % 2 == 0 and to == from + 1
+    :links(links) => links.has(Link { from, to })
   }
 }
 

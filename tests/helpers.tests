@@ -33,6 +33,20 @@ pub fn every_operation(root: Int, total: Size) -> List<Operation> {
     + Combine.all.map(how => Operation.all_reduce(how))
 }
 
+// How many items each member sends to each, in an uneven exchange.
+pub fn table_of(size: Size, count: fn(Int, Int) -> Int) -> List<List<Int>> {
+  List.filled_by(size, from => List.filled_by(size, to => count(from, to)))
+}
+
+// Each member sends to the one before it and the one after.
+pub fn circle(size: Size, items: Size) -> List<List<Int>> {
+  table_of(size, (from, to) => if (from + 1) % size == to or (to + 1) % size == from {
+    items
+  } else {
+    0
+  })
+}
+
 // The rest is a plain model of the operations, which shares no code with the package.
 
 // Returns the member whose share holds each item. Items are dealt out in turn, which sets the

@@ -1,0 +1,62 @@
+import collective { Pattern, describe_uneven }
+import sim
+import tasks
+import ./helpers { circle, table_of }
+
+test "an uneven exchange's schedule is printed for the whole team" {
+  expect describe_uneven([[1, 0, 3], [0, 0, 0], [2, 1, 0]], :tree) == """
+    uneven_exchange by tree: 2 rounds, 3 blocks
+    member 0
+      round 1: pack [0>2], receive [2>0 2>1] from 2
+      round 2: send [0>2] to 2, send [2>1] to 1
+      at the end: unpack [2>0]
+    member 1
+      round 2: receive [2>1] from 0
+      at the end: unpack [2>1]
+    member 2
+      round 1: pack [2>0], pack [2>1], send [2>0 2>1] to 0
+      round 2: receive [0>2] from 0
+      at the end: unpack [0>2]
+    """
+}
+
+test "by the ring, members in a circle take two rounds, and only deal with their neighbors" {
+  var lines: List<Text> = ["uneven_exchange by ring: 2 rounds, 16 blocks"]
+  for me in 0..16 {
+    (before, after) = ((me + 15) % 16, (me + 1) % 16)
+    (low, high) = (min(before, after), max(before, after))
+    lines.append([
+      "member {me}",
+      "  round 1: pack [{me}>{low}], pack [{me}>{high}], send [{me}>{after}] to {after}, "
+        + "receive [{before}>{me}] from {before}",
+      "  round 2: send [{me}>{before}] to {before}, receive [{after}>{me}] from {after}",
+      "  at the end: unpack [{low}>{me}], unpack [{high}>{me}]",
+    ])
+  }
+
+  expect describe_uneven(circle(16, 20_000), :ring) == lines.join("\n")
+}
+
+test "if nothing has to travel, there are no rounds" {
+  (pattern, own) = (each(Pattern.all), each(0, 5))
+  lines = describe_uneven(table_of(16, (from, to) => if from == to { own } else { 0 }), pattern)
+    .lines()
+    .map(line => copy line)
+  expect lines[0] == "uneven_exchange by {pattern.name}: 0 rounds, 16 blocks"
+  expect lines[1..] == List.filled_by(16, member => "member {member}")
+}
+
+const bad_tables: List<List<List<Int>>> = [
+  [],
+  [[1, 2]],
+  [[1, 2], [3]],
+  [[1, 2], [3, 4, 5]],
+  [[1, -1], [3, 4]],
+  [[-1, 1], [3, 4]],
+]
+
+test "printing a table that isn't square, or has a negative count, is a panic" {
+  counts = each(bad_tables)
+  sim.allow_panics(1)
+  expect tasks.isolated(() => describe_uneven(counts, :ring)) fails tasks.StopReport(_)
+}
