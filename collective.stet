@@ -9,7 +9,7 @@
 
 pub module
 
-part team, member, run, direct_run, short_run, relayed_run, recycling, pending, measure
+part team, member, run, direct_run, short_run, relayed_run, recycling, pending, uneven, measure
 
 import tasks { Notify }
 import ./exchange/channel { Channel, Message, Received, Sent }
@@ -29,6 +29,7 @@ import ./planning/schedule { Schedule, Step, Use }
 import ./planning/script { Script, Scripts, Subject }
 import ./planning/shares
 import ./planning/tally { Tallies }
+import ./planning/uneven_cost
 
 pub type Operation = operation.Operation
 pub type Combine = operation.Combine

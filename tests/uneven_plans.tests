@@ -1,7 +1,7 @@
-import collective { Pattern, describe_uneven }
+import collective { Options, Pattern, Team, describe_uneven, join, new_team }
 import sim
 import tasks
-import ./helpers { circle, table_of }
+import ./helpers { circle, costs, roomy, table_of }
 
 test "an uneven exchange's schedule is printed for the whole team" {
   expect describe_uneven([[1, 0, 3], [0, 0, 0], [2, 1, 0]], :tree) == """
@@ -59,4 +59,22 @@ test "printing a table that isn't square, or has a negative count, is a panic" {
   counts = each(bad_tables)
   sim.allow_panics(1)
   expect tasks.isolated(() => describe_uneven(counts, :ring)) fails tasks.StopReport(_)
+}
+
+test "so is asking for its plan, or for the plan of another size of team" {
+  counts = each(bad_tables + [circle(1, 1), circle(3, 1)])
+  sim.allow_panics(1)
+  with Team = new_team(2, roomy) {
+    expect tasks.isolated(() => join(0).plan_uneven(counts)) fails tasks.StopReport(_)
+  }
+}
+
+test "the plan suits the counts, and a member can ask for it alone" {
+  with Team = new_team(16, Options { costs: collective.Costs { ..costs, cores: 16.0 } }) {
+    me = join(5)
+    expect "{me.plan_uneven(circle(16, 20_000))}" == "ring in 2 pieces, predicted to take 43.8 us"
+    expect me.plan_uneven(table_of(16, (_, _) => 1)).pattern == :doubling
+    expect me.plan_uneven(table_of(16, (from, to) => Int(from == 0 and to <= 2))).pattern == :tree
+    expect me.plan_uneven(circle(16, 20_000), :tree).pattern == :tree
+  }
 }
