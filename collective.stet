@@ -9,7 +9,17 @@
 
 pub module
 
-part team, member, run, direct_run, short_run, relayed_run, recycling, pending, uneven, measure
+part team
+part member
+part run
+part hand
+part direct_run
+part short_run
+part relayed_run
+part recycling
+part pending
+part uneven
+part measure
 
 import tasks { Notify }
 import ./exchange/channel { Channel, Message, Received, Sent }

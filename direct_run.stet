@@ -3,7 +3,6 @@ part of collective
 // A member takes its own steps, and sends its messages straight to the others' inboxes.
 
 type DirectRun {
-  rank: Size,
   // The operation's number on the roll.
   number: Size,
   is_agreed: Bool,
@@ -15,12 +14,10 @@ type DirectRun {
   pieces: Size,
   piece: Size = 0,
   next_step: Size = 0,
-  slots: List<Frozen<Parcel>?>,
+  hand: Hand,
   // The slot of the parcel that this member last added to, unless another has replaced it.
   totaled: Size? = none,
   reuse: Reuse,
-  // A message that found its channel full.
-  unsent: Message? = none,
   first_overflow: Size? = none,
 }
 
@@ -42,10 +39,9 @@ fn Member.begin_direct(
   if verdict is :failed(error) { fail @give_up(error) }
   if verdict is :agreed { @decided.wake_all() }
   :direct(DirectRun {
-    rank: @rank,
     number,
     is_agreed: verdict is :agreed,
-    slots: List.filled(schedule.labels.size, none),
+    hand: Hand.new(@rank, schedule.value),
     schedule,
     reuse,
     combine: combine_of(caller.call.operation),
@@ -109,7 +105,7 @@ fn DirectRun.ending_total(self) -> Use? {
 
 fn DirectRun.add_to_array<T: Item>(edit self, use: Use, edit items: [T], edit recycler: Recycler) {
   span = @span(@schedule.labels[use.slot].target)
-  parcel = @use_parcel(use)
+  parcel = @hand.use_parcel(use)
   overflow = parcel.add_to(edit items[span.start..span.end], @how())
   if overflow is some(at) { @note_overflow(span.start + at) }
   if @reuse is :unshared { recycler.put(parcel) }
@@ -134,11 +130,11 @@ fn DirectRun.take_step<T: Item>(
       part = items[span.start..span.end]
       parcel = if @reuse is :no { Frozen.of(Parcel.pack(part)) } else { recycler.pack(part) }
       if @reuse is :shared_for(lag) { @lend(parcel, lag, edit recycler) }
-      @slots[slot] = parcel
+      @hand.slots[slot] = parcel
     }
     :unpack(use) => {
       span = @span(@schedule.labels[use.slot].target)
-      parcel = @use_parcel(use)
+      parcel = @hand.use_parcel(use)
       parcel.unpack(edit items[span.start..span.end])
       if parcel.first_overflow() is some(at) { @note_overflow(span.start + at) }
       if @reuse is :unshared {
@@ -153,14 +149,13 @@ fn DirectRun.take_step<T: Item>(
       @edit_total(slot, (edit total, how) => total.add_own(items[span.start..span.end], how))
       @totaled = slot
     }
-    :send(to, uses) => return @send(to, uses)
+    :send(to, uses) => return @hand.send(to, uses)
     :receive(from, slots) => {
-      message = @receive(from) else return false
-      for i, parcel in take message { @slots[slots[i]] = parcel }
+      if not @hand.receive_into(from, slots) { return false }
       if @totaled is some(slot) and slots.has(slot) { @totaled = none }
     }
     :merge(from, slot) => {
-      message = @receive(from) else return false
+      message = @hand.receive(from) else return false
       @edit_total(slot, (edit total, how) => total.merge(message[0].value, how))
       if @reuse is not :no { recycler.put(message[0]) }
     }
@@ -175,45 +170,12 @@ fn DirectRun.span(self, block: Size) -> Span {
   Span { start: span.start - @offset, end: span.end - @offset }
 }
 
-fn DirectRun.use_parcel(edit self, use: Use) -> Frozen<Parcel> {
-  edit slot = @slots[use.slot]
-  (if use.is_last { slot.take() } else { copy slot }) else panic("a step used an empty slot")
-}
-
 fn DirectRun.edit_total(edit self, slot: Size, change: nonblocking fn(edit Parcel, Combine)) {
   how = @how()
-  edit total = @slots[slot] else panic("a step used an empty slot")
+  edit total = @hand.slots[slot] else panic("a step used an empty slot")
   total.edit_value((edit parcel) => change(edit parcel, how))
 }
 
 fn DirectRun.note_overflow(edit self, at: Size) {
   @first_overflow = min(at, @first_overflow else at)
-}
-
-fn DirectRun.send(edit self, to: Size, uses: [Use]) -> Bool fails Error {
-  message = @unsent.take() else uses.map(use => @use_parcel(use))
-  (sent, bell) = Team.send(inbox_key(to), @rank, message)
-  ring(bell)
-  match take sent {
-    :done => true
-    :full(returned) => {
-      @unsent = returned
-      false
-    }
-    :closed => fail Error.left(to)
-  }
-}
-
-fn DirectRun.receive(self, from: Size) -> Message? fails Error {
-  (received, bell) = Team.receive(inbox_key(@rank), from)
-  ring(bell)
-  match take received {
-    :message(message) => message
-    :empty => none
-    :closed => fail Error.left(from)
-  }
-}
-
-fn ring(bell: Notify?) {
-  if bell is some(key) { key.wake_all() }
 }
