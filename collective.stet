@@ -19,12 +19,15 @@ part relayed_run
 part recycling
 part pending
 part uneven
+part uneven_run
 part measure
 
 import tasks { Notify }
 import ./exchange/channel { Channel, Message, Received, Sent }
+import ./exchange/counting { fault_in, spans_of }
 import ./exchange/depot { Bundle, Depot, Fetched }
-import ./exchange/error
+import ./exchange/error { uneven_call }
+import ./exchange/office { Mail, Office }
 import ./exchange/parcel { Items, Parcel }
 import ./exchange/roll { Roll, Verdict }
 import ./exchange/spares { Lent, Pool, is_worth_pooling, pack_into, shelf_for, shelf_of }
@@ -34,7 +37,7 @@ import ./planning/operation { Kind, combine_of, kind_of, root_of }
 import ./planning/patterns
 import ./planning/planner { Planner, limit_for }
 import ./planning/probes
-import ./planning/routes { Routes, is_table, shipments_in }
+import ./planning/routes { Routes, is_table, piece_of, pieces_in, shipments_in }
 import ./planning/schedule { Schedule, Step, Use }
 import ./planning/script { Script, Scripts, Subject }
 import ./planning/shares
@@ -53,6 +56,7 @@ pub type Capacity = channel.Capacity
 pub type Error = error.Error
 pub type Caller = error.Caller
 pub type Call = error.Call
+pub type BadCounts = counting.BadCounts
 pub type ItemType = parcel.ItemType
 
 // The types that an array can hold, which are Int and F64.

@@ -169,10 +169,14 @@ fn Member.begin(
   is_uneven = operation is :all_to_all and size % @team_size != 0
   if size != held.size() or is_uneven { fail @give_up(:bad_size(caller, size)) }
 
-  // Everyone has called the last operation, so they've finished those before it.
+  @return_spares()
+  @run_for(caller, @plan(operation, size, pattern), held)
+}
+
+// Everyone has called the last operation, so they've finished those before it.
+fn Member.return_spares(edit self) {
   @recycler.call_in(@operations_begun - 1, 0)
   @recycler.give_back()
-  @run_for(caller, @plan(operation, size, pattern), held)
 }
 
 fn Member.schedule(edit self, kind: Kind, pattern: Pattern, root: Size) -> Frozen<Schedule> {

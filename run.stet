@@ -54,6 +54,10 @@ fn Member.advance<T: Item>(edit self, edit run: Run, edit items: [T]) -> Notify?
     fail @give_up(error)
   }
 
+  @awaited(progress)
+}
+
+fn Member.awaited(self, progress: Progress) -> Notify? fails Error {
   match progress {
     :done(some(at)) => fail Error.overflow(at)
     :done(none) => none

@@ -1,8 +1,8 @@
 part of collective
 
 // The state that members share. It's a list of stations, each with its own lock: a desk that keeps
-// the roll, the tray, the depot and the pool, and then an inbox for each member. An operation's
-// first argument picks the station.
+// the roll, the tray, the depot, the office and the pool, and then an inbox for each member. An
+// operation's first argument picks the station.
 
 const desk_key = 0
 
@@ -43,6 +43,10 @@ pub port Team {
 
   internal fetch(key: Int, operation: Size, trip: Size, rank: Size) -> Bundle? fails Error
 
+  // Signs in for an uneven exchange. Both return what was sent to the member, once it's agreed.
+  internal post(key: Int, caller: Caller, costs: Costs, take mail: Mail) -> Mail? fails Error
+  internal pick_up(key: Int, operation: Size, rank: Size) -> Mail? fails Error
+
   internal take_spares(
     key: Int,
     item_type: ItemType,
@@ -80,6 +84,7 @@ type Desk {
   decided: Notify,
   bells: Bells,
   depot: Depot,
+  office: Office,
   tallies: Map<Kind, Tallies> = Map(),
   scripts: Scripts,
   tray: Tray = Tray.new(),
@@ -130,6 +135,7 @@ pub fn new_team(size: Size, options: Options = Options {}) -> List<Station> uses
     decided: Notify.new(),
     bells,
     depot: Depot.new(size),
+    office: Office.new(size),
     scripts: Scripts.new(size),
   }
 
@@ -276,6 +282,25 @@ pub Station is Team {
     edit desk = @role.as_desk()
     if not is_agreed(desk.roll.verdict(operation)) { return none }
     bundle_in(desk.depot.fetch(trip, rank))
+  }
+
+  fn post(edit self, _key: Int, caller: Caller, costs: Costs, take mail: Mail) -> Mail?
+      fails Error {
+    edit desk = @role.as_desk()
+    is_last = is_agreed(desk.roll.sign_in(caller))
+    desk.office.post(caller.rank, mail)
+    if not is_last { return none }
+
+    shipments = shipments_in(desk.office.counts, desk.options.piece_limit)
+    choice = uneven_cost.choose(costs, desk.roll.size, shipments, caller.call.pattern)
+    desk.office.sort(choice.routes)
+    desk.office.pick_up(caller.rank)
+  }
+
+  fn pick_up(edit self, _key: Int, operation: Size, rank: Size) -> Mail? fails Error {
+    edit desk = @role.as_desk()
+    if not is_agreed(desk.roll.verdict(operation)) { return none }
+    desk.office.pick_up(rank)
   }
 
   fn take_spares(

@@ -44,6 +44,7 @@ spec fn each_combined(how: Combine, a: [Int], b: [Int]) -> [Int] {
 // Members agree on the type before they look inside a parcel, so these never get another's items.
 pub trait Item: Plain {
   const item_type: ItemType
+  const zero: Self
   wrap(take items: List<Self>) -> Items uses nothing
 
   view(items: Items) -> [Self] uses nothing
@@ -72,6 +73,7 @@ pub trait Item: Plain {
 
 pub Int is Item {
   item_type = ItemType.int
+  zero = 0
 
   fn wrap(take items: List<Int>) -> Items { :ints(items) }
 
@@ -90,6 +92,7 @@ pub Int is Item {
 
 pub F64 is Item {
   item_type = ItemType.float
+  zero = 0.0
 
   fn wrap(take items: List<F64>) -> Items { :floats(items) }
 

@@ -10,9 +10,17 @@ import ./paths { most_rounds, path }
 import ./patterns { addressed }
 import ./phases { Link }
 import ./schedule { Builder, Label, Schedule }
+import ./shares { Span }
 
 // One member's list for another.
 pub data Shipment { ends: Link, items: Int, pieces: Size } where items >= 1 and pieces >= 1
+
+// Returns how many pieces a list is cut into. An empty one has none.
+pub fn pieces_in(items: Int, limit: PieceLimit) -> Size { items.ceil_div(limit) }
+
+pub fn piece_of(list: Span, limit: PieceLimit, piece: Size) -> Span {
+  list.share(pieces_in(list.size(), limit), piece)
+}
 
 // Member a sends member b `counts[a][b]` items.
 pub fn is_table(counts: [List<Int>]) -> Bool {
@@ -25,7 +33,7 @@ pub fn shipments_in(counts: [List<Int>], limit: PieceLimit) -> List<Shipment> {
   for from, row in counts {
     for to, items in row {
       if items == 0 or from == to { continue }
-      shipments.push(Shipment { ends: Link { from, to }, items, pieces: items.ceil_div(limit) })
+      shipments.push(Shipment { ends: Link { from, to }, items, pieces: pieces_in(items, limit) })
     }
   }
 
@@ -51,6 +59,21 @@ pub fn Routes.new(pattern: Pattern, size: Size, take shipments: List<Shipment>) 
   }
 
   Routes { size, shipments, rounds }
+}
+
+// Takes every member's sends and receives, and returns who then holds each shipment.
+pub fn Routes.follow(self) -> List<Size> {
+  var holders = @shipments.map(shipment => shipment.ends.from)
+  for round in @rounds {
+    for link, cargo in round {
+      for at in cargo {
+        if holders[at] != link.from { panic("a member sent a list that it didn't have") }
+        holders[at] = link.to
+      }
+    }
+  }
+
+  holders
 }
 
 // Returns a member's steps for one piece. It packs before any message, and unpacks after them all.

@@ -1,4 +1,4 @@
-import collective { Combine, Costs, Member, Operation, Options }
+import collective { Combine, Costs, Delivery, Member, Operation, Options, Pattern }
 import cores
 
 pub const costs = Costs {
@@ -18,6 +18,8 @@ pub const tight = Options { capacity: 1, piece_limit: 2, costs }
 
 // The usual setting, where a short array stays whole and goes on the tray.
 pub const roomy = Options { costs }
+
+pub const any_pattern: List<Pattern?> = [none, :tree, :ring, :doubling]
 
 // Runs each member of the team on a thread of its own.
 pub fn on_threads<E: Copy>(body: concurrent fn(edit Member) fails E) fails E | collective.Error {
@@ -102,4 +104,20 @@ fn totals(how: Combine, arrays: [List<Int>]) -> List<Int> {
       :max => column[column.size - 1]
     }
   })
+}
+
+// No two items of an uneven exchange are the same.
+fn list_between(counts: [List<Int>], from: Int, to: Int) -> List<Int> {
+  List.filled_by(counts[from][to], at => (from * 1000 + to) * 10_000_000 + at)
+}
+
+pub fn sent_by(counts: [List<Int>], me: Int) -> List<Int> {
+  List.filled_by(counts.size, to => list_between(counts, me, to)).join([])
+}
+
+pub fn sent_to(counts: [List<Int>], me: Int) -> Delivery<Int> {
+  Delivery {
+    items: List.filled_by(counts.size, from => list_between(counts, from, me)).join([]),
+    counts: counts.map(row => row[me]),
+  }
 }
