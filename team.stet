@@ -293,7 +293,7 @@ pub Station is Team {
 
     shipments = shipments_in(desk.office.counts, desk.options.piece_limit)
     choice = uneven_cost.choose(costs, desk.roll.size, shipments, caller.call.pattern)
-    desk.office.sort(choice.routes)
+    desk.office.sort(choice.routes, desk.options.capacity)
     desk.office.pick_up(caller.rank)
   }
 

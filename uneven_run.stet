@@ -2,17 +2,34 @@ part of collective
 
 // One member's progress through an uneven exchange. Nobody can plan it until everyone's counts are
 // in, so the last member to bring them to the desk chooses the plan for all.
+//
+// They bring the first pieces of each list too, as many as a channel holds, so most exchanges take
+// one wait. The members take their own steps for any later pieces. That keeps few on their way at
+// once, and doesn't hold up those who have no part in them.
 
 type UnevenRun {
   // The operation's number on the roll.
   number: Size,
   caller: Caller,
-  has_posted: Bool = false,
+  stage: Stage = :new,
   // Where each list is in the member's own array, by its receiver.
   sent: List<Span>,
   // What the member gets, and where each list is in that, by its sender.
   items: Items = :ints([]),
   received: List<Span> = [],
+}
+
+type Stage = new | posted | onward(Frozen<Routes>, Stretch) | ended
+
+// A member's steps for the pieces up to `end`, which all have the same lists.
+type Stretch { schedule: Schedule, hand: Hand, piece: Size, end: Size, next_step: Size = 0 }
+
+// A member that has no steps for one piece has none for any after it.
+fn stage_from(routes: Frozen<Routes>, rank: Size, piece: Size) -> Stage {
+  end = routes.next_change(piece) else return :ended
+  schedule = routes.schedule(rank, piece)
+  if schedule.steps.is_empty() { return :ended }
+  :onward(routes, Stretch { hand: Hand.new(rank, schedule), schedule, piece, end })
 }
 
 fn Member.begin_uneven(
@@ -36,22 +53,40 @@ fn Member.advance_uneven<T: Item>(edit self, edit run: UnevenRun, items: [T]) ->
 }
 
 fn Member.exchange<T: Item>(edit self, edit run: UnevenRun, items: [T]) -> Progress fails Error {
-  mail = if replace(edit run.has_posted, true) {
-    Team.pick_up(desk_key, run.number, @rank) else return :needs_desk
-  } else {
-    sorted =
-      Team.post(desk_key, run.caller, @costs, @pack_mail(run.sent, items)) else return :needs_desk
-    @decided.wake_all()
-    sorted
+  if run.stage is :new | :posted {
+    var mail = take @trade_mail(edit run, items) else return :needs_desk
+    run.stage = if mail.onward.take() is some(routes) {
+      stage_from(routes, @rank, @capacity)
+    } else {
+      :ended
+    }
+
+    @unpack_mail(edit run, mail, items)
   }
 
-  @unpack_mail(edit run, mail, items)
+  while edit run.stage is :onward(routes, stretch) {
+    var received = T.unwrap(replace(edit run.items, :ints([])))
+    is_through = @take_steps(edit stretch, run.sent, items, run.received, edit received)
+    run.items = T.wrap(received)
+    if not is_through { return :needs_channel }
+    run.stage = stage_from(routes, @rank, stretch.end)
+  }
+
   :done(none)
+}
+
+// Returns the member's mail, once everyone has made the same call.
+fn Member.trade_mail<T: Item>(edit self, edit run: UnevenRun, items: [T]) -> Mail? fails Error {
+  if run.stage is :posted { return Team.pick_up(desk_key, run.number, @rank) }
+  run.stage = :posted
+  mail = Team.post(desk_key, run.caller, @costs, @pack_mail(run.sent, items))
+  if mail is not none { @decided.wake_all() }
+  mail
 }
 
 fn Member.pack_mail<T: Item>(edit self, sent: [Span], items: [T]) -> Mail {
   parcels = List.filled_by(sent.size, to => {
-    pieces = if to == @rank { 0 } else { pieces_in(sent[to].size(), @piece_limit) }
+    pieces = if to == @rank { 0 } else { min(pieces_in(sent[to].size(), @piece_limit), @capacity) }
     List.filled_by(pieces, piece => {
       span = piece_of(sent[to], @piece_limit, piece)
       @recycler.pack(items[span.start..span.end], pieces - piece)
@@ -76,6 +111,46 @@ fn Member.unpack_mail<T: Item>(edit self, edit run: UnevenRun, take mail: Mail, 
 
   @recycler.give_back()
   run.items = T.wrap(items)
+}
+
+// Returns false if a step has to wait for a channel.
+fn Member.take_steps<T: Item>(
+  edit self,
+  edit stretch: Stretch,
+  sources: [Span],
+  own: [T],
+  targets: [Span],
+  edit received: [T],
+) -> Bool fails Error {
+  (labels, steps) = (stretch.schedule.labels[..], stretch.schedule.steps[..])
+  edit hand = stretch.hand
+  while stretch.piece < stretch.end {
+    while stretch.next_step < steps.size {
+      match steps[stretch.next_step].step {
+        :pack(slot) => {
+          span = piece_of(sources[labels[slot].source], @piece_limit, stretch.piece)
+          hand.slots[slot] = @recycler.pack(own[span.start..span.end])
+        }
+        :unpack(use) => {
+          span = piece_of(targets[labels[use.slot].target], @piece_limit, stretch.piece)
+          parcel = hand.use_parcel(use)
+          parcel.unpack(edit received[span.start..span.end])
+          @recycler.put(parcel)
+        }
+        :send(to, uses) => if not hand.send(to, uses) { return false }
+        :receive(from, slots) => if not hand.receive_into(from, slots) { return false }
+        :add_own(_) | :merge(_, _) => panic("an uneven exchange doesn't combine")
+      }
+
+      stretch.next_step += 1
+    }
+
+    stretch.next_step = 0
+    stretch.piece += 1
+    @recycler.give_back()
+  }
+
+  true
 }
 
 fn counts_of(lists: [Span]) -> List<Int> { lists.map(list => Int(list.size())) }

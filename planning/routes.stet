@@ -44,6 +44,7 @@ pub fn shipments_in(counts: [List<Int>], limit: PieceLimit) -> List<Shipment> {
 pub type Round = Map<Link, List<Size>>
 
 pub type Routes {
+  pub readonly pattern: Pattern,
   pub readonly size: Size,
   pub readonly shipments: List<Shipment>,
   // All the rounds that the pattern has, including those that are empty.
@@ -58,7 +59,18 @@ pub fn Routes.new(pattern: Pattern, size: Size, take shipments: List<Shipment>) 
     }
   }
 
-  Routes { size, shipments, rounds }
+  Routes { pattern, size, shipments, rounds }
+}
+
+// Returns the routes of just the lists that have more than this many pieces, if any has.
+pub fn Routes.after(self, pieces: Size) -> Routes? {
+  longer = @shipments.filter(shipment => shipment.pieces > pieces)
+  if longer.is_empty() { none } else { Routes.new(@pattern, @size, longer) }
+}
+
+// Returns the first later piece that has fewer lists than this one, or none if this has none.
+pub fn Routes.next_change(self, piece: Size) -> Size? {
+  @shipments.map(shipment => shipment.pieces).filter(pieces => pieces > piece).min()
 }
 
 // Takes every member's sends and receives, and returns who then holds each shipment.

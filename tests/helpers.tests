@@ -35,6 +35,18 @@ pub fn every_operation(root: Int, total: Size) -> List<Operation> {
     + Combine.all.map(how => Operation.all_reduce(how))
 }
 
+// Reads the sender and the receiver of each message from a printed schedule.
+pub fn printed_messages(text: Str) -> List<(Int, Int)> {
+  var messages = List<(Int, Int)>()
+  for from, steps in text.split_text("\nmember ").list()[1..] {
+    for rest in steps.split_text("] to ").list()[1..] {
+      messages.push((from, rest[..1].to_int() else panic("a rank should follow")))
+    }
+  }
+
+  messages.sorted()
+}
+
 // How many items each member sends to each, in an uneven exchange.
 pub fn table_of(size: Size, count: fn(Int, Int) -> Int) -> List<List<Int>> {
   List.filled_by(size, from => List.filled_by(size, to => count(from, to)))

@@ -1,5 +1,5 @@
 import collective { Operation, Options, Pattern, Team, describe, join, new_team }
-import ./helpers { arrays_for, costs, every_operation, on_threads }
+import ./helpers { arrays_for, costs, every_operation, on_threads, printed_messages }
 
 test "a schedule is printed for the whole team" {
   expect describe(:all_reduce(:sum), :doubling, 3) == """
@@ -47,18 +47,6 @@ test "the plan is what runs" {
 
     expect Team.send.calls.size == messages
   }
-}
-
-// Reads the sender and the receiver of each message from a printed schedule.
-fn printed_messages(text: Str) -> List<(Int, Int)> {
-  var messages = List<(Int, Int)>()
-  for from, steps in text.split_text("\nmember ").list()[1..] {
-    for rest in steps.split_text("] to ").list()[1..] {
-      messages.push((from, rest[..1].to_int() else panic("a rank should follow")))
-    }
-  }
-
-  messages.sorted()
 }
 
 test "members send just the messages that are printed, as they change from pattern to pattern" {

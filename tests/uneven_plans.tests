@@ -1,7 +1,9 @@
 import collective { Options, Pattern, Team, describe_uneven, join, new_team }
 import sim
 import tasks
-import ./helpers { circle, costs, roomy, table_of }
+import ./helpers {
+  any_pattern, circle, costs, on_threads, printed_messages, roomy, sent_by, table_of, tight,
+}
 
 test "an uneven exchange's schedule is printed for the whole team" {
   expect describe_uneven([[1, 0, 3], [0, 0, 0], [2, 1, 0]], :tree) == """
@@ -76,5 +78,51 @@ test "the plan suits the counts, and a member can ask for it alone" {
     expect me.plan_uneven(table_of(16, (_, _) => 1)).pattern == :doubling
     expect me.plan_uneven(table_of(16, (from, to) => Int(from == 0 and to <= 2))).pattern == :tree
     expect me.plan_uneven(circle(16, 20_000), :tree).pattern == :tree
+  }
+}
+
+fn exchange(counts: [List<Int>], pattern: Pattern?) {
+  on_threads(
+    (edit me) => _ = me.uneven_exchange(sent_by(counts, me.rank), counts[me.rank], pattern)
+  )
+}
+
+type Count = Size where it <= 9
+
+// The first piece's messages stay inside the desk, where they can't be counted.
+test "the plan is what runs, and each later piece has the printed messages of the lists that are left" (
+  named: Pattern?,
+  picks: List<(u8, u8, Count)>,
+) {
+  var counts = table_of(7, (_, _) => 0)
+  for (from, to, items) in picks { counts[from % 7][to % 7] = items }
+  plan = with Team = new_team(7, tight) { join(0).plan_uneven(counts, named) }
+  with Team = new_team(7, tight) {
+    exchange(counts, named)
+    var printed = List<(Int, Int)>()
+    for piece in 1..plan.pieces {
+      left = table_of(7, (from, to) => max(0, counts[from][to] - 2 * piece))
+      printed.append(printed_messages(describe_uneven(left, plan.pattern)))
+    }
+
+    // An inbox's key is one more than its owner's rank.
+    sends = Team.send.calls.filter(call => call.result is some((:done, _)))
+    expect sends.map(call => (Int(call.args.from), call.args.key - 1)).sorted() == printed.sorted()
+    for call in sends {
+      expect not call.args.message.is_empty()
+      expect call.args.message.all(parcel => 1 <= parcel.size() <= 2)
+    }
+  }
+}
+
+test "a member takes as many pieces to the desk as a channel holds, and pads none" {
+  (pattern, capacity) = (each(any_pattern), each(1, 2, 5))
+  with Team = new_team(4, Options { costs, capacity, piece_limit: 3 }) {
+    exchange(table_of(4, (from, to) => if from == 0 { [9, 0, 1, 11][to] } else { 0 }), pattern)
+    for call in Team.post.calls {
+      sizes = call.args.mail.parcels.flat_map(list => list.map(parcel => Int(parcel.size())))
+      expect sizes
+        == if call.args.caller.rank == 0 { [1, 3, 3, 3, 2].first_items(1 + capacity) } else { [] }
+    }
   }
 }
