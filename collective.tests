@@ -139,6 +139,8 @@ test "the arrays of dropped tickets don't pile up" {
     var me = join(0)
     for _ in 0..20 { _ = me.start(:reduce(:sum, 0), [1, 2, 3]) }
     expect me.ended.size <= 1
+    for _ in 0..20 { _ = me.start_uneven([1, 2, 3], [3]) }
+    expect me.ended.size <= 1
   }
 }
 

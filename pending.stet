@@ -8,22 +8,24 @@ part of collective
 pub unique type Pending<T> { rank: Size, owner: Notify, ticket: Size }
   cleanup drop_ticket(rank, owner, ticket)
 
+// The same, for `finish_uneven`.
+pub unique type PendingUneven<T> { pending: Pending<T> }
+
 // A ticket can't reach its member, so it leaves word in the inbox.
 fn drop_ticket(rank: Size, owner: Notify, ticket: Size) {
   check_own_team(rank, owner)
   Team.drop_ticket(inbox_key(rank), ticket)
 }
 
-// `run` is none until the operations before this one have ended.
-type Started {
-  ticket: Size,
-  operation: Operation,
-  pattern: Pattern?,
-  items: Items,
-  run: Run? = none,
-}
+// `items` is the caller's array, and in the end its result.
+type Started { ticket: Size, pattern: Pattern?, items: Items, job: Job }
 
-type Outcome = done(Items) | failed(Error)
+// The run is none until the operations before this one have ended. An uneven exchange's counts go
+// with the items, so in the end they're what was received.
+type Job = in_place(Operation, Run?) | uneven(List<Int>, UnevenRun?)
+
+// Only an uneven exchange has counts.
+type Outcome = done(Items, List<Int>) | failed(Error)
 
 // Starts an operation without waiting for anyone, and keeps the array until `finish`, which also
 // reports any error. What this member can send goes out now, and the others carry on with it. The
@@ -34,6 +36,25 @@ pub fn Member.start<T: Item>(
   take items: List<T>,
   pattern: Pattern? = none,
 ) -> Pending<T> uses Team, tasks {
+  @start_job(:in_place(operation, none), items, pattern)
+}
+
+// Does the same for an uneven exchange.
+pub fn Member.start_uneven<T: Item>(
+  edit self,
+  take items: List<T>,
+  counts: [Int],
+  pattern: Pattern? = none,
+) -> PendingUneven<T> uses Team, tasks {
+  PendingUneven { pending: @start_job(:uneven(copy counts, none), items, pattern) }
+}
+
+fn Member.start_job<T: Item>(
+  edit self,
+  take job: Job,
+  take items: List<T>,
+  pattern: Pattern?,
+) -> Pending<T> {
   check_own_team(@rank, @bell)
   for dropped in Team.take_dropped_tickets(inbox_key(@rank)) {
     if @ended.swap_remove(dropped) is none { @unwanted.add(dropped) }
@@ -41,7 +62,7 @@ pub fn Member.start<T: Item>(
 
   ticket = @next_ticket
   @next_ticket += 1
-  @started.push_back(Started { ticket, operation, pattern, items: T.wrap(items) })
+  @started.push_back(Started { ticket, pattern, items: T.wrap(items), job })
   _ = @advance_started()
   Pending { rank: @rank, owner: @bell, ticket }
 }
@@ -56,9 +77,24 @@ pub fn Member.poll<T: Item>(edit self, pending: Pending<T>) -> ignorable Bool us
   @ended.has(pending.ticket)
 }
 
+pub fn Member.poll_uneven<T: Item>(edit self, uneven: PendingUneven<T>) -> ignorable Bool
+    uses Team, tasks {
+  @poll(uneven.pending)
+}
+
 // Waits for an operation to end, and returns its array.
 pub fn Member.finish<T: Item>(edit self, take pending: Pending<T>) -> List<T> fails Error
     uses Team, tasks {
+  take @finish_job(pending).items
+}
+
+// Waits for an uneven exchange to end, and returns what was sent to this member.
+pub fn Member.finish_uneven<T: Item>(edit self, take uneven: PendingUneven<T>) -> Delivery<T>
+    fails Error uses Team, tasks {
+  @finish_job(take uneven.pending)
+}
+
+fn Member.finish_job<T: Item>(edit self, take pending: Pending<T>) -> Delivery<T> fails Error {
   require pending.owner == @bell
 
   check_own_team(@rank, @bell)
@@ -66,7 +102,7 @@ pub fn Member.finish<T: Item>(edit self, take pending: Pending<T>) -> List<T> fa
   while @advance_started() is some(key) and not @ended.has(ticket) { @wait(key) }
   pending.cancel_cleanup()
   match take @ended.swap_remove(ticket) else panic("a ticket was used twice") {
-    :done(items) => T.unwrap(items)
+    :done(items, counts) => Delivery { items: T.unwrap(items), counts }
     :failed(error) => fail error
   }
 }
@@ -85,7 +121,8 @@ fn Member.advance_started(edit self) -> Notify? {
       return awaited
     }
 
-    @keep_outcome(started.ticket, :done(take started.items))
+    counts: List<Int> = if take started.job is :uneven(received, _) { received } else { [] }
+    @keep_outcome(started.ticket, :done(take started.items, counts))
   }
 
   none
@@ -97,19 +134,34 @@ fn Member.keep_outcome(edit self, ticket: Size, take outcome: Outcome) {
 
 fn Member.advance_one(edit self, edit started: Started) -> Notify? fails Error {
   match edit started.items {
-    :ints(ints) => @resume(edit started.run, started.operation, started.pattern, edit ints)
-    :floats(floats) => @resume(edit started.run, started.operation, started.pattern, edit floats)
+    :ints(ints) => @resume(edit started.job, started.pattern, edit ints)
+    :floats(floats) => @resume(edit started.job, started.pattern, edit floats)
   }
 }
 
 fn Member.resume<T: Item>(
   edit self,
-  edit run: Run?,
-  operation: Operation,
+  edit job: Job,
   pattern: Pattern?,
-  edit items: [T],
+  edit items: List<T>,
 ) -> Notify? fails Error {
-  if run is none { run = @begin(operation, T.item_type, items.size, pattern) }
-  edit begun = run else panic("the run has just begun")
-  @advance(edit begun, edit items)
+  match edit job {
+    :in_place(operation, run) => {
+      if run is none { run = @begin(operation, T.item_type, items.size, pattern) }
+      edit begun = run else panic("the run has just begun")
+      @advance(edit begun, edit items)
+    }
+    :uneven(counts, run) => {
+      var begun = run.take() else @begin_uneven(T.item_type, items.size, counts, pattern)
+      awaited = @advance_uneven(edit begun, items)
+      if awaited is not none {
+        run = begun
+      } else {
+        delivery = begun.into_delivery<T>()
+        (items, counts) = (take delivery.items, take delivery.counts)
+      }
+
+      awaited
+    }
+  }
 }

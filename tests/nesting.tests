@@ -22,7 +22,7 @@ test "a member never gets another team's totals" {
 }
 
 // These are all the ways in which a member reaches its team.
-type Use = perform | start | poll | finish | plan | drop | drop_ticket
+type Use = perform | start | poll | finish | plan | drop | drop_ticket | uneven | start_uneven
 
 fn misuse(use: Use, rank: Int, inner_size: Size) {
   with Team = new_team(2, roomy) {
@@ -35,6 +35,8 @@ fn misuse(use: Use, rank: Int, inner_size: Size) {
         :poll => _ = me.poll(pending)
         :finish => _ = me.finish(pending)
         :plan => _ = me.plan(:all_to_all, 2)
+        :uneven => _ = me.uneven_exchange(items, [1, 1])
+        :start_uneven => _ = me.start_uneven([1, 2], [1, 1])
         :drop => _ = take me
         :drop_ticket => _ = take pending
       }
