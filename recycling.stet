@@ -48,6 +48,13 @@ fn Recycler.put_later(edit self, take loan: Loan) {
   if is_worth_pooling(loan.parcel.size()) { @loans.push_back(loan) }
 }
 
+// Has a parcel that's too small for the pool freed by the thread that made it. Otherwise, if sizes
+// keep changing, each thread's allocator would slowly gather spares of every size.
+fn Recycler.outlast_readers(edit self, operation: Size, parcel: Frozen<Parcel>) {
+  if is_worth_pooling(parcel.size()) { return }
+  @loans.push_back(Loan { operation, piece: 0, lag: 0, parcel })
+}
+
 // Ends the loans that are over by the start of a piece of the first operation that someone may
 // still be in.
 fn Recycler.call_in(edit self, operation: Int, piece: Size) {

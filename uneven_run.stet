@@ -79,17 +79,20 @@ fn Member.exchange<T: Item>(edit self, edit run: UnevenRun, items: [T]) -> Progr
 fn Member.trade_mail<T: Item>(edit self, edit run: UnevenRun, items: [T]) -> Mail? fails Error {
   if run.stage is :posted { return Team.pick_up(desk_key, run.number, @rank) }
   run.stage = :posted
-  mail = Team.post(desk_key, run.caller, @costs, @pack_mail(run.sent, items))
+  mail = Team.post(desk_key, run.caller, @costs, @pack_mail(run, items))
   if mail is not none { @decided.wake_all() }
   mail
 }
 
-fn Member.pack_mail<T: Item>(edit self, sent: [Span], items: [T]) -> Mail {
+fn Member.pack_mail<T: Item>(edit self, run: UnevenRun, items: [T]) -> Mail {
+  sent = run.sent
   parcels = List.filled_by(sent.size, to => {
     pieces = if to == @rank { 0 } else { min(pieces_in(sent[to].size(), @piece_limit), @capacity) }
     List.filled_by(pieces, piece => {
       span = piece_of(sent[to], @piece_limit, piece)
-      @recycler.pack(items[span.start..span.end], pieces - piece)
+      parcel = @recycler.pack(items[span.start..span.end], pieces - piece)
+      @recycler.outlast_readers(run.number, parcel)
+      parcel
     })
   })
 

@@ -1,5 +1,5 @@
 import collective { ItemType, Member, Operation, Options, Pattern, Team, new_team }
-import ./helpers { every_operation, on_threads, roomy }
+import ./helpers { any_pattern, every_operation, on_threads, roomy, sent_by, sent_to, table_of }
 
 // Every block has several pieces that are large enough for the pool.
 const options = Options { ..roomy, capacity: 1, piece_limit: 2500 }
@@ -129,5 +129,29 @@ test "so do calls that take turns between integers and floats" {
     })
 
     expect Team.take_spares.calls.count(call => call.result is some([])) <= 12
+  }
+}
+
+// Member 0 only sends and member 2 only receives, so the parcels have to come back by the pool.
+test "so do uneven exchanges whose counts keep changing" {
+  pattern = each(any_pattern)
+  with Team = new_team(size, Options { ..options, piece_limit: 4096 }) {
+    on_threads(
+      (edit me) => for round in 0..20 {
+        counts = table_of(size, (from, to) => if from < to {
+          2100 + (round + to) * 7919 % 30_000
+        } else {
+          0
+        })
+
+        expect me.uneven_exchange(sent_by(counts, me.rank), counts[me.rank], pattern)
+          == sent_to(counts, me.rank)
+      }
+    )
+
+    expect Team.take_spares.calls.size > 200
+    expect Team.take_spares.calls.count(call => call.result is some([])) <= 12
+    expect Team.put_spares.calls.sum(call => call.args.parcels.size)
+      <= Team.take_spares.calls.sum(call => call.args.wanted)
   }
 }
