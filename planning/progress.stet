@@ -3,6 +3,7 @@
 import ./operation { Kind, Pattern }
 import ./patterns { phases_of }
 import ./phases { Phase, Transfer, are_in_order, half_round_of, is_part_in, total_rounds }
+import ./routes { Routes }
 import ./schedule { Schedule, transfers_in }
 import ./trees { Tree }
 
@@ -54,23 +55,45 @@ pub proof fn schedules_never_get_stuck(
       == transfers_in(patterns.schedule(kind, pattern, size, root, member).steps)
   }
 
-  claim if any member in team { member.next() is not none } {
-    any member in 0..size { can_move(team, member) }
-  } else {
-    every from in 0..size {
-      every to in 0..size { backlog(team, from, to) == 0 }
-    }
+  claim is_not_stuck(team)
+
+  phases_never_get_stuck(team, phases_of(kind, Tree { pattern, size, root }))
+}
+
+// The same goes for each piece of an uneven exchange, whatever the counts.
+pub proof fn routes_never_get_stuck(routes: Routes, piece: Size, team: [Progress]) {
+  require team.size == routes.size
+  require every member in 0..team.size { routes.schedule(member, piece) returns _ }
+  require every member in 0..team.size {
+    team[member].transfers == transfers_in(routes.schedule(member, piece).steps)
   }
 
-  phases = phases_of(kind, Tree { pattern, size, root })
+  claim is_not_stuck(team)
 
-  // All the members go through the same phases, so whoever is furthest behind needn't wait.
-  prove follows(team, phases)
+  phases_never_get_stuck(team, routes.phases(piece))
+}
+
+spec fn is_not_stuck(team: [Progress]) -> Bool {
+  if any member in team { member.next() is not none } {
+    any member in 0..team.size { can_move(team, member) }
+  } else {
+    every from in 0..team.size {
+      every to in 0..team.size { backlog(team, from, to) == 0 }
+    }
+  }
+}
+
+// All the members go through the same phases, so whoever is furthest behind needn't wait.
+proof fn phases_never_get_stuck(team: [Progress], phases: [Phase]) {
+  require follows(team, phases)
+
+  claim is_not_stuck(team)
+
   if furthest_behind(team) is some(member) {
     the_last_can_move(team, phases, member)
   } else {
-    prove every from in 0..size {
-      every to in 0..size { backlog(team, from, to) == 0 }
+    prove every from in 0..team.size {
+      every to in 0..team.size { backlog(team, from, to) == 0 }
     } by {
       nothing_is_left(team, phases, from, to)
     }

@@ -8,8 +8,8 @@ import ./cost { PieceLimit }
 import ./operation { Pattern }
 import ./paths { most_rounds, path }
 import ./patterns { addressed }
-import ./phases { Link }
-import ./schedule { Builder, Label, Schedule }
+import ./phases { Link, Phase, Transfer, are_in_order, is_part_in }
+import ./schedule { Builder, Label, Schedule, transfers_in }
 import ./shares { Span }
 
 // One member's list for another.
@@ -49,6 +49,11 @@ pub type Routes {
   pub readonly shipments: List<Shipment>,
   // All the rounds that the pattern has, including those that are empty.
   pub readonly rounds: List<Round>,
+}
+  claim every round in @rounds { stays_in_team(round, @size) }
+
+spec fn stays_in_team(round: Round, size: Size) -> Bool {
+  every link, _ in round { link.from < size and link.to < size }
 }
 
 pub fn Routes.new(pattern: Pattern, size: Size, take shipments: List<Shipment>) -> Routes {
@@ -92,6 +97,8 @@ pub fn Routes.follow(self) -> List<Size> {
 pub fn Routes.schedule(self, member: Size, piece: Size) -> Schedule {
   require member < @size
 
+  claim is_part_in(transfers_in(result.steps), member, @phases(piece), @size)
+
   var builder = Builder.new(member, @size)
   for shipment in @shipments {
     if shipment.ends.from == member and piece < shipment.pieces {
@@ -99,7 +106,9 @@ pub fn Routes.schedule(self, member: Size, piece: Size) -> Schedule {
     }
   }
 
-  for round in @rounds {
+  for done, round in @rounds {
+    invariant builder.open == [] and builder.phases == phases_of(@rounds[..done], @shipments, piece)
+
     if not round.is_empty() { @add_round(edit builder, round, piece) }
   }
 
@@ -110,21 +119,72 @@ pub fn Routes.schedule(self, member: Size, piece: Size) -> Schedule {
   builder.finish(@size)
 }
 
+// The phases that every member goes through for one piece.
+pub spec fn Routes.phases(self, piece: Size) -> [Phase] { phases_of(@rounds, @shipments, piece) }
+
+spec fn phases_of(rounds: [Round], shipments: [Shipment], piece: Size) -> [Phase] {
+  last = rounds.last() else return []
+  earlier = phases_of(rounds[..rounds.size - 1], shipments, piece)
+  if last.is_empty() {
+    earlier
+  } else {
+    earlier + [:links(proof_only(links_in(last, shipments, piece)))]
+  }
+}
+
+spec fn links_in(round: Round, shipments: [Shipment], piece: Size) -> [Link] {
+  round.keys().filter(link => is_used(round, shipments, piece, link))
+}
+
+spec fn is_used(round: Round, shipments: [Shipment], piece: Size, link: Link) -> Bool {
+  round.get(link) is some(cargo)
+    and any at in cargo { at < shipments.size and piece < shipments[at].pieces }
+}
+
 fn Routes.add_round(self, edit builder: Builder, round: Round, piece: Size) {
+  proved require builder.open == [] and stays_in_team(round, builder.size)
+  claim builder.open == []
+    and builder.member == old builder.member
+    and builder.size == old builder.size
+  claim builder.phases
+    == old builder.phases + [:links(proof_only(links_in(round, @shipments, piece)))]
+
   me = builder.member
+  spec now = builder.first_round
   for link, cargo in round {
+    invariant are_in_order(builder.open) and every transfer: Transfer {
+      builder.open.has(transfer)
+        == (transfer.round == now
+          and not transfer.is_receive
+          and 0 <= transfer.peer < builder.size
+          and is_used(round, @shipments, piece, Link { from: me, to: transfer.peer })
+          and not _rest.has(Link { from: me, to: transfer.peer }))
+    }
+
     if link.from == me and @is_sent(cargo, piece) {
       builder.send(0, link.to, @labels(cargo, piece))
     }
   }
 
   for link, cargo in round {
+    invariant are_in_order(builder.open) and every transfer: Transfer {
+      builder.open.has(transfer)
+        == (transfer.round == now
+          and 0 <= transfer.peer < builder.size
+          and if transfer.is_receive {
+            is_used(round, @shipments, piece, Link { from: transfer.peer, to: me })
+              and not _rest.has(Link { from: transfer.peer, to: me })
+          } else {
+            is_used(round, @shipments, piece, Link { from: me, to: transfer.peer })
+          })
+    }
+
     if link.to == me and @is_sent(cargo, piece) {
       builder.receive(0, link.from, @labels(cargo, piece))
     }
   }
 
-  builder.end_phase(:links(proof_only(round.keys().filter(link => @is_sent(round[link], piece)))))
+  builder.end_phase(:links(proof_only(links_in(round, @shipments, piece))))
 }
 
 // A message is only sent while one of its lists has a piece left.
