@@ -286,6 +286,21 @@ pub Station is Team {
 
   fn post(edit self, _key: Int, caller: Caller, costs: Costs, take mail: Mail) -> Mail?
       fails Error {
+    claim if succeeds and result is not none { Roll.sign_in(caller: caller) returned :agreed }
+
+    // What runs is the cheapest plan for the counts that were posted.
+    claim before shipments_in(counts, limit) {
+      desk = (old @role).as_desk()
+      counts == desk.office.counts.with_item_at(caller.rank, (old mail).counts)
+        and limit == desk.options.piece_limit
+    }
+
+    claim before Office.sort(_, routes, _) {
+      last shipments_in returned shipments
+        and last uneven_cost.choose(costs, _, shipments, caller.call.pattern) returned choice
+        and identical(routes, choice.routes)
+    }
+
     edit desk = @role.as_desk()
     is_last = is_agreed(desk.roll.sign_in(caller))
     desk.office.post(caller.rank, mail)
@@ -298,6 +313,10 @@ pub Station is Team {
   }
 
   fn pick_up(edit self, _key: Int, operation: Size, rank: Size) -> Mail? fails Error {
+    claim if succeeds {
+      (result is not none) == (Roll.verdict(operation: operation) returned :agreed)
+    }
+
     edit desk = @role.as_desk()
     if not is_agreed(desk.roll.verdict(operation)) { return none }
     desk.office.pick_up(rank)

@@ -22,6 +22,15 @@ BadCounts is Shown {
 
 // Returns the first thing that's wrong with the counts for an array of `items` items, if any.
 pub fn fault_in(counts: [Int], team_size: Size, items: Size) -> BadCounts? {
+  claim (result is none)
+    == (counts.size == team_size and counts.sum() == items and every count in counts { count >= 0 })
+  claim match result {
+    some(:wrong_number(number)) => number == counts.size and number != team_size
+    some(:negative(rank)) => rank < counts.size and counts[rank] < 0
+    some(:wrong_total(size)) => size == items and counts.sum() != items
+    none => true
+  }
+
   if counts.size != team_size { return :wrong_number(counts.size) }
   if counts.find_where(count => count < 0) is some(rank) { return :negative(rank) }
   if counts.sum(count => i128(count)) != items { return :wrong_total(items) }
@@ -30,6 +39,11 @@ pub fn fault_in(counts: [Int], team_size: Size, items: Size) -> BadCounts? {
 
 // Returns where each list is in the array.
 pub fn spans_of(counts: [Int]) -> List<Span> {
+  claim result.size == counts.size
+  claim every rank, span in result {
+    span.start == counts[..rank].sum() and span.size() == counts[rank]
+  }
+
   var spans = List<Span>(), start: Size = 0
   for count in counts {
     spans.push(Span { start, end: start + count })

@@ -50,7 +50,7 @@ spec fn is_considered(
 
 // A plan is preferred to one that costs more. A tie goes to the tree, then to the ring, and then to
 // the fewer pieces.
-spec fn Plan.is_as_good_as(self, pattern: Pattern, pieces: Int, predicted_ns: F64) -> Bool {
+pub spec fn Plan.is_as_good_as(self, pattern: Pattern, pieces: Int, predicted_ns: F64) -> Bool {
   if @predicted_ns != predicted_ns { return @predicted_ns < predicted_ns }
   if @pattern == pattern { @pieces <= pieces } else { @pattern is :tree or pattern is :doubling }
 }

@@ -19,6 +19,9 @@ pub data Shipment { ends: Link, items: Int, pieces: Size } where items >= 1 and 
 pub fn pieces_in(items: Int, limit: PieceLimit) -> Size { items.ceil_div(limit) }
 
 pub fn piece_of(list: Span, limit: PieceLimit, piece: Size) -> Span {
+  claim 1 <= result.size() <= limit
+  claim list.start <= result.start and result.end <= list.end
+
   list.share(pieces_in(list.size(), limit), piece)
 }
 
@@ -29,6 +32,13 @@ pub fn is_table(counts: [List<Int>]) -> Bool {
 
 // Returns the lists that have to travel, in order of their senders and then of their receivers.
 pub fn shipments_in(counts: [List<Int>], limit: PieceLimit) -> List<Shipment> {
+  claim every shipment in result { is_in(counts, limit, shipment) }
+  claim every from, row in counts {
+    every to, items in row {
+      items == 0 or from == to or any shipment in result { shipment.ends == Link { from, to } }
+    }
+  }
+
   var shipments = List<Shipment>()
   for from, row in counts {
     for to, items in row {
@@ -38,6 +48,14 @@ pub fn shipments_in(counts: [List<Int>], limit: PieceLimit) -> List<Shipment> {
   }
 
   shipments
+}
+
+// The shipment is one of the table's, and has the fewest pieces that keep within the limit.
+spec fn is_in(counts: [List<Int>], limit: PieceLimit, shipment: Shipment) -> Bool {
+  Link { from, to } = shipment.ends
+  from != to
+    and counts.get(from)?.get(to) == shipment.items
+    and (shipment.pieces - 1) * limit < shipment.items <= shipment.pieces * limit
 }
 
 // Each message of a round, with the positions of the shipments that it carries.
@@ -57,6 +75,8 @@ spec fn stays_in_team(round: Round, size: Size) -> Bool {
 }
 
 pub fn Routes.new(pattern: Pattern, size: Size, take shipments: List<Shipment>) -> Routes {
+  claim result.pattern == pattern and result.size == size and result.shipments == shipments
+
   var rounds = List.filled(most_rounds(pattern, size), Round())
   for at, shipment in shipments {
     for hop in path(pattern, size, shipment.ends) {
@@ -69,6 +89,13 @@ pub fn Routes.new(pattern: Pattern, size: Size, take shipments: List<Shipment>) 
 
 // Returns the routes of just the lists that have more than this many pieces, if any has.
 pub fn Routes.after(self, pieces: Size) -> Routes? {
+  claim (result is none) == every shipment in @shipments { shipment.pieces <= pieces }
+  claim if result is some(rest) {
+    rest.pattern == @pattern
+      and rest.size == @size
+      and rest.shipments == @shipments.filter(shipment => shipment.pieces > pieces)
+  }
+
   longer = @shipments.filter(shipment => shipment.pieces > pieces)
   if longer.is_empty() { none } else { Routes.new(@pattern, @size, longer) }
 }

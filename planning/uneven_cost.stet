@@ -23,14 +23,32 @@ pub data Choice { plan: Plan, routes: Routes }
 // Returns the plan with the lowest predicted cost. If `only` names a pattern, the others aren't
 // considered.
 pub fn choose(costs: Costs, size: Size, shipments: [Shipment], only: Pattern?) -> Choice {
-  var best = price(costs, size, shipments, only else :tree)
-  if only is not none { return best }
-  for pattern in [Pattern.ring, :doubling] {
-    rival = price(costs, size, shipments, pattern)
-    if rival.plan.predicted_ns < best.plan.predicted_ns { best = rival }
+  claim only is none or only == result.plan.pattern
+  claim result.routes.pattern == result.plan.pattern
+  claim result.routes.size == size and result.routes.shipments == shipments
+  claim identical(result.plan.predicted_ns, cost_of(costs, size, shipments, result.plan.pattern))
+  claim every pattern: Pattern {
+    if only is none {
+      result.plan.is_as_good_as(
+        pattern,
+        result.plan.pieces,
+        cost_of(costs, size, shipments, pattern),
+      )
+    }
   }
 
-  best
+  var best = price(costs, size, shipments, only else :tree)
+  if only is not none { return best }
+  best = cheaper(best, price(costs, size, shipments, :ring))
+  cheaper(best, price(costs, size, shipments, :doubling))
+}
+
+spec fn cost_of(costs: Costs, size: Size, shipments: [Shipment], pattern: Pattern) -> F64 {
+  predict(costs, tally(Routes.new(pattern, size, shipments)))
+}
+
+fn cheaper(take first: Choice, take second: Choice) -> Choice {
+  if second.plan.predicted_ns < first.plan.predicted_ns { second } else { first }
 }
 
 fn price(costs: Costs, size: Size, shipments: [Shipment], pattern: Pattern) -> Choice {
@@ -42,6 +60,8 @@ fn price(costs: Costs, size: Size, shipments: [Shipment], pattern: Pattern) -> C
 // It takes as long as its longest chain of steps, unless there's more work in all than the cores
 // can do in that time. When members share cores, each wait for a message is work too.
 fn predict(costs: Costs, tally: UnevenTally) -> F64 {
+  claim not result.is_nan()
+
   chain = tally.rounds * costs.latency + tally.path.time(costs)
   all_work = tally.total.time(costs) + tally.total.messages / 2.0 * costs.latency
   time = max(chain, all_work / costs.cores)
