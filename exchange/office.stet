@@ -2,7 +2,8 @@
 // last to come takes everyone's sends and receives for those, and then each member picks up what
 // has reached it.
 
-import ../planning/routes { Routes }
+import ../planning/phases { Link }
+import ../planning/routes { Routes, are_apart }
 import ./parcel { Parcel }
 
 // What a member sends or is sent, by the other member's rank. Each parcel is a piece of a list.
@@ -39,6 +40,20 @@ pub fn Office.post(edit self, member: Size, take mail: Mail) {
 // Passes the parcels along their routes, once every member has posted. Up to `pieces` pieces of
 // each list travel together.
 pub fn Office.sort(edit self, routes: Routes, pieces: Size) {
+  proved require are_apart(routes.shipments)
+
+  // Each member is told how many items each other sent it, and gets the parcels that were posted to
+  // it.
+  claim every to, mail in @sorted {
+    mail.counts.size == @counts.size
+      and every from, count in mail.counts { count == @counts[from][to] }
+  }
+
+  claim every shipment in routes.shipments {
+    Link { from, to } = shipment.ends
+    identical(@sorted[to].parcels[from], (old @posted)[from][to])
+  }
+
   onward = routes.after(pieces).map(rest => Frozen.of(rest))
   for member, edit mail in @sorted {
     mail = Mail {
@@ -49,6 +64,15 @@ pub fn Office.sort(edit self, routes: Routes, pieces: Size) {
   }
 
   for at, holder in routes.follow() {
+    invariant every i, shipment in routes.shipments {
+      Link { from, to } = shipment.ends
+      if i < at {
+        identical(@sorted.get(to)?.parcels.get(from), (old @posted).get(from)?.get(to))
+      } else {
+        identical(@posted.get(from)?.get(to), (old @posted).get(from)?.get(to))
+      }
+    }
+
     ends = routes.shipments[at].ends
     @sorted[holder].parcels[ends.from] = @posted[ends.from][ends.to].take()
   }

@@ -25,8 +25,9 @@ pub spec fn is_path(hops: [Hop], ends: Link, size: Size) -> Bool {
     and hops[0].link.from == ends.from
     and hops[hops.size - 1].link.to == ends.to
     and (every hop in hops { hop.link.from < size and hop.link.to < size })
-    and every i in 1..hops.size {
-      hops[i - 1].link.to == hops[i].link.from and hops[i - 1].round < hops[i].round
+    and (every i in 1..hops.size { hops[i - 1].link.to == hops[i].link.from })
+    and every j, later in hops {
+      every i in 0..j { hops[i].round < later.round }
     }
 }
 

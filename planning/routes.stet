@@ -6,7 +6,7 @@
 
 import ./cost { PieceLimit }
 import ./operation { Pattern }
-import ./paths { most_rounds, path }
+import ./paths { Hop, is_path, most_rounds, path }
 import ./patterns { addressed }
 import ./phases { Link, Phase, Transfer, are_in_order, is_part_in }
 import ./schedule { Builder, Label, Schedule, transfers_in }
@@ -32,6 +32,7 @@ pub fn is_table(counts: [List<Int>]) -> Bool {
 
 // Returns the lists that have to travel, in order of their senders and then of their receivers.
 pub fn shipments_in(counts: [List<Int>], limit: PieceLimit) -> List<Shipment> {
+  claim are_apart(result)
   claim every shipment in result { is_in(counts, limit, shipment) }
   claim every from, row in counts {
     every to, items in row {
@@ -41,13 +42,26 @@ pub fn shipments_in(counts: [List<Int>], limit: PieceLimit) -> List<Shipment> {
 
   var shipments = List<Shipment>()
   for from, row in counts {
+    invariant are_apart(shipments) and every shipment in shipments { shipment.ends.from < from }
+
     for to, items in row {
+      invariant are_apart(shipments) and every shipment in shipments {
+        shipment.ends.from < from or (shipment.ends.from == from and shipment.ends.to < to)
+      }
+
       if items == 0 or from == to { continue }
       shipments.push(Shipment { ends: Link { from, to }, items, pieces: pieces_in(items, limit) })
     }
   }
 
   shipments
+}
+
+// No list is there twice.
+pub spec fn are_apart(shipments: [Shipment]) -> Bool {
+  every j, later in shipments {
+    every i in 0..j { shipments[i].ends != later.ends }
+  }
 }
 
 // The shipment is one of the table's, and has the fewest pieces that keep within the limit.
@@ -67,8 +81,32 @@ pub type Routes {
   pub readonly shipments: List<Shipment>,
   // All the rounds that the pattern has, including those that are empty.
   pub readonly rounds: List<Round>,
+  paths: ProofOnly<List<List<Hop>>>,
 }
+  // Each shipment has a path to its receiver, and is in the messages on that path and no others.
+  claim @paths.size == @shipments.size and are_paths(@paths, @shipments, @size, @rounds.size)
+  claim carry_just(@rounds, @paths)
   claim every round in @rounds { stays_in_team(round, @size) }
+
+spec fn are_paths(paths: [List<Hop>], shipments: [Shipment], size: Size, rounds: Int) -> Bool {
+  paths.size <= shipments.size and every at, hops in paths {
+    is_path(hops, shipments[at].ends, size) and every hop in hops { hop.round < rounds }
+  }
+}
+
+spec fn carry_just(rounds: [Round], paths: [List<Hop>]) -> Bool {
+  every hop: Hop {
+    every at: Size {
+      times_carried(rounds, hop, at) == Int(at < paths.size and paths[at].has(hop))
+    }
+  }
+}
+
+spec fn times_carried(rounds: [Round], hop: Hop, at: Size) -> Int {
+  round = rounds.get(hop.round) else return 0
+  cargo = round.get(hop.link) else return 0
+  cargo.count(carried => carried == at)
+}
 
 spec fn stays_in_team(round: Round, size: Size) -> Bool {
   every link, _ in round { link.from < size and link.to < size }
@@ -78,13 +116,31 @@ pub fn Routes.new(pattern: Pattern, size: Size, take shipments: List<Shipment>) 
   claim result.pattern == pattern and result.size == size and result.shipments == shipments
 
   var rounds = List.filled(most_rounds(pattern, size), Round())
+  var paths: ProofOnly<List<List<Hop>>> = proof_only([])
   for at, shipment in shipments {
-    for hop in path(pattern, size, shipment.ends) {
-      rounds[hop.round].get_or_insert(hop.link, []).push(at)
+    invariant paths.size == at and are_paths(paths, shipments, size, rounds.size)
+    invariant carry_just(rounds, paths) and every round in rounds { stays_in_team(round, size) }
+
+    hops = path(pattern, size, shipment.ends)
+    load(edit rounds, at, hops)
+    paths = proof_only(paths + [hops])
+  }
+
+  Routes { pattern, size, shipments, rounds, paths }
+}
+
+// Adds a shipment to each message on its path.
+fn load(edit rounds: [Round], at: Size, hops: [Hop]) {
+  claim every hop in hops { hop.round < rounds.size }
+  claim every hop: Hop {
+    every other: Size {
+      times_carried(rounds, hop, other)
+        == times_carried(old rounds, hop, other)
+          + if other == at { hops.count(taken => taken == hop) } else { 0 }
     }
   }
 
-  Routes { pattern, size, shipments, rounds }
+  for hop in hops { rounds[hop.round].get_or_insert(hop.link, []).push(at) }
 }
 
 // Returns the routes of just the lists that have more than this many pieces, if any has.
@@ -107,17 +163,54 @@ pub fn Routes.next_change(self, piece: Size) -> Size? {
 
 // Takes every member's sends and receives, and returns who then holds each shipment.
 pub fn Routes.follow(self) -> List<Size> {
+  claim result.size == @shipments.size
+  claim every at, holder in result { holder == @shipments[at].ends.to }
+
   var holders = @shipments.map(shipment => shipment.ends.from)
-  for round in @rounds {
-    for link, cargo in round {
-      for at in cargo {
-        if holders[at] != link.from { panic("a member sent a list that it didn't have") }
-        holders[at] = link.to
-      }
+  for done, round in @rounds {
+    invariant every at, holder in holders {
+      if @last_hop(at).round < done { holder == @shipments[at].ends.to }
     }
+
+    for link, cargo in round {
+      invariant every at, holder in holders {
+        final = @last_hop(at)
+        if final.round < done or (final.round == done and not _rest.has(final.link)) {
+          holder == @shipments[at].ends.to
+        }
+      }
+
+      prove every at in 0..holders.size {
+        cargo.has(at) == @paths[at].has(Hop { round: done, link })
+      } by {
+        prove times_carried(@rounds, Hop { round: done, link }, at)
+          == Int(@paths[at].has(Hop { round: done, link }))
+      }
+
+      hand_over(edit holders, link, cargo)
+    }
+
+    prove every at in 0..holders.size { times_carried(@rounds, @last_hop(at), at) == 1 }
   }
 
   holders
+}
+
+spec fn Routes.last_hop(self, at: Int) -> Hop {
+  require 0 <= at < @paths.size
+
+  @paths[at][@paths[at].size - 1]
+}
+
+fn hand_over(edit holders: [Size], link: Link, cargo: [Size]) {
+  claim every at, holder in holders {
+    holder == if cargo.has(at) { link.to } else { (old holders)[at] }
+  }
+
+  for at in cargo {
+    if holders[at] != link.from { panic("a member sent a list that it didn't have") }
+    holders[at] = link.to
+  }
 }
 
 // Returns a member's steps for one piece. It packs before any message, and unpacks after them all.
