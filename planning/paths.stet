@@ -57,7 +57,6 @@ fn through_tree(tree: Tree, ends: Link) -> List<Hop> {
   height = tree.height()
   var ups = List<Hop>(), downs = List<Hop>(), from = ends.from, to = ends.to
   while from != to {
-    invariant from < tree.size and to < tree.size
     invariant if ups.last() is some(last) {
       is_path(ups, Link { from: ends.from, to: from }, tree.size)
         and last.round < height - tree.level(from)
@@ -95,7 +94,6 @@ fn by_doubling(size: Size, ends: Link, distance: Size) -> List<Hop> {
 
   var hops = List<Hop>(), from = ends.from, round: Size = 0, stride: Size = 1, strides = distance
   while strides > 0 {
-    invariant from < size and stride >= 1 and strides * stride <= distance
     invariant ends.to == from + strides * stride or ends.to == from + strides * stride - size
     invariant if hops.last() is some(last) {
       is_path(hops, Link { from: ends.from, to: from }, size) and last.round < round

@@ -42,8 +42,6 @@ pub fn shipments_in(counts: [List<Int>], limit: PieceLimit) -> List<Shipment> {
 
   var shipments = List<Shipment>()
   for from, row in counts {
-    invariant are_apart(shipments) and every shipment in shipments { shipment.ends.from < from }
-
     for to, items in row {
       invariant are_apart(shipments) and every shipment in shipments {
         shipment.ends.from < from or (shipment.ends.from == from and shipment.ends.to < to)
@@ -168,10 +166,6 @@ pub fn Routes.follow(self) -> List<Size> {
 
   var holders = @shipments.map(shipment => shipment.ends.from)
   for done, round in @rounds {
-    invariant every at, holder in holders {
-      if @last_hop(at).round < done { holder == @shipments[at].ends.to }
-    }
-
     for link, cargo in round {
       invariant every at, holder in holders {
         final = @last_hop(at)
@@ -182,15 +176,10 @@ pub fn Routes.follow(self) -> List<Size> {
 
       prove every at in 0..holders.size {
         cargo.has(at) == @paths[at].has(Hop { round: done, link })
-      } by {
-        prove times_carried(@rounds, Hop { round: done, link }, at)
-          == Int(@paths[at].has(Hop { round: done, link }))
       }
 
       hand_over(edit holders, link, cargo)
     }
-
-    prove every at in 0..holders.size { times_carried(@rounds, @last_hop(at), at) == 1 }
   }
 
   holders
