@@ -54,6 +54,11 @@ pub fn Office.sort(edit self, routes: Routes, pieces: Size) {
     identical(@sorted[to].parcels[from], (old @posted)[from][to])
   }
 
+  // The later pieces keep to the same pattern.
+  claim every mail in @sorted {
+    if mail.onward is some(rest) { rest.pattern == routes.pattern }
+  }
+
   onward = routes.after(pieces).map(rest => Frozen.of(rest))
   for member, edit mail in @sorted {
     mail = Mail {
