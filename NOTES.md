@@ -38,6 +38,7 @@ None.
 - Each member passes an array and a count for each rank, and gets all that was sent to it in order of the senders' ranks, with a count for each. A member may send to itself, any count may be zero, and floats keep their bits.
 - Calls match if all are uneven exchanges with the same item type and named pattern. Sizes and counts may differ. It never matches the even all-to-all.
 - Counts are bad if there isn't one for each rank, if one is negative, or if they don't add up to the array's size. That ends the team as a mismatch does, and the error names the member and the first of those faults.
+- In an error, its call is an `:all_to_all` of 0 items with `is_uneven` set, and prints as `uneven_exchange`.
 - A member with nothing to send or receive still waits until all have called.
 - The ring sends each list straight to its receiver. The tree and doubling take it the way that an all-to-all would, so a member may be needed to pass on the lists of others.
 - Nothing is padded, no message travels without items, and a round with no message isn't counted. What a member sends to itself is in no message, and isn't in the prediction.

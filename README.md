@@ -1,5 +1,5 @@
 # collective
-Broadcast, gather, all-to-all and combined totals for a team of threads that keep their own arrays of Int or F64. Each operation becomes a schedule of sends and receives over bounded channels. A cost model, measured on your machine as the team forms, chooses a tree, a ring or a doubling pattern for each call.
+Broadcast, gather, all-to-all, uneven exchanges and combined totals for a team of threads that keep their own arrays of Int or F64. Each operation becomes a schedule of sends and receives over bounded channels. A cost model, measured on your machine as the team forms, chooses a tree, a ring or a doubling pattern for each call.
 
 ```stet
 import cores
@@ -21,7 +21,7 @@ Add it with `stet add PATH/TO/THIS/FOLDER sci/collective`, and write `may use ta
 demo/main.stet is a conjugate gradient solver to start from: `stet build demo/main.stet -o tmp/demo && tmp/demo`.
 
 ## Operations
-All members call the same operations in the same order, with arrays of the same size, which are changed in place. `me.share(size)` is the part of an array that belongs to this member.
+All members call the same operations in the same order. Those in this table take arrays of the same size, and change them in place. `me.share(size)` is the part of an array that belongs to this member.
 
 | Call | What it does |
 |-|-|
@@ -41,6 +41,42 @@ If members make different calls, or one leaves early or passes a deadline, the o
 
 A member that fails for its own reasons leaves the team, and `cores.each` may report another member's `:left` first. So log your own failure where it happens.
 
+## Lists of uneven sizes
+`me.uneven_exchange(xs, counts)` sends the first `counts[0]` items to member 0, the next `counts[1]` to member 1, and so on. Any count may be zero, and nobody says what it expects. It leaves `xs` as it is, and returns a `collective.Delivery`: the `items` that were sent to this member, in order of the senders' ranks, and the `counts` that came from each. A third argument names a pattern.
+
+Here each member has three cells of a rod, and sends the cells at its edges to its neighbors.
+
+```stet
+import cores
+import sci/collective
+
+fn main() {
+  with collective.Team = collective.new_team(4) {
+    cores.each(collective.team_size(), rank => {
+      var me = collective.join(rank)
+      cells = List.filled_by(3, at => F64(10 * rank + at))
+      var edges = List<F64>(), counts = List.filled(me.team_size, 0)
+      if rank > 0 {
+        edges.push(cells[0])
+        counts[rank - 1] = 1
+      }
+
+      if rank + 1 < me.team_size {
+        edges.push(cells[2])
+        counts[rank + 1] = 1
+      }
+
+      got = me.uneven_exchange(edges, counts)
+      if rank == 1 { Console.print("{got.items} from {got.counts}") }  // [2, 20] from [1, 0, 1, 0]
+    })
+  }
+}
+```
+
+There has to be a count for each rank, none negative, that add up to the array's size. Otherwise everyone gets `:bad_counts`, and the team is over:
+
+    member 1 called uneven_exchange on Int, but its count for member 2 is negative
+
 ## Working in the meantime
 `start` takes an array, sends what it can and returns. `finish` gives the array back. A member's remaining steps are taken during its own calls, so call `poll` during long work. Several operations can be under way.
 
@@ -52,6 +88,8 @@ for batch in 0..10 {
 }
 total = me.finish(pending)[0]
 ```
+
+An uneven exchange has `start_uneven(xs, counts)`, `poll_uneven` and `finish_uneven`, and takes its turn among the others.
 
 To need no polling, give the work to a helper thread:
 
@@ -87,6 +125,8 @@ Waking a thread costs more than most steps do, so in two cases the last member t
 
 Neither applies to a schedule of more than 64 blocks.
 
+An uneven exchange is planned afresh from everyone's counts in each call. If member a sends member b `counts[a][b]` items, `me.plan_uneven(counts)` says what would run, and `collective.describe_uneven(counts, :ring)` prints a schedule. Each list is cut into as many pieces as it needs. The printed schedule is the first piece's, and later ones leave out the lists that have ended. The last member to arrive chooses the plan, and takes everyone's sends and receives for the first pieces, as many as a channel holds. That's 65,536 items of each list by default. The members take their own steps for the rest.
+
 `new_team` takes a `collective.Options`: the messages that a channel holds (`capacity`, 4), the most items in a piece of a block (`piece_limit`, 16,384), and `costs`. Pass an earlier `me.costs` to skip the measuring, which takes about 4 ms for four threads.
 
 ## Speed
@@ -103,6 +143,15 @@ bench/main.stet times each pattern beside its prediction. These are the chosen p
 | 1,000,000 | 0.6 ms | 0.4 ms | 0.7 ms | 0.5 ms | 0.7 ms | 1.1 ms |
 
 About 2 us of each call goes to checking that the calls match. The model is measured on data that's in the cache, so it predicts about half the real time for arrays of many megabytes. It also counts a wait for every round, so it overstates the differences between patterns where one thread takes all the steps.
+
+bench/uneven.stet times the uneven exchange on 16 threads, with no pattern named.
+
+| What's sent | A call takes | Beside that |
+|-|-|-|
+| 20,000 floats to each of two neighbors | 0.29 ms | An even all-to-all of 40,000 floats a member takes 0.22 ms. The ratio was at most 1.6, even on a busy machine. |
+| One list of up to 1,000,000 floats | 0.9 ms | The peak is 38 MB, after 1,400 calls with 200 different counts. |
+
+Planning takes time for each list that has items, and one thread does it. So if everyone sends everyone one item, a call takes three times as long as an even all-to-all on 16 threads, and seven times on 256. When counts keep changing, the threads' allocators take a while to fill: with random lists of up to 2,000 floats on 16 threads, the peak is 28 MB after 200 calls, and levels off near 55 MB.
 
 If each member has a core, one that has to wait stays awake for about 20 us first. A team keeps its buffers for reuse until it ends. Inside `tasks.isolated`, reusing one costs an extra copy, and large exchanges can take half as long again.
 
@@ -128,6 +177,14 @@ The proofs are about the package's parts, for calls that return. None follows a 
 - Each kind of run is given the schedules of the plan's pattern, whichever member takes the steps.
 - The shares of an array follow one another with no gap or overlap, and differ in size by at most one.
 
+**Uneven exchanges**
+- Counts are refused just if they're bad, however large they are, and the fault that's named is one that they have.
+- In each pattern and for any team size, each list that has items has one path from its sender to its receiver, a single step in the ring. It's in each message on that path once, and in no other.
+- Where one member takes everyone's steps, the parcels that were posted for a member are sorted into its mail under their sender's rank, with the counts that were posted. Nobody gets mail until the roll has agreed. A piece is never empty or over the limit.
+- Packing each piece from the right place and unpacking it there are only tested. So is that the members' own steps for later pieces carry the right lists.
+- For any counts, each piece's schedules can't get stuck on channels of one message, and leave no message behind. That the members go through the pieces alike, and are woken, is only tested.
+- The routes that run are those of the pattern with the lowest predicted cost for the counts that were posted, with the same rule for ties. The formula is only tested, as is that a member posts the counts that it was given.
+
 **Mismatches**
 - The roll, where members sign in for each operation, gives out each rank once. It refuses a call that differs from those before it, and agrees just when each of the members has signed in with the same call. After an error it agrees to nothing more, and keeps that first error.
 - A member that takes its own steps, or has a short array, neither changes its array nor finishes until the roll has agreed. In the other all-gathers and all-to-alls, it doesn't change its array until it has been given parcels, and those are only passed on once every member has brought its own. That the roll has agreed by then is only tested, as is that a member numbers its operations as the roll does.
@@ -135,6 +192,7 @@ The proofs are about the package's parts, for calls that return. None follows a 
 ## What's checked at run time
 A failed check is a panic.
 - When a team's schedules are first merged for one member to take, no step overwrites a parcel that's in a channel, or receives one that isn't there, and none is left over.
+- Where one member takes an uneven exchange's steps, nobody sends a list that it doesn't hold.
 - A member's calls go to its own team.
 - No member signs in twice for one operation, or brings parcels twice for one exchange.
 - Indexes and arithmetic that aren't proved.
@@ -142,7 +200,8 @@ A failed check is a panic.
 ## What's only tested
 - Every schedule puts each block where it belongs, for teams of 1 to 34 and of 63 to 65. Merged schedules do for every team of up to 64, and for some of up to 400. The package also runs on real threads with up to 300 members.
 - Every pattern gives a plain model's integers, whatever the pieces, and overflow is reported exactly. Float totals agree between members, and have the same bits whoever takes the steps.
+- An uneven exchange gives a plain model's lists in every pattern, and floats keep their bits. Its messages are an all-to-all's without the empty lists, and those that members send to each other are the ones that `describe_uneven` prints. It also runs on real threads with up to 300 members.
 - Measuring the costs finishes on channels of one message, and gives every member the same costs.
 - The messages that members send to each other are those that `describe` prints.
 - Reused buffers don't pile up, and nor do the arrays of dropped tickets.
-- After a mismatch, a panic, a deadline, or a departure at any point of an operation, nobody hangs. Everyone who fails gets the same error, which doesn't name a leaver that nobody needed, and a mismatch changes no array. Many of these tests run under different orders of threads.
+- After a mismatch, bad counts, a panic, a deadline, or a departure at any point of an operation, nobody hangs. Everyone who fails gets the same error, which doesn't name a leaver that nobody needed, and a mismatch changes no array. Many of these tests run under different orders of threads.
