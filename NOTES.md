@@ -14,10 +14,11 @@ None.
 8. In an uneven exchange, every item that I send arrives exactly once, at the member that I addressed, in my order, whichever pattern runs.
 9. An uneven exchange finishes for any counts and team size, even on channels of one message. If it can't, we get an error and nobody hangs.
 10. The plan that an uneven exchange runs has the lowest predicted cost for the counts that we really passed.
+11. An integer product that I get without an error is exact.
 
 ## Other rules that a user would notice
 - Pieces overlap in time, and only need to in a broadcast, a gather or a reduce. No item is in two pieces, and there are no ghost cells.
-- An integer total that doesn't fit is an error. Only the true total counts, since a partial sum that overflows in one pattern may not in another.
+- An integer total that doesn't fit is an error. Only the true total counts, since a partial sum or product that overflows in one pattern may not in another. So a product with a 0 among its items is 0, however large the others are, and 2^62 times 2 times -1 fits.
 - Float totals agree between members, but needn't between patterns.
 - Any thread may take a member's steps, if it follows the printed schedule. The cost model prices a schedule as if each member took its own.
 - Every operation waits until all members have called it, even at the root of a broadcast. That's how rule 3 reaches a member that only sends.
@@ -31,6 +32,8 @@ None.
 - A team is used once: a rank that has left can't join again.
 - Where shares differ in size, the lower ranks have the larger ones.
 - Float `:min` and `:max` pass a NaN on, and put -0 below 0.
+- A float product that grows too large is infinite, with no error. It passes a NaN on, and a zero has its usual sign. Partial products round too, so 1e200 times 1e200 times 0 is NaN in one pattern and 0 in another.
+- A product has the same schedules, plans and predictions as a sum, and prints as `product`.
 - In a team of more than four, an all-to-all's pieces may be smaller than `piece_limit` allows, down to a limit of 4,096 items of each block.
 - Plans with equal costs are preferred in the order tree, ring, doubling, and then by fewer pieces. A prediction that's too large for a float is infinite.
 
