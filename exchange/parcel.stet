@@ -53,7 +53,14 @@ pub trait Item: Plain {
   unwrap(take items: Items) -> List<Self> uses nothing
     claim identical(Self.wrap(result), items)
 
-  combine(edit totals: [Self], edit carries: List<Int>, more: [Self], how: Combine) uses nothing
+  combine(
+    edit totals: [Self],
+    edit carries: List<Int>,
+    more: [Self],
+    more_carries: [Int],
+    how: Combine,
+  ) uses nothing
+    require more_carries.size <= more.size
     claim match (Self.wrap(old totals), Self.wrap(more), Self.wrap(totals)) {
       (:ints(before), :ints(items), :ints(after)) => before.size == items.size
         and after.size == items.size
@@ -61,7 +68,8 @@ pub trait Item: Plain {
         and (how is :sum or carries == old carries)
         and every i, item in items {
           if how is :sum {
-            true_total(after, carries, i) == true_total(before, old carries, i) + item
+            true_total(after, carries, i)
+              == true_total(before, old carries, i) + true_total(items, more_carries, i)
           } else {
             after[i] == combined_ints(how, before[i], item)
           }
@@ -85,8 +93,15 @@ pub Int is Item {
     if take items is :ints(ints) { ints } else { wrong_type() }
   }
 
-  fn combine(edit totals: [Int], edit carries: List<Int>, more: [Int], how: Combine) {
+  fn combine(
+    edit totals: [Int],
+    edit carries: List<Int>,
+    more: [Int],
+    more_carries: [Int],
+    how: Combine,
+  ) {
     if combine_ints(edit totals, more, how) { count_carries(edit carries, totals, more) }
+    if how is :sum { add_carries(edit carries, more_carries) }
   }
 }
 
@@ -104,7 +119,13 @@ pub F64 is Item {
     if take items is :floats(floats) { floats } else { wrong_type() }
   }
 
-  fn combine(edit totals: [F64], edit _carries: List<Int>, more: [F64], how: Combine) {
+  fn combine(
+    edit totals: [F64],
+    edit _carries: List<Int>,
+    more: [F64],
+    _more_carries: [Int],
+    how: Combine,
+  ) {
     combine_floats(edit totals, more, how)
   }
 }
@@ -164,9 +185,7 @@ pub fn Parcel.add_own<T: Item>(edit self, own: [T], how: Combine) {
     totals_in(self) == each_combined(how, totals_in(old self), ints)
   }
 
-  var totals = T.unwrap(replace(edit @items, :ints([])))
-  T.combine(edit totals, edit @carries, own, how)
-  @items = T.wrap(totals)
+  @combine(own, [], how)
 }
 
 // Does the work of `add_own`, `unpack` and `first_overflow` in one pass.
@@ -178,8 +197,8 @@ pub fn Parcel.add_to<T: Item>(self, edit own: [T], how: Combine) -> Int? {
       and is_first_overflow(result, totals)
   }
 
-  var carries = copy @carries
-  T.combine(edit own, edit carries, T.view(@items), how)
+  var carries = List<Int>()
+  T.combine(edit own, edit carries, T.view(@items), @carries, how)
   carries.find_where(carry => carry != 0)
 }
 
@@ -189,12 +208,15 @@ pub fn Parcel.merge(edit self, other: Parcel, how: Combine) {
   }
 
   match other.items {
-    :ints(ints) => @add_own(ints, how)
-    :floats(floats) => @add_own(floats, how)
+    :ints(ints) => @combine(ints, other.carries, how)
+    :floats(floats) => @combine(floats, [], how)
   }
+}
 
-  @carries.grow_to(other.carries.size, 0)
-  for i, carry in other.carries { @carries[i] += carry }
+fn Parcel.combine<T: Item>(edit self, more: [T], more_carries: [Int], how: Combine) {
+  var totals = T.unwrap(replace(edit @items, :ints([])))
+  T.combine(edit totals, edit @carries, more, more_carries, how)
+  @items = T.wrap(totals)
 }
 
 // Returns the position of the first total that doesn't fit in an Int.
@@ -282,6 +304,11 @@ fn count_carries(edit carries: List<Int>, totals: [Int], more: [Int]) {
     before = total -% more[i]
     if before.checked_add(more[i]) is none { carries[i] += more[i].sign() }
   }
+}
+
+fn add_carries(edit carries: List<Int>, more: [Int]) {
+  carries.grow_to(more.size, 0)
+  for i, carry in more { carries[i] += carry }
 }
 
 // On floats, `min` and `max` put -0 below 0 and pass a NaN on, so the order of their arguments
