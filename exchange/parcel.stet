@@ -2,6 +2,7 @@
 
 import ../planning/operation { Combine }
 import ./lanes { copy_in_lanes, in_lanes, pair_in_lanes, run_of }
+import ./products { capped_product }
 import ./totals { are_low_bits, combined_ints, combined_floats, fits, is_first_overflow }
 
 // An array of any type that a team can exchange, so that one channel can carry them all.
@@ -14,7 +15,7 @@ pub table ItemType | title: Str {
 
 // An integer sum wraps as it goes, because that gives the same bits in any order. `carries` keeps
 // what was lost: an item's true total is its value plus its carry times 2^64. The list is empty
-// until something wraps.
+// until something wraps. A product is kept in the same way, once it has been capped.
 pub type Parcel { items: Items, carries: List<Int> = [] }
   claim @carries.size <= (if @items is :ints(ints) { ints.size } else { 0 })
 
@@ -100,6 +101,10 @@ pub Int is Item {
     more_carries: [Int],
     how: Combine,
   ) {
+    if how is :product {
+      return multiply(edit totals, edit carries, more, more_carries)
+    }
+
     if combine_ints(edit totals, more, how) { count_carries(edit carries, totals, more) }
     if how is :sum { add_carries(edit carries, more_carries) }
   }
@@ -246,6 +251,7 @@ simd fn combine_ints(edit totals: [Int], more: [Int], how: Combine) -> Bool {
     :sum => return add_in_lanes(edit totals, more)
     :min => pair_in_lanes(edit totals, more, (total, item) => min(total, item))
     :max => pair_in_lanes(edit totals, more, (total, item) => max(total, item))
+    :product => panic("a product needs its carries")
   }
 
   false
@@ -311,6 +317,22 @@ fn add_carries(edit carries: List<Int>, more: [Int]) {
   for i, carry in more { carries[i] += carry }
 }
 
+fn multiply(edit totals: [Int], edit carries: List<Int>, more: [Int], more_carries: [Int]) {
+  require totals.size == more.size
+
+  for i in 0..more.size {
+    product = capped_product(widened(totals, carries, i), widened(more, more_carries, i))
+    totals[i] = Int.wrap(product)
+    carry = Int((product - totals[i]) >> 64)
+    if carry != 0 { carries.grow_to(more.size, 0) }
+    if i < carries.size { carries[i] = carry }
+  }
+}
+
+fn widened(values: [Int], carries: [Int], i: Size) -> i128 {
+  i128(carries.get(i) else 0) * (1 << 64) + values[i]
+}
+
 // On floats, `min` and `max` put -0 below 0 and pass a NaN on, so the order of their arguments
 // doesn't matter. That isn't so in generic code.
 simd fn combine_floats(edit totals: [F64], more: [F64], how: Combine) {
@@ -324,5 +346,6 @@ simd fn combine_floats(edit totals: [F64], more: [F64], how: Combine) {
     :sum => pair_in_lanes(edit totals, more, (total, item) => total + item)
     :min => pair_in_lanes(edit totals, more, (total, item) => min(total, item))
     :max => pair_in_lanes(edit totals, more, (total, item) => max(total, item))
+    :product => pair_in_lanes(edit totals, more, (total, item) => total * item)
   }
 }

@@ -1,3 +1,5 @@
+import ../tests/helpers { exact_answer }
+
 const top = Int.max_value()
 
 // Combines the first `split` rows in one parcel and the rest in another, and then merges the two.
@@ -55,20 +57,12 @@ test "a long parcel combines as its items do, whichever is added to which" (
   how: Combine,
 ) {
   long_rows = rows.first_items(4).map(row => List.filled_by(size % 700, at => row[at % 5] ^ at))
-  exact = List.filled_by(size % 700, at => {
-    column = long_rows.map(row => i128(row[at])).sorted()
-    match how {
-      :sum => column.sum()
-      :min => column[0]
-      :max => column[column.size - 1]
-    }
-  })
+  (totals, first_overflow) = exact_answer(how, long_rows)
 
   var parcel = Parcel.pack(long_rows[1]), own = copy long_rows[0]
   for row in long_rows[2..] { parcel.add_own(row, how) }
   overflow = parcel.add_to(edit own, how)
-  expect overflow == exact.find_where(total => Int.of(total) is none)
-  expect own == exact.map(total => Int.wrap(total))
+  expect overflow == first_overflow and own == totals
 
   parcel.add_own(long_rows[0], how)
   expect parcel.first_overflow() == overflow and Int.view(parcel.items) == own
@@ -81,6 +75,6 @@ test "so does a long parcel of odd floats" {
   _ = Parcel.pack(List.filled_by(300, at => odd[at / 5 % 5])).add_to(edit own, how)
   for at, total in own {
     (a, b) = (odd[at / 5 % 5], odd[at % 5])
-    expect total.bits() == [a + b, min(a, b), max(a, b)][Int(how)].bits()
+    expect total.bits() == [a + b, min(a, b), max(a, b), a * b][Int(how)].bits()
   }
 }

@@ -8,6 +8,7 @@ pub spec fn combined_ints(how: Combine, a: Int, b: Int) -> Int {
     :sum => a + b
     :min => if a < b { a } else { b }
     :max => if a < b { b } else { a }
+    :product => a * b
   }
 }
 
@@ -16,7 +17,13 @@ pub spec fn is_total(total: Int, terms: [Int], how: Combine) -> Bool {
     :sum => total == terms.sum()
     :min => terms.has(total) and every term in terms { total <= term }
     :max => terms.has(total) and every term in terms { term <= total }
+    :product => total == product_of(terms)
   }
+}
+
+pub spec fn product_of(terms: [Int]) -> Int {
+  last = terms.last() else return 1
+  product_of(terms[..terms.size - 1]) * last
 }
 
 pub spec fn fits(total: Int) -> Bool { -(1 << 63) <= total < 1 << 63 }
@@ -69,6 +76,7 @@ pub spec fn combined_floats(how: Combine, a: F64, b: F64) -> F64 {
     :sum => a + b
     :min => min(a, b)
     :max => max(a, b)
+    :product => a * b
   }
 }
 

@@ -8,9 +8,10 @@ import ../planning/script { Block, Script, sources_in_block, sources_in_cell, so
 import ../planning/shares { Span }
 import ./layout { Layout, blocks_are_apart }
 import ./parcel { ItemType, Items }
+import ./products { capped_product }
 import ./totals { are_low_bits, combined_floats, is_first_overflow, is_total }
 
-// Integers are widened, so that no partial sum can overflow.
+// Integers are widened, so that no partial sum or capped product can overflow.
 pub type Tray { ints: Rows<i128> = Rows {}, floats: Rows<F64> = Rows {} }
 
 // Both lists have the members' arrays one after another. They're apart because a quick member may
@@ -29,6 +30,7 @@ i128 is Total {
       :sum => self + other
       :min => min(self, other)
       :max => max(self, other)
+      :product => capped_product(self, other)
     }
   }
 
@@ -45,6 +47,7 @@ F64 is Total {
       :sum => self + other
       :min => min(self, other)
       :max => max(self, other)
+      :product => self * other
     }
   }
 

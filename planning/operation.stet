@@ -15,7 +15,7 @@ pub type Kind = broadcast | gather | reduce | all_gather | all_to_all | all_redu
 pub fn Kind.is_one_way(self) -> Bool { self is :broadcast | :gather | :reduce }
 
 // How the members' items are combined, position by position.
-pub type Combine = sum | min | max
+pub type Combine = sum | min | max | product
 
 // What the members do together. Each passes an array, and they must all be the same size, except in
 // a gather. A member's *share* of an array is the part that `Member.share` gives it.

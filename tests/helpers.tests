@@ -1,3 +1,4 @@
+import big { Integer }
 import collective { Combine, Costs, Delivery, Member, Operation, Options, Pattern }
 import cores
 
@@ -69,7 +70,8 @@ fn owners(items: Size, team_size: Size) -> List<Int> {
   List.filled_by(items, at => at % team_size).sorted()
 }
 
-// Makes an array for each member, of about `items` items that all differ.
+// Makes an array for each member, of about `items` items that all differ. A product's are smaller,
+// so that nine members' fit in an Int.
 pub fn arrays_for(operation: Operation, team_size: Size, items: Size) -> List<List<Int>> {
   List.filled_by(team_size, rank => {
     size = match operation {
@@ -79,7 +81,10 @@ pub fn arrays_for(operation: Operation, team_size: Size, items: Size) -> List<Li
       else => items
     }
 
-    List.filled_by(size, at => (rank * 7919 + at * 104_729) % 1_000_003 - 500_000)
+    List.filled_by(size, at => {
+      item = (rank * 7919 + at * 104_729) % 1_000_003 - 500_000
+      if operation is :reduce(:product, _) | :all_reduce(:product) { item % 127 } else { item }
+    })
   })
 }
 
@@ -108,14 +113,34 @@ pub fn model(operation: Operation, arrays: [List<Int>], me: Size) -> List<Int> {
 }
 
 fn totals(how: Combine, arrays: [List<Int>]) -> List<Int> {
-  List.filled_by(arrays[0].size, at => {
-    column = arrays.map(array => array[at]).sorted()
-    match how {
-      :sum => column.sum()
-      :min => column[0]
-      :max => column[column.size - 1]
+  (items, overflow) = exact_answer(how, arrays)
+  expect overflow is none
+  items
+}
+
+// Works out in integers of any size what a member who gets the totals should have, and be told.
+pub fn exact_answer(how: Combine, arrays: [List<Int>]) -> (List<Int>, Int?) {
+  exact = List.filled_by(arrays[0].size, at => exact_total(how, arrays.map(array => array[at])))
+  (exact.map(low_bits), exact.find_where(total => total.to_int() is none))
+}
+
+fn exact_total(how: Combine, items: [Int]) -> Integer {
+  column = items.sorted()
+  match how {
+    :sum => Integer.from_i128(column.sum(item => i128(item)))
+    :min => Integer.from_int(column[0])
+    :max => Integer.from_int(column[column.size - 1])
+    :product => {
+      var product = Integer.from_int(1)
+      for item in column { product = product.mul_int(item) }
+      product
     }
-  })
+  }
+}
+
+fn low_bits(total: Integer) -> Int {
+  low = total.bit_and(Integer.from_i128((1 << 64) - 1))
+  Int.wrap(low.to_i128() else panic("64 bits fit in 128"))
 }
 
 // No two items of an uneven exchange are the same.

@@ -1,6 +1,6 @@
 import collective { Combine, Member, Operation, Options, Pattern, Team, new_team }
 import tasks
-import ./helpers { arrays_for, every_operation, model, on_threads, roomy, tight }
+import ./helpers { arrays_for, every_operation, exact_answer, model, on_threads, roomy, tight }
 
 const choices: List<Pattern?> = [none, :tree, :ring, :doubling]
 
@@ -225,21 +225,7 @@ test "whoever gets a total that doesn't fit is told, and the team goes on" {
 
 type IntRows = List<[Int; 5]> where 1 <= it.size <= 9
 
-// Works out in 128 bits what a member who gets the totals should have, and be told.
-fn exact_answer(how: Combine, rows: IntRows) -> (List<Int>, Int?) {
-  totals = List.filled_by(5, at => {
-    column = rows.map(row => i128(row[at])).sorted()
-    match how {
-      :sum => column.sum()
-      :min => column[0]
-      :max => column[column.size - 1]
-    }
-  })
-
-  (totals.map(total => Int.wrap(total)), totals.find_where(total => Int.of(total) is none))
-}
-
-fn check_exactly(how: Combine, rows: IntRows) {
+fn check_exactly(how: Combine, rows: [List<Int>]) {
   (totals, overflow) = exact_answer(how, rows)
   root = rows.size / 2
   for options in [roomy, tight] {
@@ -266,7 +252,7 @@ test "any integers give the same totals and overflow, in every pattern, on the t
   how: Combine,
   rows: IntRows,
 ) {
-  check_exactly(how, rows)
+  check_exactly(how, rows.map(row => copy row[..]))
 }
 
 test "so do totals at the very ends of an Int's range, and those that wrap right around" {
@@ -279,5 +265,41 @@ test "so do totals at the very ends of an Int's range, and those that wrap right
     [top, top, 2],
     [bottom, bottom, 0],
   )
-  check_exactly(each(Combine.all), column.map(item => [1, 2, 3, item, item]))
+  check_exactly(each(Combine.all), column.map(item => copy [1, 2, 3, item, item][..]))
+}
+
+// Random integers nearly always overflow, so these are near the powers of two.
+data Factor { shift: u8, offset: Offset, is_negative: Bool }
+type Offset = Int where -1 <= it <= 1
+type FactorRows = List<[Factor; 5]> where 1 <= it.size <= 9
+
+test "so do products that only just fit, or only just don't" (rows: FactorRows) {
+  most_bits = min(62, 128 / rows.size)
+  check_exactly(:product, rows.map(row => row.map(factor => {
+    size = (1 << (factor.shift % (most_bits + 1))) + factor.offset
+    if factor.is_negative { -size } else { size }
+  })))
+}
+
+test "and products that come back into range, or seem to, whichever member has each item" {
+  bottom = Int.min_value()
+  column = each(
+    [top, top, top, top, 0],
+    [1 << 62, 2, -1, 1, 1],
+    [1 << 62, 2, -1, -1, 1],
+    [bottom, -1, -1, 1, 1],
+    [bottom, -1, 1, 1, 1],
+    [bottom, 3, -1, 1, 1],
+    [bottom, bottom, bottom, bottom, -1],
+    [1 << 32, 1 << 32, 1, 1, 1],
+    // The first two make 2^64 + 1, and then 2^64 - 1.
+    [274_177, 67_280_421_310_721, 1, 1, 5],
+    [(1 << 32) + 1, (1 << 32) - 1, -1, 1, 5],
+  )
+  (turn, step, at) = (each(0..5), each(1, 2), each(0, 4))
+  check_exactly(:product, List.filled_by(5, rank => {
+    var row: List<Int> = [1, -2, 3, -4, 5]
+    row[at] = column[(turn + step * rank) % 5]
+    row
+  }))
 }
