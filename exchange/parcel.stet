@@ -320,13 +320,27 @@ fn add_carries(edit carries: List<Int>, more: [Int]) {
 fn multiply(edit totals: [Int], edit carries: List<Int>, more: [Int], more_carries: [Int]) {
   require totals.size == more.size
 
-  for i in 0..more.size {
+  done = if carries.is_empty() and more_carries.is_empty() {
+    multiply_while_they_fit(edit totals, more)
+  } else {
+    0
+  }
+
+  for i in done..more.size {
     product = capped_product(widened(totals, carries, i), widened(more, more_carries, i))
     totals[i] = Int.wrap(product)
     carry = Int((product - totals[i]) >> 64)
     if carry != 0 { carries.grow_to(more.size, 0) }
     if i < carries.size { carries[i] = carry }
   }
+}
+
+// Stops before the first product that doesn't fit, and returns how many items it has done.
+fn multiply_while_they_fit(edit totals: [Int], more: [Int]) -> Size {
+  require totals.size == more.size
+
+  for i, item in more { totals[i] = totals[i].checked_mul(item) else return i }
+  more.size
 }
 
 fn widened(values: [Int], carries: [Int], i: Size) -> i128 {

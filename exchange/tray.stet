@@ -192,11 +192,22 @@ inline fn combine<T: Total>(edit store: List<T>, total: Span, more: Span, how: C
   claim is_combination(store, old store, total, more, how)
 
   start = store.size
-  for i in 0..total.size() {
-    store.push(store[total.start + i].combined(store[more.start + i], how))
+
+  // Each way gets a loop of its own, which doesn't test `how` for every item.
+  match how {
+    :sum => push_combined(edit store, total, more, :sum)
+    :min => push_combined(edit store, total, more, :min)
+    :max => push_combined(edit store, total, more, :max)
+    :product => push_combined(edit store, total, more, :product)
   }
 
   Span { start, end: store.size }
+}
+
+inline fn push_combined<T: Total>(edit store: List<T>, total: Span, more: Span, how: Combine) {
+  for i in 0..total.size() {
+    store.push(store[total.start + i].combined(store[more.start + i], how))
+  }
 }
 
 inline fn unpack<T: Total>(edit results: [T], block: Span, store: [T], parcel: Span) {
