@@ -78,6 +78,37 @@ fn mismatch(size: Size, odd_one: Int, costs: collective.Costs) {
   }
 }
 
+// Half of the products overflow on the way, and one more after them really does.
+fn multiply(size: Size, items: Size, patterns: [Pattern?]) {
+  with Team = new_team(size, Options { capacity: 1 }) {
+    cores.each(4, thread => tasks.each_index(size / 4, index => {
+      var me = join(index * 4 + thread)
+      for pattern in patterns {
+        var products = List.filled_by(items, at => factor(me.rank, at % size, at))
+        products.push(if me.rank < 2 { 1 << 32 } else { 1 })
+        var overflow: Int? = none
+        me.perform(:all_reduce(:product), edit products, pattern) catch :overflow(at) {
+          overflow = at
+        }
+
+        wanted = List.filled_by(items, at => if at % 2 == 0 { 0 } else { -at })
+        if overflow != items or products != wanted + [0] {
+          panic("member {me.rank} of {size} got a wrong product")
+        }
+      }
+    }))
+  }
+}
+
+// An even position has one 0 among huge factors. An odd one has itself, and a -1 from all the rest.
+fn factor(rank: Int, odd_one: Int, at: Int) -> Int {
+  if at % 2 == 0 {
+    return if rank == odd_one { 0 } else { Int.max_value() }
+  }
+
+  if rank == odd_one { at } else { -1 }
+}
+
 // The exchange goes on while a helper thread computes.
 fn overlap() {
   with Team = new_team(2) {
@@ -113,6 +144,8 @@ fn main() {
   exercise(4, 4, 1_000_003, 1, every_pattern)
   exercise(64, 64, 3, 1, every_pattern)
   exercise(300, 4, 1, 1, every_pattern)
+  multiply(4, 1_000_003, every_pattern)
+  for items in [20, 1000] { multiply(300, items, every_pattern) }
   overlap()
   plan_by_measured_costs()
   costs = with Team = new_team(1) { join(0).costs }
