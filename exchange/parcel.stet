@@ -3,7 +3,9 @@
 import ../planning/operation { Combine }
 import ./lanes { copy_in_lanes, in_lanes, pair_in_lanes, run_of }
 import ./products { capped_product }
-import ./totals { are_low_bits, combined_ints, combined_floats, fits, is_first_overflow }
+import ./totals {
+  are_low_bits, capped, kept, combined_ints, combined_floats, fits, is_first_overflow,
+}
 
 // An array of any type that a team can exchange, so that one channel can carry them all.
 pub type Items = ints(List<Int>) | floats(List<F64>)
@@ -19,7 +21,7 @@ pub table ItemType | title: Str {
 pub type Parcel { items: Items, carries: List<Int> = [] }
   claim @carries.size <= (if @items is :ints(ints) { ints.size } else { 0 })
 
-// The true totals that a parcel of integers stands for.
+// The true totals that a parcel of integers stands for, or the capped ones if they're products.
 pub spec fn totals_in(parcel: Parcel) -> [Int] {
   :ints(ints) = parcel.items else return []
   range_list(0, ints.size).map(i => true_total(ints, parcel.carries, i))
@@ -31,15 +33,16 @@ spec fn true_total(values: [Int], carries: [Int], i: Int) -> Int {
   values[i] + (carries.get(i) else 0) * (1 << 64)
 }
 
-// Only a sum can outgrow an Int, so `min` and `max` never meet a total that has.
+// Only a sum or a product can outgrow an Int, so `min` and `max` never meet a total that has.
 spec fn can_combine(how: Combine, a: [Int], b: [Int]) -> Bool {
-  a.size == b.size and (how is :sum or every i in 0..a.size { fits(a[i]) and fits(b[i]) })
+  a.size == b.size
+    and (how is :sum | :product or every i in 0..a.size { fits(a[i]) and fits(b[i]) })
 }
 
 spec fn each_combined(how: Combine, a: [Int], b: [Int]) -> [Int] {
   require a.size == b.size
 
-  range_list(0, a.size).map(i => combined_ints(how, a[i], b[i]))
+  range_list(0, a.size).map(i => kept(how, combined_ints(how, a[i], b[i])))
 }
 
 // Members agree on the type before they look inside a parcel, so these never get another's items.
@@ -66,11 +69,11 @@ pub trait Item: Plain {
       (:ints(before), :ints(items), :ints(after)) => before.size == items.size
         and after.size == items.size
         and carries.size <= max(old carries.size, items.size)
-        and (how is :sum or carries == old carries)
+        and (how is :sum | :product or carries == old carries)
         and every i, item in items {
-          if how is :sum {
-            true_total(after, carries, i)
-              == true_total(before, old carries, i) + true_total(items, more_carries, i)
+          if how is :sum | :product {
+            (a, b) = (true_total(before, old carries, i), true_total(items, more_carries, i))
+            true_total(after, carries, i) == kept(how, combined_ints(how, a, b))
           } else {
             after[i] == combined_ints(how, before[i], item)
           }
@@ -320,6 +323,13 @@ fn add_carries(edit carries: List<Int>, more: [Int]) {
 fn multiply(edit totals: [Int], edit carries: List<Int>, more: [Int], more_carries: [Int]) {
   require totals.size == more.size
 
+  claim carries.size <= max(old carries.size, more.size)
+  claim every i in 0..more.size {
+    true_total(totals, carries, i)
+      == capped(true_total(old totals, old carries, i) * true_total(more, more_carries, i))
+  }
+
+  spec (before, carries_before) = (totals, carries)
   done = if carries.is_empty() and more_carries.is_empty() {
     multiply_while_they_fit(edit totals, more)
   } else {
@@ -327,6 +337,13 @@ fn multiply(edit totals: [Int], edit carries: List<Int>, more: [Int], more_carri
   }
 
   for i in done..more.size {
+    invariant carries.size <= max(carries_before.size, more.size)
+    invariant every j in 0..more.size {
+      total = true_total(before, carries_before, j)
+      true_total(totals, carries, j)
+        == if j < i { capped(total * true_total(more, more_carries, j)) } else { total }
+    }
+
     product = capped_product(widened(totals, carries, i), widened(more, more_carries, i))
     totals[i] = Int.wrap(product)
     carry = Int((product - totals[i]) >> 64)
@@ -338,6 +355,11 @@ fn multiply(edit totals: [Int], edit carries: List<Int>, more: [Int], more_carri
 // Stops before the first product that doesn't fit, and returns how many items it has done.
 fn multiply_while_they_fit(edit totals: [Int], more: [Int]) -> Size {
   require totals.size == more.size
+
+  claim result <= more.size
+  claim every i, item in more {
+    totals[i] == if i < result { (old totals)[i] * item } else { (old totals)[i] }
+  }
 
   for i, item in more { totals[i] = totals[i].checked_mul(item) else return i }
   more.size

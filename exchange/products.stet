@@ -5,9 +5,13 @@
 // way. So that one is *capped*, which replaces it with the number from 2^64 up to 2^65 that has the
 // same low 64 bits.
 
+import ./totals { capped }
+
 const exact_limit: i128 = 1 << 63
 
 pub fn capped_product(a: i128, b: i128) -> i128 {
+  claim result == capped(a * b)
+
   if a == 0 or b == 0 { return 0 }
   if is_exact(a) and is_exact(b) and is_exact(a * b) { return a * b }
   i128(u64.wrap(a) *% u64.wrap(b)) + (1 << 64)

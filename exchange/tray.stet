@@ -9,7 +9,7 @@ import ../planning/shares { Span }
 import ./layout { Layout, blocks_are_apart }
 import ./parcel { ItemType, Items }
 import ./products { capped_product }
-import ./totals { are_low_bits, combined_floats, is_first_overflow, is_total }
+import ./totals { are_low_bits, combined_floats, is_first_overflow, is_total, stands_for_product }
 
 // Integers are widened, so that no partial sum or capped product can overflow.
 pub type Tray { ints: Rows<i128> = Rows {}, floats: Rows<F64> = Rows {} }
@@ -35,7 +35,11 @@ i128 is Total {
   }
 
   spec fn is_total_of(self, terms: [i128], how: Combine?) -> Bool {
-    if how is some(known) { is_total(self, terms, known) } else { terms == [self] }
+    match how {
+      some(:product) => stands_for_product(self, terms)
+      some(known) => is_total(self, terms, known)
+      none => terms == [self]
+    }
   }
 }
 
