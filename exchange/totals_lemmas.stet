@@ -7,6 +7,7 @@ proof fn capping_a_factor_changes_nothing(a: Int, b: Int) {
 pub proof fn capping_factors_changes_nothing(a: Int, b: Int) {
   claim capped(capped(a) * capped(b)) == capped(a * b)
 
+  // The caps come off one factor at a time.
   capping_a_factor_changes_nothing(a, capped(b))
   capping_a_factor_changes_nothing(b, a)
 }
@@ -27,10 +28,8 @@ proof fn order_leaves_a_product_alone(a: [Int], b: [Int]) {
   claim product_of(a) == product_of(b)
 
   if a.last() is some(last) {
-    prove b.has(last)
     at = b.find(last) else return
     a_factor_comes_out(b, at)
-    prove is_permutation(a[..a.size - 1], b.without(at))
     order_leaves_a_product_alone(a[..a.size - 1], b.without(at))
   }
 }

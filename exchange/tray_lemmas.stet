@@ -46,7 +46,6 @@ proof fn parcels_combine<T: Total>(
     inputs.is_total(after[at], at - store.size, of_a + of_b)
   } by {
     i = at - store.size
-    prove inputs.is_total(store[a.start + i], i, of_a), inputs.is_total(store[b.start + i], i, of_b)
     prove after[store.size + i].is_total_of([store[a.start + i], store[b.start + i]], how)
   }
 }
