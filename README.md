@@ -29,11 +29,11 @@ All members call the same operations in the same order. Those in this table take
 | `me.gather(edit xs, root, total)` | The root's array of `total` items gets everyone's share. The others pass only their shares. |
 | `me.all_gather(edit xs)` | Each member fills in its share, and gets the rest. |
 | `me.all_to_all(edit xs)` | Member a's share b becomes member b's share a. The size must be a multiple of the team's. |
-| `me.reduce(edit xs, :sum, root)` | The root gets the totals. There are also `:min` and `:max`. |
+| `me.reduce(edit xs, :sum, root)` | The root gets the totals. There are also `:min`, `:max` and `:product`. |
 | `me.all_reduce(edit xs, :sum)` | Everyone gets the totals. |
 | `me.perform(:all_gather, edit xs, :ring)` | Does any of them, in a pattern of your choice. |
 
-Integer results are the same in every pattern. A sum fails with `:overflow` only if the true total doesn't fit. Float totals are the same on every member, but their last bits depend on the pattern and the team's size. To make them repeat from run to run, name the pattern or fix the costs.
+Integer results are the same in every pattern. A sum or a product fails with `:overflow` just if the true total doesn't fit, so one that you get without an error is exact. Float totals are the same on every member, but their last bits depend on the pattern and the team's size. So does whether a partial product reaches infinity or zero, which isn't an error. To make them repeat from run to run, name the pattern or fix the costs.
 
 If members make different calls, or one leaves early or passes a deadline, the others get a `collective.Error`, and the team is over:
 
@@ -142,6 +142,8 @@ bench/main.stet times each pattern beside its prediction. These are the chosen p
 | 30,000 | 16 us | 10 us | 19 us | 16 us | 22 us | 34 us |
 | 1,000,000 | 0.6 ms | 0.4 ms | 0.7 ms | 0.5 ms | 0.7 ms | 1.1 ms |
 
+A product is planned as a sum is. On floats it takes as long, and on integers up to a quarter longer. A long array whose products overflow, even on the way, can take about six times as long.
+
 About 2 us of each call goes to checking that the calls match. The model is measured on data that's in the cache, so it predicts about half the real time for arrays of many megabytes. It also counts a wait for every round, so it overstates the differences between patterns where one thread takes all the steps.
 
 bench/uneven.stet times the uneven exchange on 16 threads, with no pattern named.
@@ -169,7 +171,8 @@ The proofs are about the package's parts, for calls that return. None follows a 
 **Integers**
 - Packing, adding to and merging parcels keep the true totals, however often a sum wraps. Each item of a long array is copied or combined exactly once, and a reused buffer keeps none of its old items.
 - Where one member takes all the steps for a short array, each block gets the true totals of the blocks that those steps bring to it.
-- Either way, what's read out is the low 64 bits of each true total, and the position of the first that doesn't fit. A true total is the same in any order and grouping.
+- In both, a product that's beyond 2^63 either way is kept as another large number with the same low 64 bits. In any order and grouping, that gives the same items and the same overflow as the true product would, so a product that's read out with no overflow is exact.
+- What's read out is the low 64 bits of each true total, and the position of the first that doesn't fit. A true total is the same in any order and grouping.
 - That each pattern brings every member's items to the right place just once is only tested. So is finding the first overflow among several pieces.
 
 **Plans**
@@ -199,7 +202,7 @@ A failed check is a panic.
 
 ## What's only tested
 - Every schedule puts each block where it belongs, for teams of 1 to 34 and of 63 to 65. Merged schedules do for every team of up to 64, and for some of up to 400. The package also runs on real threads with up to 300 members.
-- Every pattern gives a plain model's integers, whatever the pieces, and overflow is reported exactly. Float totals agree between members, and have the same bits whoever takes the steps.
+- Every pattern gives a plain model's integers, whatever the pieces, and overflow is reported exactly, even for products that leave an Int's range and come back. Float totals agree between members, and have the same bits whoever takes the steps.
 - An uneven exchange gives a plain model's lists in every pattern, and floats keep their bits. Its messages are an all-to-all's without the empty lists, and those that members send to each other are the ones that `describe_uneven` prints. It also runs on real threads with up to 300 members.
 - Measuring the costs finishes on channels of one message, and gives every member the same costs.
 - The messages that members send to each other are those that `describe` prints.

@@ -4,7 +4,7 @@ import ../planning/operation { Combine }
 import ./lanes { copy_in_lanes, in_lanes, pair_in_lanes, run_of }
 import ./products { capped_product }
 import ./totals {
-  are_low_bits, capped, kept, combined_ints, combined_floats, fits, is_first_overflow,
+  are_low_bits, capped, combined_ints, combined_floats, fits, is_first_overflow, kept,
 }
 
 // An array of any type that a team can exchange, so that one channel can carry them all.
