@@ -160,37 +160,36 @@ If each member has a core, one that has to wait stays awake for about 20 us firs
 Members can also be tasks that share a thread, which is how to go beyond the 256 threads of `cores.each`. A team's setup grows with the square of its size, or with the cube if it gathers to each root in turn by `:ring`.
 
 ## What's proved
-The proofs are about the package's parts, for calls that return. None follows a whole operation across threads, so each point says where its proof stops.
+The proofs are about the package's parts, for calls that return. None follows a whole operation across threads. That a call hands each part the right items, counts and way of combining, and passes that part's answer or error back to you, is only tested. Other gaps are named below.
 
 **Finishing**
-- For every operation, pattern, root and team size, the schedules can't get stuck on channels of one message, and leave no message behind. That a schedule is built without a panic, that a member takes just its steps, and that a sleeping member is woken are only tested.
+- For every operation, pattern, root and team size, and any counts in an uneven exchange, the schedules for a piece can't get stuck on channels of one message, and leave no message behind. It's only tested that a schedule is built without a panic, that the members take just its steps for each piece, and that a sleeping member is woken.
+- One message is also room enough when one member takes everyone's steps, round by round. That the merged steps do keep to one is checked at run time.
 - A channel has the capacity that the team asked for, and never holds more. It gives out its messages in order, and loses or repeats none.
-- One message is also room enough if the whole team goes through each round together, as it does when one member takes everyone's steps. That the merged steps do keep to one is checked at run time.
-- Where one member passes on the parcels of an all-gather or an all-to-all, a member who brings or fetches some is never told to wait for parcels that a leaver didn't bring, and is only refused those. That a member who leaves is reported there is only tested.
+- Where one member passes on the blocks of an all-gather or an all-to-all, nobody is told to wait for a block from a member who's known to have left. Pieces that everyone has already brought are still given out. That a departure becomes known is only tested.
 
 **Integers**
-- Packing, adding to and merging parcels keep the true totals, however often a sum wraps. Each item of a long array is copied or combined exactly once, and a reused buffer keeps none of its old items.
-- Where one member takes all the steps for a short array, each block gets the true totals of the blocks that those steps bring to it.
-- In both, a product that's beyond 2^63 either way is kept as another large number with the same low 64 bits. In any order and grouping, that gives the same items and the same overflow as the true product would, so a product that's read out with no overflow is exact.
-- What's read out is the low 64 bits of each true total, and the position of the first that doesn't fit. A true total is the same in any order and grouping.
-- That each pattern brings every member's items to the right place just once is only tested. So is finding the first overflow among several pieces.
+- Combining blocks keeps their true totals, even if a sum overflows on the way. That holds whether the members take their own steps, or one takes them all for a short array.
+- When a block is copied or combined, each of its items is used exactly once, and a reused buffer keeps none of its old items.
+- Reading out a block gives the low 64 bits of each true total, and the position of the first that doesn't fit. Both are the same in any order and grouping, for products too. So a sum or a product in which no overflow is found is exact.
+- It's only tested that each pattern brings every member's items to the right place just once, and that the first overflow among all the blocks and pieces reaches you as an error.
 
 **Plans**
-- A member's plan, new or remembered, has the lowest predicted cost of any pattern, with any number of pieces that the planner considers. A tie goes to the tree, then the ring, and then the fewer pieces, so only one plan qualifies. The formula for the cost is only tested, as is that the planner is given the right counts of work and the right piece limit, and how close the predictions are is only measured.
-- Each kind of run is given the schedules of the plan's pattern, whichever member takes the steps.
+- Unless you name a pattern, a member's plan, new or remembered, has the lowest predicted cost of any pattern, with any number of pieces that the planner considers. A tie goes to the tree, then the ring, and then the fewer pieces, so only one plan qualifies. An uneven exchange's pattern is chosen by the same rule, from the counts that the members hand in.
+- The prediction itself is only tested: its formula, its counts of work and the piece limit that it's given. How close it comes to the real time is only measured.
+- An operation is given the schedules of its plan's pattern, whichever member takes the steps. For an uneven exchange, it's only tested that the routes have that pattern's shape, such as a single step in the ring.
 - The shares of an array follow one another with no gap or overlap, and differ in size by at most one.
 
 **Uneven exchanges**
-- Counts are refused just if they're bad, however large they are, and the fault that's named is one that they have.
-- In each pattern and for any team size, each list that has items has one path from its sender to its receiver, a single step in the ring. It's in each message on that path once, and in no other.
-- Where one member takes everyone's steps, the parcels that were posted for a member are sorted into its mail under their sender's rank, with the counts that were posted. Nobody gets mail until the roll has agreed. A piece is never empty or over the limit.
-- Packing each piece from the right place and unpacking it there are only tested. So is that the members' own steps for later pieces carry the right lists.
-- For any counts, each piece's schedules can't get stuck on channels of one message, and leave no message behind. That the members go through the pieces alike, and are woken, is only tested.
-- The routes that run are those of the pattern with the lowest predicted cost for the counts that were posted, with the same rule for ties. The formula is only tested, as is that a member posts the counts that it was given.
+- The check of counts refuses all bad ones and no good ones, however large they are, and names a fault that they have.
+- In each pattern and for any team size, each list that has items for another member has one path from its sender to its receiver. It's in each message on that path once, and in no other. A piece is never empty or over the limit.
+- The first pieces of each list, which one member passes on for everyone, are set aside for the right receiver, under the sender's rank and with the sender's count. Nobody gets any until all the calls have matched.
+- It's only tested that each member then picks up its own, that each piece is packed from the right place and unpacked to the right place, and that the later pieces carry the right lists.
 
 **Mismatches**
-- The roll, where members sign in for each operation, gives out each rank once. It refuses a call that differs from those before it, and agrees just when each of the members has signed in with the same call. After an error it agrees to nothing more, and keeps that first error.
-- A member that takes its own steps, or has a short array, neither changes its array nor finishes until the roll has agreed. In the other all-gathers and all-to-alls, it doesn't change its array until it has been given parcels, and those are only passed on once every member has brought its own. That the roll has agreed by then is only tested, as is that a member numbers its operations as the roll does.
+- Members sign in on a roll for each operation. It gives out each rank once, refuses a call that differs from those before it, and agrees just when every member has signed in with the same call. After an error it agrees to nothing more, and keeps that first error. It's only tested that a member signs in with the call that you made, and asks the roll about the right operation.
+- A member that takes all its own steps neither changes its array nor finishes until the roll has agreed.
+- Where one member takes steps for the others, part of that rule is proved, and the rest is only tested. A short array's results aren't given out until the roll has agreed, and the array doesn't change until its operation finishes. In a longer all-gather or all-to-all, a member's array doesn't change until it's given blocks, and those are only passed on once every member has brought its own.
 
 ## What's checked at run time
 A failed check is a panic.
