@@ -32,3 +32,25 @@ All of it ran in optimized builds of a project that imports the package.
 - NaNs of different bits in each way of combining, and a member's panic partway through an uneven exchange.
 - Time and memory, changing one thing at a time: up to 256 threads, 1,000 members, 50 million items a member, and 100,000 calls of changing sizes, in `tasks.isolated` and out of it.
 - The README's two programs and its helper thread. An importer's `stet release` and `stet prove deps` pass, in 78 s and 150 s.
+
+## 2027-01-08, at 327836f
+No new bug. I looked where the review above didn't. The code hasn't changed since, so its bug still stands.
+
+### For the owner to decide
+README.md or NOTES.md allows each of these, but they could hurt a user.
+1. **A loop that polls until the operation ends can run forever.** In each case below, a member starts a sum of `[1]` and runs `while not me.poll(pending) {}`. README.md only shows a loop of fixed length, but doesn't warn against this one.
+   - It doesn't notice its deadline. Inside `tasks.within(100ms, …)`, with the other member staying for 4 s and never calling, it ran for the whole 4 s, and then the error was "member 1 has left the team". A 1 ms sleep in the loop changed nothing. `finish` alone gives `:canceled` after 100 ms. NOTES.md says that "the others wait until their own deadlines".
+   - It doesn't notice a cancel. In a team of four with fixed costs, member 3 fails before it joins. With `finish` alone, `cores.each` reports that failure at once. With the loop, I stopped the program after 20 s, and it had printed nothing.
+   - It doesn't let other members on its thread run. With four members as tasks on two threads, and nothing wrong, I stopped it after 20 s. With `tasks.yield_now()` in the loop, it finishes.
+2. **In a large team on shared threads, a reduce can get a pattern that's 4 to 14 times slower than the tree.** Take 1,000 members as tasks on four threads, with member r on thread r % 4 and the default options, that each sum 10,000 floats to root 0. The measured `latency` was 0 in every run, so rounds cost nothing, and the plan was the ring, with 999 of them. It's the lowest prediction, at about 8 ms, so it keeps to the spec. But 1,000 calls took 31 s, against 7.5 s with `:tree` named, and in three shorter runs a call took 106 to 135 ms, against about 9 ms. With 256 members and 16,000 floats it's 2 to 4 times. With neighboring ranks on the same thread, it was under twice.
+3. **A member that starts an operation, drops the ticket and returns usually makes it fail.** Four members start a sum of `[1]` to root 0, and only the root finishes it, as nobody else needs the answer. The root got an error in 975 of 1,000 runs. NOTES.md says that "dropping a ticket doesn't stop its operation", which only holds while the member stays, and goes on polling or calling.
+
+### What I tried
+All of it ran in optimized builds of a project that imports the package.
+- 6,000 random teams of 1 to 8 members, with one member under a CPU or memory limit of `tasks.isolated`, which stopped it at an arbitrary point in about 5,500. They mixed every operation and pattern, plain and started. No answer was wrong, and everyone who failed was told that a member had left. Under a limit of about 5 KB or less, though, the member's cleanup is stopped too, and once that left the other member waiting until its deadline. I saw none of that from 32 KB up.
+- 10,000 calls with a limit of 16 MB on every member, and nobody was stopped.
+- Each operation with one member or all of them polling without a pause, 100,000 operations started at once and finished in reverse, and a last arriver that computes for a second without waiting.
+- The chosen pattern's time against each named one, for the six even operations, on 2 to 1,000 members and 256 to 4 million items.
+- 60,000 teams one after another (a peak of 26 MB), a team inside each member of another while an outer operation is under way, members on `cores.with_threads`, and members that leave as soon as they've measured, with pieces of one item.
+- Float `:min` and `:max` against a model, with zeros of both signs, subnormals, infinities and NaNs, in each pattern and on either side of the tray's and the lanes' sizes.
+- Arrays of 550 million Ints, which is over 4 GB each, with an overflow at the last position. Printing all-to-all and uneven schedules for 256 members.
