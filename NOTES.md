@@ -15,6 +15,7 @@ None.
 9. An uneven exchange finishes for any counts and team size, even on channels of one message. If it can't, we get an error and nobody hangs.
 10. The plan that an uneven exchange runs has the lowest predicted cost for the counts that we really passed.
 11. An integer product that I get without an error is exact.
+12. Polling until my operation ends never hangs where waiting for it wouldn't.
 
 ## Other rules that a user would notice
 - Pieces overlap in time, and only need to in a broadcast, a gather or a reduce. No item is in two pieces, and there are no ghost cells.
@@ -29,6 +30,7 @@ None.
 - A call's operation, root, way of combining, size, item type and named pattern must all match. A started call matches a plain one.
 - A member's operations run one at a time, in the order that they were called or started.
 - If a started operation fails, `finish` reports it and the array is dropped. Dropping a ticket doesn't stop its operation. The array is then freed once the operation has ended and the member has started another.
+- Every poll gives the thread's other tasks a turn, even if its operation has already ended. One that ends the team also ends the member's other unfinished operations, with the same error.
 - A team is used once: a rank that has left can't join again.
 - Where shares differ in size, the lower ranks have the larger ones.
 - Float `:min` and `:max` pass a NaN on, and put -0 below 0.

@@ -89,7 +89,9 @@ for batch in 0..10 {
 total = me.finish(pending)[0]
 ```
 
-An uneven exchange has `start_uneven(xs, counts)`, `poll_uneven` and `finish_uneven`, and takes its turn among the others.
+`poll` returns whether the operation has ended. It lets the other tasks on its thread have a turn, and never waits for another member, so `while not me.poll(pending) {}` ends wherever `finish` would. It keeps a core busy, though, so with more threads than cores it's far slower than `finish`. If the member is canceled or past its deadline, and the operation can't end without waiting, `poll` says that it has ended. `finish` then gives the error that waiting would have, and the team is over.
+
+An uneven exchange has `start_uneven(xs, counts)`, `poll_uneven` and `finish_uneven`, which work in the same way, and takes its turn among the others.
 
 To need no polling, give the work to a helper thread:
 
@@ -205,5 +207,6 @@ A failed check is a panic.
 - An uneven exchange gives a plain model's lists in every pattern, and floats keep their bits. Its messages are an all-to-all's without the empty lists, and those that members send to each other are the ones that `describe_uneven` prints. It also runs on real threads with up to 300 members.
 - Measuring the costs finishes on channels of one message, and gives every member the same costs.
 - The messages that members send to each other are those that `describe` prints.
+- Members who poll until an operation ends get what members who wait do, on shared threads and after a deadline, a cancel or a departure.
 - Reused buffers don't pile up, and nor do the arrays of dropped tickets.
 - After a mismatch, bad counts, a panic, a deadline, or a departure at any point of an operation, nobody hangs. Everyone who fails gets the same error, which doesn't name a leaver that nobody needed, and a mismatch changes no array. Many of these tests run under different orders of threads.

@@ -67,13 +67,16 @@ fn Member.start_job<T: Item>(
   Pending { rank: @rank, owner: @bell, ticket }
 }
 
-// Takes all started operations as far as they can go without waiting, and returns whether this one
-// has ended.
+// Gives the thread's other tasks a turn, takes all started operations as far as they can go without
+// waiting, and returns whether this one has ended. If it would have to wait, and the member is
+// canceled or past its deadline, it ends with the error that waiting would give.
 pub fn Member.poll<T: Item>(edit self, pending: Pending<T>) -> ignorable Bool uses Team, tasks {
   require pending.owner == @bell
 
   check_own_team(@rank, @bell)
+  may_wait = tasks.sleep(0s) is :woke
   _ = @advance_started()
+  if not may_wait and not @ended.has(pending.ticket) { @fail_started(@give_up(:canceled(@rank))) }
   @ended.has(pending.ticket)
 }
 
@@ -126,6 +129,11 @@ fn Member.advance_started(edit self) -> Notify? {
   }
 
   none
+}
+
+// Ends all the started operations, once the member has given up.
+fn Member.fail_started(edit self, error: Error) {
+  while @started.pop_front() is some(started) { @keep_outcome(started.ticket, :failed(error)) }
 }
 
 fn Member.keep_outcome(edit self, ticket: Size, take outcome: Outcome) {
