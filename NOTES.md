@@ -16,6 +16,7 @@ None.
 10. The plan that an uneven exchange runs has the lowest predicted cost for the counts that we really passed.
 11. An integer product that I get without an error is exact.
 12. Polling until my operation ends never hangs where waiting for it wouldn't.
+13. An uneven exchange's time and memory follow the items really sent, however many lengths the lists have.
 
 ## Other rules that a user would notice
 - Pieces overlap in time, and only need to in a broadcast, a gather or a reduce. No item is in two pieces, and there are no ghost cells.
@@ -48,7 +49,7 @@ None.
 - The ring sends each list straight to its receiver. The tree and doubling take it the way that an all-to-all would, so a member may be needed to pass on the lists of others.
 - Nothing is padded, no message travels without items, and a round with no message isn't counted. What a member sends to itself is in no message, and isn't in the prediction.
 - Each list is cut into the fewest pieces that keep within `piece_limit`. A plan's pieces are those of its longest list that travels. The printed schedule is the first piece's, and later pieces leave out the lists that have ended.
-- Time and memory follow the items really sent, and don't grow from call to call when the counts keep changing.
+- Time and memory don't grow from call to call when the counts keep changing.
 - The plan is chosen afresh from all the members' counts in each call.
 - Asking for a plan or a schedule is a panic if the table isn't square, is empty or has a negative count. So is asking for a plan for another size of team.
 

@@ -155,7 +155,7 @@ bench/uneven.stet times the uneven exchange on 16 threads, with no pattern named
 | 20,000 floats to each of two neighbors | 0.29 ms | An even all-to-all of 40,000 floats a member takes 0.22 ms. The ratio was at most 1.6, even on a busy machine. |
 | One list of up to 1,000,000 floats | 0.9 ms | The peak is 38 MB, after 1,400 calls with 200 different counts. |
 
-Planning takes time for each list that has items, and one thread does it. So if everyone sends everyone one item, a call takes three times as long as an even all-to-all on 16 threads, and seven times on 256. When counts keep changing, the threads' allocators take a while to fill: with random lists of up to 2,000 floats on 16 threads, the peak is 28 MB after 200 calls, and levels off near 55 MB.
+Time follows the items that are sent, however many lengths the lists have. slow/many_lengths.stet checks that for up to 512 members. Planning takes time for each list that has items, and one thread does it. So if everyone sends everyone one item, a call takes three times as long as an even all-to-all on 16 threads, and seven times on 256. When counts keep changing, the threads' allocators take a while to fill: with random lists of up to 2,000 floats on 16 threads, the peak is 28 MB after 200 calls, and levels off near 55 MB.
 
 If each member has a core, one that has to wait stays awake for about 20 us first. A team keeps its buffers for reuse until it ends. Inside `tasks.isolated`, reusing one costs an extra copy, and large exchanges can take half as long again.
 
@@ -204,7 +204,7 @@ A failed check is a panic.
 ## What's only tested
 - Every schedule puts each block where it belongs, for teams of 1 to 34 and of 63 to 65. Merged schedules do for every team of up to 64, and for some of up to 400. The package also runs on real threads with up to 300 members.
 - Every pattern gives a plain model's integers, whatever the pieces, and overflow is reported exactly, even for products that leave an Int's range and come back. Float totals agree between members, and have the same bits whoever takes the steps.
-- An uneven exchange gives a plain model's lists in every pattern, and floats keep their bits. Its messages are an all-to-all's without the empty lists, and those that members send to each other are the ones that `describe_uneven` prints. It also runs on real threads with up to 300 members.
+- An uneven exchange gives a plain model's lists in every pattern, and floats keep their bits. Its messages are an all-to-all's without the empty lists, and those that members send to each other are the ones that `describe_uneven` prints. It also runs on real threads with up to 512 members. Cutting its lists to many different lengths doesn't slow it down.
 - Measuring the costs finishes on channels of one message, and gives every member the same costs.
 - The messages that members send to each other are those that `describe` prints.
 - Members who poll until an operation ends get what members who wait do, on shared threads and after a deadline, a cancel or a departure.

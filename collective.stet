@@ -33,6 +33,7 @@ import ./exchange/roll { Roll, Verdict }
 import ./exchange/spares { Lent, Pool, is_worth_pooling, pack_into, shelf_for, shelf_of }
 import ./exchange/tray { Collected, Tray }
 import ./planning/cost
+import ./planning/itinerary { Itinerary }
 import ./planning/operation { Kind, combine_of, kind_of, root_of }
 import ./planning/patterns
 import ./planning/planner { Planner, limit_for }

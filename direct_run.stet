@@ -41,7 +41,7 @@ fn Member.begin_direct(
   :direct(DirectRun {
     number,
     is_agreed: verdict is :agreed,
-    hand: Hand.new(@rank, schedule.value),
+    hand: Hand.new(@rank, schedule.labels.size),
     schedule,
     reuse,
     combine: combine_of(caller.call.operation),

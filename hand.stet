@@ -8,9 +8,7 @@ type Hand {
   unsent: Message? = none,
 }
 
-fn Hand.new(rank: Size, schedule: Schedule) -> Hand {
-  Hand { rank, slots: List.filled(schedule.labels.size, none) }
-}
+fn Hand.new(rank: Size, slots: Size) -> Hand { Hand { rank, slots: List.filled(slots, none) } }
 
 fn Hand.use_parcel(edit self, use: Use) -> Frozen<Parcel> {
   edit slot = @slots[use.slot]

@@ -19,18 +19,10 @@ type UnevenRun {
   received: List<Span> = [],
 }
 
-type Stage = new | posted | onward(Frozen<Routes>, Stretch) | ended
+type Stage = new | posted | onward(Onward) | ended
 
-// A member's steps for the pieces up to `end`, which all have the same lists.
-type Stretch { schedule: Schedule, hand: Hand, piece: Size, end: Size, next_step: Size = 0 }
-
-// A member that has no steps for one piece has none for any after it.
-fn stage_from(routes: Frozen<Routes>, rank: Size, piece: Size) -> Stage {
-  end = routes.next_change(piece) else return :ended
-  schedule = routes.schedule(rank, piece)
-  if schedule.steps.is_empty() { return :ended }
-  :onward(routes, Stretch { hand: Hand.new(rank, schedule), schedule, piece, end })
-}
+// Where a member has got to with the pieces that it takes its own steps for.
+type Onward { itinerary: Itinerary, hand: Hand, next_step: Size = 0 }
 
 fn Member.begin_uneven(
   edit self,
@@ -56,7 +48,8 @@ fn Member.exchange<T: Item>(edit self, edit run: UnevenRun, items: [T]) -> Progr
   if run.stage is :new | :posted {
     var mail = take @trade_mail(edit run, items) else return :needs_desk
     run.stage = if mail.onward.take() is some(routes) {
-      stage_from(routes, @rank, @capacity)
+      itinerary = Itinerary.new(routes.value, @rank, @capacity)
+      :onward(Onward { hand: Hand.new(@rank, itinerary.labels.size), itinerary })
     } else {
       :ended
     }
@@ -64,12 +57,12 @@ fn Member.exchange<T: Item>(edit self, edit run: UnevenRun, items: [T]) -> Progr
     @unpack_mail(edit run, mail, items)
   }
 
-  while edit run.stage is :onward(routes, stretch) {
+  if edit run.stage is :onward(onward) {
     var received = T.unwrap(replace(edit run.items, :ints([])))
-    is_through = @take_steps(edit stretch, run.sent, items, run.received, edit received)
+    is_through = @take_steps(edit onward, run.sent, items, run.received, edit received)
     run.items = T.wrap(received)
     if not is_through { return :needs_channel }
-    run.stage = stage_from(routes, @rank, stretch.end)
+    run.stage = :ended
   }
 
   :done(none)
@@ -119,23 +112,24 @@ fn Member.unpack_mail<T: Item>(edit self, edit run: UnevenRun, take mail: Mail, 
 // Returns false if a step has to wait for a channel.
 fn Member.take_steps<T: Item>(
   edit self,
-  edit stretch: Stretch,
+  edit onward: Onward,
   sources: [Span],
   own: [T],
   targets: [Span],
   edit received: [T],
 ) -> Bool fails Error {
-  (labels, steps) = (stretch.schedule.labels[..], stretch.schedule.steps[..])
-  edit hand = stretch.hand
-  while stretch.piece < stretch.end {
-    while stretch.next_step < steps.size {
-      match steps[stretch.next_step].step {
+  edit itinerary = onward.itinerary
+  edit hand = onward.hand
+  while not itinerary.stops.is_empty() {
+    (labels, piece) = (itinerary.labels[..], itinerary.piece)
+    while onward.next_step < itinerary.stops.size {
+      match itinerary.stops[onward.next_step].timed.step {
         :pack(slot) => {
-          span = piece_of(sources[labels[slot].source], @piece_limit, stretch.piece)
+          span = piece_of(sources[labels[slot].source], @piece_limit, piece)
           hand.slots[slot] = @recycler.pack(own[span.start..span.end])
         }
         :unpack(use) => {
-          span = piece_of(targets[labels[use.slot].target], @piece_limit, stretch.piece)
+          span = piece_of(targets[labels[use.slot].target], @piece_limit, piece)
           parcel = hand.use_parcel(use)
           parcel.unpack(edit received[span.start..span.end])
           @recycler.put(parcel)
@@ -145,11 +139,11 @@ fn Member.take_steps<T: Item>(
         :add_own(_) | :merge(_, _) => panic("an uneven exchange doesn't combine")
       }
 
-      stretch.next_step += 1
+      onward.next_step += 1
     }
 
-    stretch.next_step = 0
-    stretch.piece += 1
+    onward.next_step = 0
+    itinerary.next_piece()
     @recycler.give_back()
   }
 

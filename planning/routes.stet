@@ -154,9 +154,19 @@ pub fn Routes.after(self, pieces: Size) -> Routes? {
   if longer.is_empty() { none } else { Routes.new(@pattern, @size, longer) }
 }
 
-// Returns the first later piece that has fewer lists than this one, or none if this has none.
-pub fn Routes.next_change(self, piece: Size) -> Size? {
-  @shipments.map(shipment => shipment.pieces).filter(pieces => pieces > piece).min()
+// Returns the positions of the rounds that have messages, which are the only ones in a schedule.
+pub fn Routes.used_rounds(self) -> List<Size> {
+  var used = List<Size>()
+  for at, round in @rounds {
+    if not round.is_empty() { used.push(at) }
+  }
+
+  used
+}
+
+// A message is sent once for each piece of its longest list.
+pub fn Routes.most_pieces(self, cargo: [Size]) -> Size {
+  cargo.map(at => @shipments[at].pieces).max() else 0
 }
 
 // Takes every member's sends and receives, and returns who then holds each shipment.
@@ -305,4 +315,4 @@ fn Routes.labels(self, cargo: [Size], piece: Size) -> List<Label> {
   cargo.filter(at => piece < @shipments[at].pieces).map(at => @shipments[at].label())
 }
 
-fn Shipment.label(self) -> Label { addressed(@ends.from, @ends.to) }
+pub fn Shipment.label(self) -> Label { addressed(@ends.from, @ends.to) }
