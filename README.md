@@ -165,7 +165,7 @@ Members can also be tasks that share a thread, which is how to go beyond the 256
 The proofs are about the package's parts, for calls that return. None follows a whole operation across threads. That a call hands each part the right items, counts and way of combining, and passes that part's answer or error back to you, is only tested. Other gaps are named below.
 
 **Finishing**
-- For every operation, pattern, root and team size, and any counts in an uneven exchange, the schedules for a piece can't get stuck on channels of one message, and leave no message behind. It's only tested that a schedule is built without a panic, that the members take just its steps for each piece, and that a sleeping member is woken.
+- For every operation, pattern, root and team size, and any counts in an uneven exchange, the schedules for a piece can't get stuck on channels of one message, and leave no message behind. Nor can the steps that are left for an uneven exchange's later pieces. It's only tested that a schedule is built without a panic, that the members take just its steps for each piece, and that a sleeping member is woken.
 - One message is also room enough when one member takes everyone's steps, round by round. That the merged steps do keep to one is checked at run time.
 - A channel has the capacity that the team asked for, and never holds more. It gives out its messages in order, and loses or repeats none.
 - Where one member passes on the blocks of an all-gather or an all-to-all, nobody is told to wait for a block from a member who's known to have left. Pieces that everyone has already brought are still given out. That a departure becomes known is only tested.

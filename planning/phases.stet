@@ -100,7 +100,7 @@ pub spec fn is_part_in(transfers: [Transfer], member: Int, phases: [Phase], size
 }
 
 // The sender and the receiver.
-spec fn ends(transfer: Transfer, member: Int) -> (Int, Int) {
+pub spec fn ends(transfer: Transfer, member: Int) -> (Int, Int) {
   if transfer.is_receive { (transfer.peer, member) } else { (member, transfer.peer) }
 }
 

@@ -1,5 +1,6 @@
 // Why schedules finish on channels of one message, for a team of any size.
 
+import ./itinerary { Itinerary }
 import ./operation { Kind, Pattern }
 import ./patterns { phases_of }
 import ./phases { Phase, Transfer, are_in_order, half_round_of, is_part_in, total_rounds }
@@ -66,6 +67,26 @@ pub proof fn routes_never_get_stuck(routes: Routes, piece: Size, team: [Progress
   require every member in 0..team.size { routes.schedule(member, piece) returns _ }
   require every member in 0..team.size {
     team[member].transfers == transfers_in(routes.schedule(member, piece).steps)
+  }
+
+  claim is_not_stuck(team)
+
+  phases_never_get_stuck(team, routes.phases(piece))
+}
+
+// And for the steps that members have left for a piece, once they've struck out the ended lists.
+pub proof fn itineraries_never_get_stuck(
+  routes: Routes,
+  piece: Size,
+  itineraries: [Itinerary],
+  team: [Progress],
+) {
+  require team.size == routes.size, itineraries.size == routes.size
+  require every member, itinerary in itineraries {
+    identical(itinerary.routes, routes)
+      and itinerary.member == member
+      and itinerary.piece == piece
+      and team[member].transfers == itinerary.transfers()
   }
 
   claim is_not_stuck(team)

@@ -8,7 +8,7 @@ import ./cost { PieceLimit }
 import ./operation { Pattern }
 import ./paths { Hop, is_path, most_rounds, path }
 import ./patterns { addressed }
-import ./phases { Link, Phase, Transfer, are_in_order, is_part_in }
+import ./phases { Link, Phase, Transfer, are_in_order, have_message, is_part_in, total_rounds }
 import ./schedule { Builder, Label, Schedule, transfers_in }
 import ./shares { Span }
 
@@ -156,16 +156,30 @@ pub fn Routes.after(self, pieces: Size) -> Routes? {
 
 // Returns the positions of the rounds that have messages, which are the only ones in a schedule.
 pub fn Routes.used_rounds(self) -> List<Size> {
+  claim result == used_in(@rounds)
+
   var used = List<Size>()
   for at, round in @rounds {
+    invariant used == used_in(@rounds[..at])
+
     if not round.is_empty() { used.push(at) }
   }
 
   used
 }
 
+spec fn used_in(rounds: [Round]) -> [Int] {
+  claim every at in result { 0 <= at < rounds.size }
+
+  last = rounds.last() else return []
+  earlier = used_in(rounds[..rounds.size - 1])
+  if last.is_empty() { earlier } else { earlier + [rounds.size - 1] }
+}
+
 // A message is sent once for each piece of its longest list.
 pub fn Routes.most_pieces(self, cargo: [Size]) -> Size {
+  claim every piece: Size { (piece < result) == lasts(cargo, @shipments, piece) }
+
   cargo.map(at => @shipments[at].pieces).max() else 0
 }
 
@@ -256,8 +270,39 @@ spec fn links_in(round: Round, shipments: [Shipment], piece: Size) -> [Link] {
 }
 
 spec fn is_used(round: Round, shipments: [Shipment], piece: Size, link: Link) -> Bool {
-  round.get(link) is some(cargo)
-    and any at in cargo { at < shipments.size and piece < shipments[at].pieces }
+  round.get(link) is some(cargo) and lasts(cargo, shipments, piece)
+}
+
+spec fn lasts(cargo: [Size], shipments: [Shipment], piece: Size) -> Bool {
+  any at in cargo { at < shipments.size and piece < shipments[at].pieces }
+}
+
+// Says whether a piece has a message, by the round of the schedule that it would be in.
+pub spec fn has_cargo(
+  rounds: [Round],
+  shipments: [Shipment],
+  piece: Size,
+  round: Int,
+  link: Link,
+) -> Bool {
+  used_in(rounds).get(round) is some(at) and is_used(rounds[at], shipments, piece, link)
+}
+
+pub proof fn messages_have_cargo(
+  rounds: [Round],
+  shipments: [Shipment],
+  size: Size,
+  piece: Size,
+  round: Int,
+  link: Link,
+) {
+  claim total_rounds(phases_of(rounds, shipments, piece), size) == used_in(rounds).size
+  claim have_message(phases_of(rounds, shipments, piece), size, round, link.from, link.to)
+    == (link.from < size and link.to < size and has_cargo(rounds, shipments, piece, round, link))
+
+  if rounds.size > 0 {
+    messages_have_cargo(rounds[..rounds.size - 1], shipments, size, piece, round, link)
+  }
 }
 
 fn Routes.add_round(self, edit builder: Builder, round: Round, piece: Size) {

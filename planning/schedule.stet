@@ -38,7 +38,7 @@ pub spec fn transfers_in(steps: [TimedStep]) -> [Transfer] {
   steps.filter_map(timed => transfer_in(timed))
 }
 
-spec fn transfer_in(timed: TimedStep) -> Transfer? {
+pub spec fn transfer_in(timed: TimedStep) -> Transfer? {
   match timed.step {
     :send(peer, _) => Transfer { round: timed.round, peer, is_receive: false }
     :receive(peer, _) | :merge(peer, _) => Transfer { round: timed.round, peer, is_receive: true }
