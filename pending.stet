@@ -91,6 +91,12 @@ pub fn Member.finish<T: Item>(edit self, take pending: Pending<T>) -> List<T> fa
   take @finish_job(pending).items
 }
 
+// Does the same, but puts the array in `items`.
+pub fn Member.finish_into<T: Item>(edit self, take pending: Pending<T>, edit items: List<T>)
+    fails Error uses Team, tasks {
+  items = @finish(pending)
+}
+
 // Waits for an uneven exchange to end, and returns what was sent to this member.
 pub fn Member.finish_uneven<T: Item>(edit self, take uneven: PendingUneven<T>) -> Delivery<T>
     fails Error uses Team, tasks {
