@@ -1,7 +1,8 @@
 // A started operation can leave the same array and error as a plain call.
 
-import collective { Team, new_team }
-import ./helpers { any_pattern, on_threads, roomy, tight }
+import collective { Error, Member, Operation, Options, Pattern, Team, join, new_team }
+import tasks
+import ./helpers { any_pattern, arrays_for, crowded, every_operation, on_threads, roomy, tight }
 
 test "a started product that overflows leaves its array, and the team goes on" {
   pattern = each(any_pattern)
@@ -32,4 +33,76 @@ test "only the root of a started sum is told of an overflow, and the other keeps
       }
     })
   }
+}
+
+type TeamSize = Size where 2 <= it <= 5
+
+// What the last member does. It may leave partway through, or stall until the deadlines pass.
+type Mishap = nothing | mismatch | departure | stall
+
+data Job {
+  operation: Operation,
+  pattern: Pattern?,
+  arrays: List<List<Int>>,
+  mishap: Mishap,
+  polls: Size,
+}
+
+fn call(edit me: Member, job: Job, edit items: List<Int>, is_started: Bool) fails Error {
+  is_culprit = me.rank == me.team_size - 1
+  other: Operation = if job.operation is :all_gather { :broadcast(0) } else { :all_gather }
+  operation = if is_culprit and job.mishap is :mismatch { other } else { job.operation }
+  if is_culprit and job.mishap is :departure | :stall {
+    pending = me.start(operation, copy items, job.pattern)
+    for _ in 0..job.polls {
+      _ = tasks.sleep(1s)
+      me.poll(pending)
+    }
+
+    if job.mishap is :stall { _ = tasks.sleep(24h) }
+  } else if is_started {
+    pending = me.start(operation, items.take(), job.pattern)
+    me.finish_into(pending, edit items)
+  } else {
+    me.perform(operation, edit items, job.pattern)
+  }
+}
+
+// Returns each member's array and error.
+fn play(job: Job, options: Options, is_started: Bool) -> List<(List<Int>, Error?)> {
+  with Team = new_team(job.arrays.size, options) {
+    tasks.map_index(job.arrays.size, rank => {
+      var me = join(rank), items = copy job.arrays[rank], failure: Error? = none
+      tasks.limit_waits(
+        1h + 1m * rank,
+        () => call(edit me, job, edit items, is_started),
+      ) catch error {
+        failure = error
+      }
+
+      (items, failure)
+    })
+  }
+}
+
+test "a started operation leaves the array and the error that a plain call does, however it ends" (
+  size: TeamSize,
+  pick: u8,
+  pattern: Pattern?,
+  items: u8,
+  huge_places: List<u8>,
+  polls: u8,
+) {
+  (mishap, piece_limit) = (each(Mishap.all), each(1, 100))
+  operations = every_operation(items % size, items % 48)
+  operation = operations[pick % operations.size]
+  var arrays = arrays_for(operation, size, items % 48)
+  for edit array in arrays {
+    if array.is_empty() { continue }
+    for place in huge_places { array[place % array.size] = Int.max_value() }
+  }
+
+  job = Job { operation, pattern, arrays, mishap, polls: polls % 8 }
+  options = Options { capacity: 1, piece_limit, costs: crowded }
+  expect play(job, options, true) == play(job, options, false)
 }
