@@ -17,6 +17,7 @@ None.
 11. An integer product that I get without an error is exact.
 12. Polling until my operation ends never hangs where waiting for it wouldn't.
 13. An uneven exchange's time and memory follow the items really sent, however many lengths the lists have.
+14. A started total can give me the same array and error as a plain one.
 
 ## Other rules that a user would notice
 - Pieces overlap in time, and only need to in a broadcast, a gather or a reduce. No item is in two pieces, and there are no ghost cells.
@@ -30,7 +31,8 @@ None.
 - Everyone who fails gets the first error that stopped any member's call. So a member who has left is only named if someone needed it.
 - A call's operation, root, way of combining, size, item type and named pattern must all match. A started call matches a plain one.
 - A member's operations run one at a time, in the order that they were called or started.
-- If a started operation fails, `finish` reports it and the array is dropped. Dropping a ticket doesn't stop its operation. The array is then freed once the operation has ended and the member has started another.
+- `finish_into` leaves the array after any error, and not only an overflow. An uneven exchange has no such call, since a plain one that fails gives nothing either.
+- Dropping a ticket doesn't stop its operation. The array is then freed once the operation has ended and the member has started another.
 - Every poll gives the thread's other tasks a turn, even if its operation has already ended. One that ends the team also ends the member's other unfinished operations, with the same error.
 - A team is used once: a rank that has left can't join again.
 - Where shares differ in size, the lower ranks have the larger ones.

@@ -91,6 +91,16 @@ total = me.finish(pending)[0]
 
 `poll` returns whether the operation has ended. It lets the other tasks on its thread have a turn, and never waits for another member, so `while not me.poll(pending) {}` ends wherever `finish` would. It keeps a core busy, though, so with more threads than cores it's far slower than `finish`. If the member is canceled or past its deadline, and the operation can't end without waiting, `poll` says that it has ended. `finish` then gives the error that waiting would have, and the team is over.
 
+If the operation fails, `finish` gives only the error. `finish_into` fails in the same way, but first replaces a list of yours with the array that a plain call would have left. So one total that overflows doesn't cost you the others.
+
+```stet
+var products = List<Int>()
+pending = me.start(:all_reduce(:product), [3, 1 << 32])
+me.finish_into(pending, edit products) catch :overflow(at) {
+  Console.print("item {at} of {products} doesn't fit")  // With four members: item 1 of [81, 0]
+}
+```
+
 An uneven exchange has `start_uneven(xs, counts)`, `poll_uneven` and `finish_uneven`, which work in the same way, and takes its turn among the others.
 
 To need no polling, give the work to a helper thread:
@@ -208,5 +218,6 @@ A failed check is a panic.
 - Measuring the costs finishes on channels of one message, and gives every member the same costs.
 - The messages that members send to each other are those that `describe` prints.
 - Members who poll until an operation ends get what members who wait do, on shared threads and after a deadline, a cancel or a departure.
+- `finish_into` leaves the array and the error that a plain call does, however the operation ends.
 - Reused buffers don't pile up, and nor do the arrays of dropped tickets.
 - After a mismatch, bad counts, a panic, a deadline, or a departure at any point of an operation, nobody hangs. Everyone who fails gets the same error, which doesn't name a leaver that nobody needed, and a mismatch changes no array. Many of these tests run under different orders of threads.

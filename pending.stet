@@ -24,8 +24,8 @@ type Started { ticket: Size, pattern: Pattern?, items: Items, job: Job }
 // with the items, so in the end they're what was received.
 type Job = in_place(Operation, Run?) | uneven(List<Int>, UnevenRun?)
 
-// Only an uneven exchange has counts.
-type Outcome = done(Items, List<Int>) | failed(Error)
+// What an operation left, even if it failed. Only an uneven exchange has counts.
+type Outcome { items: Items, counts: List<Int>, error: Error? }
 
 // Starts an operation without waiting for anyone, and keeps the array until `finish`, which also
 // reports any error. What this member can send goes out now, and the others carry on with it. The
@@ -88,32 +88,39 @@ pub fn Member.poll_uneven<T: Item>(edit self, uneven: PendingUneven<T>) -> ignor
 // Waits for an operation to end, and returns its array.
 pub fn Member.finish<T: Item>(edit self, take pending: Pending<T>) -> List<T> fails Error
     uses Team, tasks {
-  take @finish_job(pending).items
+  var items = List<T>()
+  @finish_into(pending, edit items)
+  items
 }
 
-// Does the same, but puts the array in `items`.
+// Waits for an operation to end, and replaces `items` with its array. It does that even if it
+// fails, so after an overflow, `items` has what a plain call would leave.
 pub fn Member.finish_into<T: Item>(edit self, take pending: Pending<T>, edit items: List<T>)
     fails Error uses Team, tasks {
-  items = @finish(pending)
+  outcome = @finish_job(pending)
+  items = T.unwrap(take outcome.items)
+  if outcome.error is some(error) { fail error }
 }
 
 // Waits for an uneven exchange to end, and returns what was sent to this member.
 pub fn Member.finish_uneven<T: Item>(edit self, take uneven: PendingUneven<T>) -> Delivery<T>
     fails Error uses Team, tasks {
-  @finish_job(take uneven.pending)
+  outcome = @finish_job(take uneven.pending)
+  if outcome.error is some(error) { fail error }
+  Delivery { items: T.unwrap(take outcome.items), counts: take outcome.counts }
 }
 
-fn Member.finish_job<T: Item>(edit self, take pending: Pending<T>) -> Delivery<T> fails Error {
+fn Member.finish_job<T: Item>(edit self, take pending: Pending<T>) -> Outcome {
   require pending.owner == @bell
 
   check_own_team(@rank, @bell)
   ticket = pending.ticket
-  while @advance_started() is some(key) and not @ended.has(ticket) { @wait(key) }
-  pending.cancel_cleanup()
-  match take @ended.swap_remove(ticket) else panic("a ticket was used twice") {
-    :done(items, counts) => Delivery { items: T.unwrap(items), counts }
-    :failed(error) => fail error
+  while @advance_started() is some(key) and not @ended.has(ticket) {
+    @wait(key) catch error { @fail_started(error) }
   }
+
+  pending.cancel_cleanup()
+  @ended.swap_remove(ticket) else panic("a ticket was used twice")
 }
 
 // Returns what to wait on before the started operations can go further, or none if all have ended.
@@ -121,7 +128,7 @@ fn Member.advance_started(edit self) -> Notify? {
   while @started.pop_front() is some(oldest) {
     var started = take oldest
     awaited = @advance_one(edit started) catch error {
-      @keep_outcome(started.ticket, :failed(error))
+      @keep_outcome(started, error)
       continue
     }
 
@@ -130,8 +137,7 @@ fn Member.advance_started(edit self) -> Notify? {
       return awaited
     }
 
-    counts: List<Int> = if take started.job is :uneven(received, _) { received } else { [] }
-    @keep_outcome(started.ticket, :done(take started.items, counts))
+    @keep_outcome(started, none)
   }
 
   none
@@ -139,11 +145,13 @@ fn Member.advance_started(edit self) -> Notify? {
 
 // Ends all the started operations, once the member has given up.
 fn Member.fail_started(edit self, error: Error) {
-  while @started.pop_front() is some(started) { @keep_outcome(started.ticket, :failed(error)) }
+  while @started.pop_front() is some(started) { @keep_outcome(started, error) }
 }
 
-fn Member.keep_outcome(edit self, ticket: Size, take outcome: Outcome) {
-  if not @unwanted.swap_remove(ticket) { @ended[ticket] = outcome }
+fn Member.keep_outcome(edit self, take started: Started, error: Error?) {
+  if @unwanted.swap_remove(started.ticket) { return }
+  counts: List<Int> = if take started.job is :uneven(received, _) { received } else { [] }
+  @ended[started.ticket] = Outcome { items: take started.items, counts, error }
 }
 
 fn Member.advance_one(edit self, edit started: Started) -> Notify? fails Error {
