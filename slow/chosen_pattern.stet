@@ -1,0 +1,45 @@
+// Times the pattern that measured costs choose, beside the tree. It needs four idle cores.
+
+import collective { Member, Operation, Pattern, Team, join, new_team }
+import cores
+import tasks
+
+const threads = 4
+const trials = 7
+
+// Returns the microseconds that one call takes the slowest member.
+fn time(edit me: Member, operation: Operation, edit items: [F64], pattern: Pattern?) -> Int {
+  calls = (30_000 / me.team_size).clamp(1, 500) / 5
+  start = Clock.monotonic_micros()
+  for _ in 0..calls { me.perform(operation, edit items, pattern) }
+  var micros = [Clock.monotonic_micros() - start]
+  me.all_reduce(edit micros, :max)
+  micros[0] / calls
+}
+
+// The chosen pattern may take `percent` of the tree's time.
+fn compare(size: Size, operation: Operation, total: Size, percent: Int) {
+  with Team = new_team(size) {
+    cores.each(threads, thread => tasks.each_index(size / threads, index => {
+      var me = join(index * threads + thread)
+      var items = List.filled(total, 0.0), chosen = Int.max_value(), tree = Int.max_value()
+      for _ in 0..trials {
+        chosen = min(chosen, time(edit me, operation, edit items, none))
+        tree = min(tree, time(edit me, operation, edit items, :tree))
+      }
+
+      if me.rank != 0 { return }
+      Console.print("{size} members, {operation} on {total}: {me.plan(operation, total)}")
+      Console.print("  {chosen} us against the tree's {tree} us")
+      if 100 * chosen > percent * tree { panic("the chosen pattern took too long") }
+    }))
+  }
+}
+
+fn main() {
+  // With a core for each member, the ring is well ahead.
+  compare(4, :reduce(:sum, 0), 30_000, 85)
+  for (size, total) in [(1000, 10_000), (256, 16_000), (64, 16_000)] {
+    compare(size, :reduce(:sum, 0), total, 150)
+  }
+}
