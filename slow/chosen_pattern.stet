@@ -2,6 +2,7 @@
 
 import collective { Member, Operation, Pattern, Team, join, new_team }
 import cores
+import random
 import tasks
 
 const threads = 4
@@ -22,14 +23,20 @@ fn compare(size: Size, operation: Operation, total: Size, percent: Int) {
   with Team = new_team(size) {
     cores.each(threads, thread => tasks.each_index(size / threads, index => {
       var me = join(index * threads + thread)
-      var items = List.filled(total, 0.0), chosen = Int.max_value(), tree = Int.max_value()
+      held = if operation is :gather(root, _) and root != me.rank {
+        me.share(total).size()
+      } else {
+        total
+      }
+
+      var items = List.filled(held, 0.0), chosen = Int.max_value(), tree = Int.max_value()
       for _ in 0..trials {
         chosen = min(chosen, time(edit me, operation, edit items, none))
         tree = min(tree, time(edit me, operation, edit items, :tree))
       }
 
       if me.rank != 0 { return }
-      Console.print("{size} members, {operation} on {total}: {me.plan(operation, total)}")
+      Console.print("{size} members, {operation} on {total}: {me.plan(operation, held)}")
       Console.print("  {chosen} us against the tree's {tree} us")
       if 100 * chosen > percent * tree { panic("the chosen pattern took too long") }
     }))
@@ -41,5 +48,14 @@ fn main() {
   compare(4, :reduce(:sum, 0), 30_000, 85)
   for (size, total) in [(1000, 10_000), (256, 16_000), (64, 16_000)] {
     compare(size, :reduce(:sum, 0), total, 150)
+  }
+
+  // Wherever data flows one way, the ring has a round for each member.
+  var rng = random.new(1)
+  for _ in 0..12 {
+    size = threads * rng.between(16, 160)
+    (root, total) = (rng.below(size), rng.between(2000, 40_000))
+    operations: List<Operation> = [:reduce(:sum, root), :broadcast(root), :gather(root, total)]
+    for operation in operations { compare(size, operation, total, 150) }
   }
 }
