@@ -40,6 +40,7 @@ None.
 - A float product that grows too large is infinite, with no error. It passes a NaN on, and a zero has its usual sign. Partial products round too, so 1e200 times 1e200 times 0 is NaN in one pattern and 0 in another.
 - A product has the same schedules, plans and predictions as a sum, and prints as `product`.
 - In a team of more than four, an all-to-all's pieces may be smaller than `piece_limit` allows, down to a limit of 4,096 items of each block.
+- `Costs.wake` is 0 unless it's given, or measured in a team of more than four members to a core. It only counts in a broadcast, a gather or a reduce, once for each round, however many pieces there are.
 - Plans with equal costs are preferred in the order tree, ring, doubling, and then by fewer pieces. A prediction that's too large for a float is infinite.
 
 ### The uneven exchange

@@ -158,6 +158,15 @@ A product is planned as a sum is. On floats it takes as long, and on integers up
 
 About 2 us of each call goes to checking that the calls match. The model is measured on data that's in the cache, so it predicts about half the real time for arrays of many megabytes. It also counts a wait for every round, so it overstates the differences between patterns where one thread takes all the steps.
 
+Where there are more than four members to a core, the team also measures `costs.wake`, the time that it takes to wake an idle thread. A broadcast, a gather or a reduce is charged that for each round. So 1,000 members on four threads sum 10,000 floats to a root by the tree, in 5 ms, where the ring takes 10 to 30 ms. slow/chosen_pattern.stet times such choices.
+
+The lowest prediction isn't always the quickest plan.
+- The model doesn't know which members share a thread. The chosen pattern has taken half as long again as the best one, as when a reduce on shared threads got the tree in place of doubling.
+- Costs are measured once. If the machine is busy just then, the team keeps the wrong ones, and a call can take twice as long as it need.
+- If you write the costs yourself, `wake` is 0 unless you set it, and a large team on shared threads may get the ring.
+
+So for a call that matters, time the patterns and name the quickest.
+
 bench/uneven.stet times the uneven exchange on 16 threads, with no pattern named.
 
 | What's sent | A call takes | Beside that |

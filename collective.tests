@@ -13,6 +13,7 @@ fn ideal_timings(costs: Costs, team_size: Size) -> Timings {
     stream: turns * 32.0 * (costs.message + costs.parcel),
     copying: turns * 4.0 * (round + 2.0 * 16_384.0 * costs.copy_item),
     combining: turns * (16_384.0 * costs.copy_item + 3.0 * (round + 16_384.0 * costs.combine_item)),
+    chain: F64(team_size) * (62.5 + round + costs.wake),
   }
 }
 
@@ -24,6 +25,7 @@ test "the costs are worked back from the timings, even if members share cores" {
     copy_item: 0.5,
     combine_item: 0.75,
     cores: 4.0,
+    wake: each(0.0, 8000.0),
   }
 
   team_size = each(4, 16)
@@ -31,7 +33,7 @@ test "the costs are worked back from the timings, even if members share cores" {
 }
 
 test "any timings give usable costs, even from a clock that stood still" (
-  micros: [u32; 8],
+  micros: [u32; 9],
   others: u8,
 ) {
   nanos = micros.map(time => 1000.0 * F64(time))
@@ -44,6 +46,7 @@ test "any timings give usable costs, even from a clock that stood still" (
     copying: nanos[5],
     combining: nanos[6],
     cached: nanos[7],
+    chain: nanos[8],
   }
 
   team_size = Int(others) + 1
@@ -74,6 +77,27 @@ test "so do members whose own timings differ" {
     })
 
     expect measured[0].copy_item > 0.0 and measured.all(costs => costs == measured[0])
+  }
+}
+
+// Member 0's clock is the slowest, so the others seem to have had little of a core.
+test "only a team that has many members for each core counts the time to wake a thread" {
+  size = each(4, 6)
+  with Team = new_team(size, Options { capacity: 1 }) {
+    tasks.each_index(size, rank => {
+      costs = with Clock = FakeClock { step: 1 + 100 * rank } { join(rank).costs }
+      expect costs.cores == 1.0 and (costs.wake > 0.0) == (size == 6)
+    })
+  }
+}
+
+test "nobody hangs in the chain if a member leaves, and all get the same error" {
+  leaver = each(0..4)
+  with Team = new_team(4, Options { capacity: 1, costs: unmeasured }) {
+    simulate(only: [], () => tasks.each_index(4, rank => {
+      var me = join(rank), x = 1.0
+      if rank != leaver { expect me.time_chain(edit x) fails :left(leaver) }
+    }))
   }
 }
 

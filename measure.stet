@@ -11,6 +11,14 @@ const probe_piece_items = 16_384
 const cached_passes = 16
 const busy_steps = 60_000
 
+// This takes about 10 us, which is long enough for the other threads to go to sleep.
+const turn_steps = busy_steps / 16
+
+// Waking only counts in a team that has more members than this for each core. Elsewhere, a plan of
+// many rounds already looks slow, and on a busy machine, a team that has enough cores can seem not
+// to.
+const crowded_core = 4.0
+
 // A member has these until it has measured, and meanwhile it names each pattern itself.
 const unmeasured = Costs {
   latency: 0.0,
@@ -31,15 +39,16 @@ data Timings {
   stream: F64,
   copying: F64,
   combining: F64,
+  chain: F64 = 0.0,
 }
 
 // Every member gets the same timings, and so the same costs, and so the same plans.
 fn Member.measure(edit self) -> Costs fails Error {
   (size, rank) = (@team_size, @rank)
   var items = List.filled(probe_pieces * probe_piece_items, 1.0)
-  timings = Timings {
-    one_busy: @time(rank == 0, _ => if rank == 0 { keep_busy(edit items[0]) }),
-    all_busy: @time(true, _ => keep_busy(edit items[0])),
+  var timings = Timings {
+    one_busy: @time(rank == 0, _ => if rank == 0 { keep_busy(edit items[0], busy_steps) }),
+    all_busy: @time(true, _ => keep_busy(edit items[0], busy_steps)),
     cached: @time(true, _ => combine_in_cache(edit items[..probe_piece_items])),
     relay: @time_probe(probes.relay(size, rank, 1, probe_rounds), 1, edit items[..1]),
     heavy_relay: @time_probe(
@@ -50,6 +59,10 @@ fn Member.measure(edit self) -> Costs fails Error {
     stream: @time_probe(probes.stream(size, rank), probe_rounds, edit items[..probe_rounds]),
     copying: @time_probe(probes.copying(size, rank), probe_pieces, edit items),
     combining: @time_probe(probes.combining(size, rank, probe_pieces), 1, edit items),
+  }
+
+  if F64(size) > crowded_core * timings.costs(size).cores {
+    timings.chain = @time_chain(edit items[0])
   }
 
   timings.costs(size)
@@ -79,13 +92,17 @@ fn Timings.costs(self, team_size: Size) -> Costs {
   copy_item = max(cached_item, (own * @copying / F64(probe_pieces) - round) / (2.0 * items))
   combining = (own * @combining - items * copy_item) / F64(probe_pieces - 1)
   combine_item = max(cached_item, (combining - round) / items)
-  Costs { latency, message, parcel, copy_item, combine_item, cores }
+
+  // In a relay, members who share a thread hide each other's waits. In the chain, nobody can.
+  turn = @one_busy * F64(turn_steps) / F64(busy_steps)
+  wake = max(0.0, @chain / members - turn - round)
+  Costs { latency, message, parcel, copy_item, combine_item, cores, wake }
 }
 
 // Each step waits for the last and none touches memory, so this only slows down if the thread has
 // to take turns at its core.
-fn keep_busy(edit x: F64) {
-  for _ in 0..busy_steps { x = 0.5 * x + 0.5 }
+fn keep_busy(edit x: F64, steps: Size) {
+  for _ in 0..steps { x = 0.5 * x + 0.5 }
 }
 
 fn combine_in_cache(edit items: [F64]) {
@@ -102,6 +119,18 @@ fn Member.time_probe(edit self, take probe: Schedule, pieces: Size, edit items: 
     var run = me.begin_direct(Caller { rank: me.rank, call }, schedule, pieces, 0)
     while me.advance(edit run, edit items) is some(key) { me.wait(key) }
   })
+}
+
+// Has each member work for a moment, once the one before it has.
+fn Member.time_chain(edit self, edit x: F64) -> F64 fails Error {
+  var hand = Hand.new(@rank, 0)
+  @time(true, (edit me) => {
+    while me.rank > 0 and not hand.receive_into(me.rank - 1, []) { me.wait(me.bell) }
+    keep_busy(edit x, turn_steps)
+    while me.rank + 1 < me.team_size and not hand.send(me.rank + 1, []) { me.wait(me.bell) }
+  }) catch error {
+    fail @give_up(error)
+  }
 }
 
 // Returns the nanoseconds from the first start of `work` to its last end, among the members that

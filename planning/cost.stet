@@ -20,6 +20,8 @@ pub data Costs {
   combine_item: Nanoseconds,
   // How many members can really work at once.
   cores: F64,
+  // What a wait takes beyond the latency, if the receiver's thread has gone to sleep.
+  wake: Nanoseconds = 0.0,
 } where cores >= 1.0
 
 // The most items that a parcel may hold.
@@ -185,7 +187,10 @@ fn Costs.predict(self, tally: Tally, items: Size, pieces: Size) -> F64 {
   // When members share cores, each wait for a message is a switch between them, which is work too.
   waits = F64(tally.total.messages / 2) * (if tally.is_one_way { 1.0 } else { count })
   all_work = count * @time(tally.total, parcel_items) + waits * @latency
-  time = max(first_piece + (count - 1.0) * later_piece, all_work / @cores)
+
+  // Where data flows one way, the members that it hasn't reached are idle, so each round wakes one.
+  waking = if tally.is_one_way { F64(tally.rounds) * @wake } else { 0.0 }
+  time = max(first_piece + (count - 1.0) * later_piece, all_work / @cores) + waking
 
   // A time that overflows may come out as NaN, and no other plan would be cheaper than that.
   if time.is_nan() { F64.infinity() } else { time }

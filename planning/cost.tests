@@ -47,6 +47,30 @@ test "combining has its own price, and where data flows both ways, each piece ha
   expect Costs { ..usual, cores: 1.0 }.predict(swap, 1000, 2) == 4.0 * piece
 }
 
+test "where data flows one way, each round wakes a thread, however many pieces follow" {
+  (kind, pieces, cores) = (each(Kind.all), each(1, 4), each(1.0, 64.0))
+  (awake, tally) = (Costs { ..usual, cores }, Tallies.new(kind, 4).ring)
+  expect Costs { ..awake, wake: 8000.0 }.predict(tally, 1024, pieces)
+      - awake.predict(tally, 1024, pieces)
+    == if kind is :broadcast | :gather | :reduce { 3.0 * 8000.0 } else { 0.0 }
+}
+
+// These costs were measured on four threads.
+test "so a large team on shared threads doesn't sum by the ring, even if it measures no latency" {
+  (size, items) = each((1000, 10_000), (256, 16_000), (64, 16_000))
+  costs = Costs {
+    latency: 0.0,
+    message: 750.0,
+    parcel: 7.0,
+    copy_item: 1.3,
+    combine_item: 1.85,
+    cores: 3.7,
+    wake: 7000.0,
+  }
+
+  expect choose(costs, Tallies.new(:reduce, size), items, 16384, none).pattern == :tree
+}
+
 test "an array that fits one parcel is still cut, if the pieces gain by overlapping" {
   tallies = Tallies.new(:reduce, 8)
   expect choose(usual, tallies, 16384, 16384, :ring).pieces == 16
@@ -76,7 +100,7 @@ test "no plan is predicted to cost less than the chosen one" (
   size: TeamSize,
   items: Size,
   limit: PieceLimit,
-  times: [u16; 5],
+  times: [u16; 6],
   cores: TeamSize,
 ) {
   costs = Costs {
@@ -86,6 +110,7 @@ test "no plan is predicted to cost less than the chosen one" (
     copy_item: F64(times[3]) / 256.0,
     combine_item: F64(times[4]) / 256.0,
     cores: F64(cores),
+    wake: F64(times[5]),
   }
 
   tallies = Tallies.new(kind, size)

@@ -29,6 +29,13 @@ fn compare(size: Size, operation: Operation, total: Size, percent: Int) {
         total
       }
 
+      plan = me.plan(operation, held)
+      if me.rank == 0 {
+        Console.print("{size} members, {operation} on {total}: {plan}")
+      }
+
+      // Timing the tree against itself would only measure noise.
+      if plan.pattern is :tree and percent >= 100 { return }
       var items = List.filled(held, 0.0), chosen = Int.max_value(), tree = Int.max_value()
       for _ in 0..trials {
         chosen = min(chosen, time(edit me, operation, edit items, none))
@@ -36,7 +43,6 @@ fn compare(size: Size, operation: Operation, total: Size, percent: Int) {
       }
 
       if me.rank != 0 { return }
-      Console.print("{size} members, {operation} on {total}: {me.plan(operation, held)}")
       Console.print("  {chosen} us against the tree's {tree} us")
       if 100 * chosen > percent * tree { panic("the chosen pattern took too long") }
     }))
