@@ -209,6 +209,17 @@ test "an operation whose ticket is dropped while it's under way still runs, and 
   }
 }
 
+test "nor is it kept if the member's later calls are all plain ones" {
+  with Team = new_team(2, Options { costs: unmeasured }) {
+    tasks.each_index(2, rank => {
+      var me = join(rank), nothing = List<Int>()
+      _ = List.filled_by(5, _ => me.start(:reduce(:sum, 0), [1, 2, 3]))
+      me.all_reduce(edit nothing, :sum)
+      expect me.started.is_empty() and me.ended.is_empty()
+    })
+  }
+}
+
 test "an uneven exchange's small parcels are kept by their sender, but only for two calls" {
   with Team = new_team(2, Options { costs: unmeasured }) {
     tasks.each_index(2, rank => {

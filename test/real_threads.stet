@@ -78,6 +78,28 @@ fn mismatch(size: Size, odd_one: Int, costs: collective.Costs) {
   }
 }
 
+// Only the root finishes a sum. Unless they make one more call, the others may leave partway
+// through.
+fn drop_tickets(calls_again: Bool, costs: collective.Costs) {
+  with Team = new_team(4, Options { costs }) {
+    cores.each(4, rank => {
+      var me = join(rank), nothing = List<Int>()
+      if rank == 0 {
+        total = me.finish(me.start(:reduce(:sum, 0), [1])) catch :left(1..=3) {
+          if calls_again { panic("a member didn't leave safely") }
+          return
+        }
+
+        if total != [4] { panic("the root got a wrong total") }
+      } else {
+        _ = me.start(:reduce(:sum, 0), [1])
+      }
+
+      if calls_again { me.all_reduce(edit nothing, :sum) }
+    })
+  }
+}
+
 // Half of the products overflow on the way, and one more after them really does.
 fn multiply(size: Size, items: Size, patterns: [Pattern?]) {
   with Team = new_team(size, Options { capacity: 1 }) {
@@ -150,4 +172,5 @@ fn main() {
   plan_by_measured_costs()
   costs = with Team = new_team(1) { join(0).costs }
   for repeat in 0..200 { mismatch(5, repeat % 5, costs) }
+  for repeat in 0..2000 { drop_tickets(repeat % 2 == 0, costs) }
 }
