@@ -168,7 +168,11 @@ test "the arrays of dropped tickets don't pile up" {
   }
 }
 
-type TicketStep = start | poll(u8) | drop(u8) | finish(u8)
+type TicketStep = start | plain | poll(u8) | drop(u8) | finish(u8)
+
+fn Member.keeps_only(self, held: [Pending<Int>]) -> Bool {
+  @ended.all((ticket, _) => held.any(pending => pending.ticket == ticket))
+}
 
 test "a member keeps just the outcomes that it can still be asked for" (steps: List<TicketStep>) {
   with Team = new_team(2, Options { costs: unmeasured }) {
@@ -177,17 +181,25 @@ test "a member keeps just the outcomes that it can still be asked for" (steps: L
       match step {
         :start => {
           held.push(me.start(:all_reduce(:sum), [Int(me.next_ticket)]))
-          expect me.ended.all((ticket, _) => held.any(pending => pending.ticket == ticket))
+          expect me.keeps_only(held)
           _ = partner.start(:all_reduce(:sum), [100])
           expect partner.ended.size + partner.unwanted.size <= 1
         }
+        :plain => {
+          _ = partner.start(:all_reduce(:sum), [100])
+          var total = [1]
+          me.all_reduce(edit total, :sum)
+          expect total == [101] and me.keeps_only(held)
+        }
         _ if held.is_empty() => {}
-        :poll(pick) => { expect me.poll(held[pick % held.size]) }
+        :poll(pick) => {
+          expect me.poll(held[pick % held.size]) and me.keeps_only(held)
+        }
         :drop(pick) => _ = held.remove(pick % held.size)
         :finish(pick) => {
           pending = held.remove(pick % held.size)
           total = pending.ticket + 100
-          expect me.finish(pending) == [total]
+          expect me.finish(pending) == [total] and me.keeps_only(held)
         }
       }
     }
