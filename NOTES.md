@@ -32,7 +32,7 @@ None.
 - A call's operation, root, way of combining, size, item type and named pattern must all match. A started call matches a plain one.
 - A member's operations run one at a time, in the order that they were called or started.
 - `finish_into` leaves the array after any error, and not only an overflow. An uneven exchange has no such call, since a plain one that fails gives nothing either.
-- Dropping a ticket doesn't stop its operation. The array is then freed once the operation has ended and the member has started another.
+- If a ticket is dropped after its operation has ended, the array is freed when the member next starts, polls, finishes or performs one.
 - Every poll gives the thread's other tasks a turn, even if its operation has already ended. One that ends the team also ends the member's other unfinished operations, with the same error.
 - A team is used once: a rank that has left can't join again.
 - Where shares differ in size, the lower ranks have the larger ones.
@@ -58,6 +58,7 @@ None.
 
 ### Limits
 - A started operation sends what it can, and the rest is done when its member polls or makes another call. So a member that doesn't poll holds up those who need it.
+- An operation whose ticket was dropped moves on only in its member's later calls, and holds its memory until it has ended. Leaving never waits, so a member that leaves before then has left partway through it.
 - A member that never joins, or stays and never calls, can't be told from a slow one, so the others wait until their own deadlines.
 - A thread can't be in two teams at once, such as a row and a column of a grid.
 - A member's own failure is now and then hidden, when `cores.each` reports another member's `:left` first.

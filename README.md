@@ -103,6 +103,15 @@ me.finish_into(pending, edit products) catch :overflow(at) {
 
 An uneven exchange has `start_uneven(xs, counts)`, `poll_uneven` and `finish_uneven`, which work in the same way, and takes its turn among the others.
 
+Dropping a ticket doesn't finish its operation. That moves on only in its member's later calls, and holds its memory until it has ended. Leaving never waits, so a member that leaves before then has left partway through it, and those who still need it get an error. To leave safely, finish every ticket, or have all the members make one more plain call, which waits for what they started before it.
+
+```stet
+pending = me.start(:reduce(:sum, 0), [1])
+if rank == 0 { Console.print("{me.finish(pending)}") } else { _ = take pending }
+var nothing = List<Int>()
+me.all_reduce(edit nothing, :sum)  // Now each member can leave.
+```
+
 To need no polling, give the work to a helper thread:
 
 ```stet
@@ -228,5 +237,5 @@ A failed check is a panic.
 - The messages that members send to each other are those that `describe` prints.
 - Members who poll until an operation ends get what members who wait do, on shared threads and after a deadline, a cancel or a departure.
 - `finish_into` leaves the array and the error that a plain call does, however the operation ends.
-- Reused buffers don't pile up, and nor do the arrays of dropped tickets.
+- Reused buffers don't pile up. A dropped ticket's array is freed when its operation ends, or in its member's next call if it had ended already.
 - After a mismatch, bad counts, a panic, a deadline, or a departure at any point of an operation, nobody hangs. Everyone who fails gets the same error, which doesn't name a leaver that nobody needed, and a mismatch changes no array. Many of these tests run under different orders of threads.

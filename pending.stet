@@ -4,7 +4,8 @@ part of collective
 // time, in the order that it called or started them.
 
 // A ticket for an operation that was started. Pass it to the same member's `finish`. If it's
-// dropped instead, the operation still runs, and the member doesn't keep its array.
+// dropped instead, the operation moves on only in the member's later calls, and holds its memory
+// until it has ended. A member that leaves before then has left partway through it.
 pub unique type Pending<T> { rank: Size, owner: Notify, ticket: Size }
   cleanup drop_ticket(rank, owner, ticket)
 
@@ -56,10 +57,6 @@ fn Member.start_job<T: Item>(
   pattern: Pattern?,
 ) -> Pending<T> {
   check_own_team(@rank, @bell)
-  for dropped in Team.take_dropped_tickets(inbox_key(@rank)) {
-    if @ended.swap_remove(dropped) is none { @unwanted.add(dropped) }
-  }
-
   ticket = @next_ticket
   @next_ticket += 1
   @started.push_back(Started { ticket, pattern, items: T.wrap(items), job })
@@ -125,6 +122,11 @@ fn Member.finish_job<T: Item>(edit self, take pending: Pending<T>) -> Outcome {
 
 // Returns what to wait on before the started operations can go further, or none if all have ended.
 fn Member.advance_started(edit self) -> Notify? {
+  if @started.is_empty() and @ended.is_empty() { return none }
+  for dropped in Team.take_dropped_tickets(inbox_key(@rank)) {
+    if @ended.swap_remove(dropped) is none { @unwanted.add(dropped) }
+  }
+
   while @started.pop_front() is some(oldest) {
     var started = take oldest
     awaited = @advance_one(edit started) catch error {

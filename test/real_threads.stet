@@ -84,15 +84,16 @@ fn drop_tickets(calls_again: Bool, costs: collective.Costs) {
   with Team = new_team(4, Options { costs }) {
     cores.each(4, rank => {
       var me = join(rank), nothing = List<Int>()
+      pending = me.start(:reduce(:sum, 0), [1])
       if rank == 0 {
-        total = me.finish(me.start(:reduce(:sum, 0), [1])) catch :left(1..=3) {
+        total = me.finish(pending) catch :left(1..=3) {
           if calls_again { panic("a member didn't leave safely") }
           return
         }
 
         if total != [4] { panic("the root got a wrong total") }
       } else {
-        _ = me.start(:reduce(:sum, 0), [1])
+        _ = take pending
       }
 
       if calls_again { me.all_reduce(edit nothing, :sum) }
