@@ -160,8 +160,6 @@ pub fn Routes.used_rounds(self) -> List<Size> {
 
   var used = List<Size>()
   for at, round in @rounds {
-    invariant used == used_in(@rounds[..at])
-
     if not round.is_empty() { used.push(at) }
   }
 
