@@ -1,7 +1,7 @@
 // One member's steps for an uneven exchange, piece after piece. Making a schedule goes through the
 // whole team's routes, so that's only done once, and then the lists are struck out as they end.
 
-import ./phases { Link, Transfer, are_in_order, ends, half_round_of, have_message, is_part_in }
+import ./phases { Link, Transfer, are_in_order, ends, have_message, is_part_in }
 import ./routes { Routes, has_cargo, messages_have_cargo }
 import ./schedule { Label, TimedStep, Use, transfer_in, transfers_in }
 
