@@ -39,6 +39,8 @@ If members make different calls, or one leaves early or passes a deadline, the o
 
     member 0 called all_reduce (sum) on 2 Int, but member 1 called broadcast from 0 on 2 Int
 
+An overflow doesn't end the team. After a departure or a deadline partway through an operation, the arrays of those who fail may be partly changed. A member that never joins, or stays and never calls, can't be told from a slow one, so the others wait until their own deadlines. A thread can't be in two teams at once, such as a row and a column of a grid.
+
 A member that fails for its own reasons leaves the team, and `cores.each` may report another member's `:left` first. So log your own failure where it happens.
 
 ## Lists of uneven sizes
@@ -78,7 +80,7 @@ There has to be a count for each rank, none negative, that add up to the array's
     member 1 called uneven_exchange on Int, but its count for member 2 is negative
 
 ## Working in the meantime
-`start` takes an array, sends what it can and returns. `finish` gives the array back. A member's remaining steps are taken during its own calls, so call `poll` during long work. Several operations can be under way.
+`start` takes an array, sends what it can and returns. `finish` gives the array back. A member's remaining steps are taken during its own calls, so call `poll` during long work, or it holds up those who need it. Several operations can be under way, and they run one at a time, in the order that they were called or started.
 
 ```stet
 pending = me.start(:all_reduce(:sum), [F64(rank)])
