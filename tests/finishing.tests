@@ -2,7 +2,9 @@
 
 import collective { Error, Member, Operation, Options, Pattern, Team, join, new_team }
 import tasks
-import ./helpers { any_pattern, arrays_for, crowded, every_operation, on_threads, roomy, tight }
+import ./helpers {
+  any_pattern, arrays_for, crowded, extremes, every_operation, on_threads, roomy, tight,
+}
 
 test "a started product that overflows leaves its array, and the team goes on" {
   pattern = each(any_pattern)
@@ -32,6 +34,26 @@ test "only the root of a started sum is told of an overflow, and the other keeps
         expect totals == own
       }
     })
+  }
+}
+
+test "the array replaces all that the list held" {
+  pattern = each(any_pattern)
+  with Team = new_team(3, each(extremes)) {
+    on_threads((edit me) => {
+      var items = List.filled(7, 9.0)
+      me.finish_into(me.start(:all_gather, List.filled(4, F64(me.rank) + 0.5), pattern), edit items)
+      expect items == [0.5, 0.5, 1.5, 2.5]
+    })
+  }
+}
+
+test "a call that's refused gives its array back" {
+  with Team = new_team(1, roomy) {
+    var me = join(0), items = List<Int>(), message = ""
+    me.finish_into(me.start(:broadcast(1), [4, 5]), edit items) catch error { message = "{error}" }
+    expect message == "member 0 called broadcast from 1 on 2 Int, but the team has no such root"
+    expect items == [4, 5]
   }
 }
 

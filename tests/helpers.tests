@@ -20,6 +20,9 @@ pub const tight = Options { capacity: 1, piece_limit: 2, costs }
 // The usual setting, where a short array stays whole and goes on the tray.
 pub const roomy = Options { costs }
 
+// A short array goes on the tray in the first, and is cut into single items in the second.
+pub const extremes = [roomy, Options { ..tight, piece_limit: 1 }]
+
 pub const any_pattern: List<Pattern?> = [none, :tree, :ring, :doubling]
 
 // Runs each member of the team on a thread of its own.

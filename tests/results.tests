@@ -1,6 +1,8 @@
 import collective { Combine, Member, Operation, Options, Pattern, Team, new_team }
 import tasks
-import ./helpers { arrays_for, every_operation, exact_answer, model, on_threads, roomy, tight }
+import ./helpers {
+  arrays_for, every_operation, exact_answer, extremes, model, on_threads, roomy, tight,
+}
 
 const choices: List<Pattern?> = [none, :tree, :ring, :doubling]
 
@@ -97,6 +99,19 @@ test "so do sums that round, zeros of either sign and NaNs" {
   })
 
   check_floats(each(Combine.all), each(Pattern.all), rows)
+}
+
+test "a float min or max passes a NaN on, and puts -0 below 0" {
+  pattern = each(choices)
+  rows = [[0.0, 1.0, 5.0], [-0.0, 0.0 / 0.0, -F64.infinity()], [0.0, 2.0, 7.0]]
+  (how, zero, last) = each((Combine.min, -0.0, -F64.infinity()), (:max, 0.0, 7.0))
+  with Team = new_team(3, each(extremes)) {
+    on_threads((edit me) => {
+      var items = copy rows[me.rank]
+      me.perform(:all_reduce(how), edit items, pattern)
+      expect items[0].bits() == zero.bits() and items[1].is_nan() and items[2] == last
+    })
+  }
 }
 
 type Small = Size where 1 <= it <= 6

@@ -23,6 +23,9 @@ const bad_counts: List<(List<Int>, BadCounts, Text)> = [
   ([most, most, Int.min_value()], :negative(2), "its count for member 2 is negative"),
   ([1, 2], :wrong_number(2), "it gave 2 counts, and not one for each rank"),
   ([1, 1, 1, 0], :wrong_number(4), "it gave 4 counts, and not one for each rank"),
+  // These have more than one fault, and the first is named.
+  ([5, -1, -2], :negative(1), "its count for member 1 is negative"),
+  ([-1, 9], :wrong_number(2), "it gave 2 counts, and not one for each rank"),
 ]
 
 test "bad counts are the same error for everyone, then and afterward" {

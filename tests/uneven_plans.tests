@@ -81,6 +81,15 @@ test "the plan suits the counts, and a member can ask for it alone" {
   }
 }
 
+test "waking a thread is charged to a broadcast, and not to an uneven exchange" {
+  (wake, broadcast_ns) = each((0.0, 941.0), (8000.0, 8941.0))
+  with Team = new_team(2, Options { costs: collective.Costs { ..costs, wake } }) {
+    var me = join(0)
+    expect me.plan_uneven([[0, 1000], [0, 0]], :tree).predicted_ns == 1940.0
+    expect me.plan(:broadcast(0), 1, :tree).predicted_ns == broadcast_ns
+  }
+}
+
 fn exchange(counts: [List<Int>], pattern: Pattern?) {
   on_threads(
     (edit me) => _ = me.uneven_exchange(sent_by(counts, me.rank), counts[me.rank], pattern)
