@@ -1,4 +1,5 @@
 import clock { FakeClock }
+import ./tests/helpers
 
 // What the probes would take on a machine that had exactly these costs.
 fn ideal_timings(costs: Costs, team_size: Size) -> Timings {
@@ -18,16 +19,7 @@ fn ideal_timings(costs: Costs, team_size: Size) -> Timings {
 }
 
 test "the costs are worked back from the timings, even if members share cores" {
-  costs = Costs {
-    latency: 600.0,
-    message: 150.0,
-    parcel: 20.0,
-    copy_item: 0.5,
-    combine_item: 0.75,
-    cores: 4.0,
-    wake: each(0.0, 8000.0),
-  }
-
+  costs = Costs { ..helpers.costs, wake: each(0.0, 8000.0) }
   team_size = each(4, 16)
   expect ideal_timings(costs, team_size).costs(team_size) == costs
 }
@@ -129,15 +121,7 @@ fn Station.subjects(self) -> List<Subject> { @role.as_desk().scripts.written.key
 
 test "a member plans each kind of operation for its own team, costs and limit" {
   size = each(1, 2, 5, 20)
-  costs = Costs {
-    latency: 600.0,
-    message: 150.0,
-    parcel: 20.0,
-    copy_item: 0.5,
-    combine_item: 0.75,
-    cores: 4.0,
-  }
-
+  costs = helpers.costs
   with Team = new_team(size, Options { costs, piece_limit: 10_000 }) {
     var me = join(size / 2)
     for items in [0, 20, 3_000_000, 20] {

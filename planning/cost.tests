@@ -1,13 +1,7 @@
+import ../tests/helpers
 import ./operation { Kind }
 
-const usual = Costs {
-  latency: 600.0,
-  message: 150.0,
-  parcel: 20.0,
-  copy_item: 0.5,
-  combine_item: 0.75,
-  cores: 64.0,
-}
+const usual = Costs { ..helpers.costs, cores: 64.0 }
 
 fn choice(kind: Kind, size: Size, items: Size, cores: F64) -> Pattern {
   choose(Costs { ..usual, cores }, Tallies.new(kind, size), items, 16384, none).pattern

@@ -1,3 +1,4 @@
+import ../tests/helpers { table_from }
 import ./operation { Pattern }
 import ./routes { shipments_in }
 import ./schedule { Schedule }
@@ -9,8 +10,7 @@ test "each piece has the steps of the schedule that would be made for it afresh"
   size: TeamSize,
   picks: List<(u8, u8, u8)>,
 ) {
-  var counts = List.filled(size, List.filled(size, 0))
-  for (from, to, items) in picks { counts[from % size][to % size] = items % 7 }
+  counts = table_from(size, picks, items => items % 7)
   routes = Routes.new(pattern, size, shipments_in(counts, 1))
   first = each(0, 2)
   for member in 0..size {

@@ -1,21 +1,14 @@
-const usual = Costs {
-  latency: 600.0,
-  message: 150.0,
-  parcel: 20.0,
-  copy_item: 0.5,
-  combine_item: 0.75,
-  cores: 4.0,
-}
+import ../tests/helpers { costs }
 
 test "a kept plan is the one that would be chosen afresh" (
   kind: Kind,
   calls: List<(u8, Pattern?)>,
 ) {
   tallies = Tallies.new(kind, 5)
-  var planner = Planner.new(usual, tallies, 1000)
+  var planner = Planner.new(costs, tallies, 1000)
   for (pick, only) in calls {
     items = [0, 1, 3, 5000, 120_000][pick % 5]
-    expect planner.plan(items, only) == cost.choose(usual, tallies, items, 1000, only)
+    expect planner.plan(items, only) == cost.choose(costs, tallies, items, 1000, only)
   }
 }
 

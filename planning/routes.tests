@@ -1,3 +1,4 @@
+import ../tests/helpers { table_from }
 import ./patterns
 
 // Each message's round, sender and receiver, and the parcels that it carries.
@@ -42,8 +43,7 @@ test "otherwise they leave out each list that has ended, and each message that's
   size: TeamSize,
   picks: List<(u8, u8, u8)>,
 ) {
-  var counts = List.filled(size, List.filled(size, 0))
-  for (from, to, items) in picks { counts[from % size][to % size] = items % 7 }
+  counts = table_from(size, picks, items => items % 7)
   full = all_to_all(pattern, size)
   used = full.filter(send => send.3.any(((a, b)) => counts[a][b] > 0)).map(send => send.0)
   for piece in 0..4 {

@@ -1,15 +1,9 @@
+import ../tests/helpers { table_from }
 import ./cost
 import ./routes { shipments_in }
 import ./tally { Tallies }
 
-const usual = Costs {
-  latency: 600.0,
-  message: 150.0,
-  parcel: 20.0,
-  copy_item: 0.5,
-  combine_item: 0.75,
-  cores: 64.0,
-}
+const usual = Costs { ..helpers.costs, cores: 64.0 }
 
 fn plan_for(costs: Costs, counts: [List<Int>], only: Pattern?) -> Plan {
   choose(costs, counts.size, shipments_in(counts, 1000), only).plan
@@ -70,8 +64,7 @@ test "the chosen plan is the first of those that are predicted to cost the least
     cores: F64(cores),
   }
 
-  var counts = List.filled(size, List.filled(size, 0))
-  for (from, to, items) in picks { counts[from % size][to % size] = items }
+  counts = table_from(size, picks, items => items)
   plans = Pattern.all.map(pattern => plan_for(costs, counts, pattern))
   expect plan_for(costs, counts, none) == plans.sorted_by(plan => plan.predicted_ns)[0]
 }

@@ -4,6 +4,7 @@
 import collective { Member, Options, Pattern, Team, join, new_team }
 import cores
 import tasks
+import ../tests/helpers { any_pattern }
 
 const threads = 4
 const trials = 3
@@ -68,8 +69,7 @@ fn compare_one_sender(size: Size, pattern: Pattern?) {
 }
 
 fn main() {
-  patterns: List<Pattern?> = [none, :tree, :ring, :doubling]
-  for pattern in patterns { compare_one_sender(256, pattern) }
+  for pattern in any_pattern { compare_one_sender(256, pattern) }
   compare_one_sender(512, none)
   compare(
     256,

@@ -1,17 +1,9 @@
 // Polls until an operation ends, on real threads and by the real clock.
 
-import collective { Costs, Member, Options, Team, join, new_team }
+import collective { Member, Options, Team, join, new_team }
 import cores
 import tasks
-
-const costs = Costs {
-  latency: 600.0,
-  message: 150.0,
-  parcel: 20.0,
-  copy_item: 0.5,
-  combine_item: 0.75,
-  cores: 4.0,
-}
+import ../tests/helpers { costs }
 
 // Reading the clock isn't a wait, so it gives no other task a turn.
 fn repeat_until(has_ended: fn() -> Bool) {

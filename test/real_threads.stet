@@ -3,6 +3,7 @@
 import collective { Member, Operation, Options, Pattern, Team, join, new_team }
 import cores
 import tasks
+import ../tests/helpers { any_pattern }
 
 fn original(rank: Int, at: Int) -> Int { (rank + 1) * (at + 1) }
 
@@ -160,15 +161,14 @@ fn plan_by_measured_costs() {
 }
 
 fn main() {
-  every_pattern: List<Pattern?> = [none, :tree, :ring, :doubling]
-  for size in [2, 3, 4, 7] { exercise(size, size, 2, 200, every_pattern) }
-  for size in [2, 3, 4, 7] { exercise(size, size, 40, 100, every_pattern) }
-  exercise(7, 7, 70_001, 3, every_pattern)
-  exercise(4, 4, 1_000_003, 1, every_pattern)
-  exercise(64, 64, 3, 1, every_pattern)
-  exercise(300, 4, 1, 1, every_pattern)
-  multiply(4, 1_000_003, every_pattern)
-  for items in [20, 1000] { multiply(300, items, every_pattern) }
+  for size in [2, 3, 4, 7] { exercise(size, size, 2, 200, any_pattern) }
+  for size in [2, 3, 4, 7] { exercise(size, size, 40, 100, any_pattern) }
+  exercise(7, 7, 70_001, 3, any_pattern)
+  exercise(4, 4, 1_000_003, 1, any_pattern)
+  exercise(64, 64, 3, 1, any_pattern)
+  exercise(300, 4, 1, 1, any_pattern)
+  multiply(4, 1_000_003, any_pattern)
+  for items in [20, 1000] { multiply(300, items, any_pattern) }
   overlap()
   plan_by_measured_costs()
   costs = with Team = new_team(1) { join(0).costs }

@@ -3,6 +3,7 @@
 import collective { Member, Options, Pattern, Team, join, new_team }
 import cores
 import tasks
+import ../tests/helpers { any_pattern }
 
 fn item(from: Int, to: Int, at: Int) -> F64 { F64((at * 1000 + from) * 1000 + to) }
 
@@ -29,14 +30,13 @@ fn exercise(
   calls: Int,
   count: concurrent fn(Int, Int, Int) -> Int,
 ) {
-  patterns: List<Pattern?> = [none, :tree, :ring, :doubling]
   threads = if size > 64 { 4 } else { size }
   start = Clock.monotonic()
   with Team = new_team(size, options) {
     cores.each(threads, thread => tasks.each_index(size / threads, index => {
       var me = join(index * threads + thread)
       for call in 0..calls {
-        check(edit me, patterns[call % 4], (from, to) => count(call, from, to))
+        check(edit me, any_pattern[call % 4], (from, to) => count(call, from, to))
       }
     }))
   }

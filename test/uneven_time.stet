@@ -1,23 +1,15 @@
 // Shortening some of an uneven exchange's lists mustn't slow it down, whatever their lengths. The
 // members share one thread and its CPU time is what counts, so other programs hardly disturb this.
 
-import collective { Costs, Options, Pattern, Team, join, new_team }
+import collective { Options, Pattern, Team, join, new_team }
 import random { Rng }
 import tasks
 import unix
+import ../tests/helpers { crowded }
 
 const size = 64
 const longest = 200
 const trials = 5
-
-const costs = Costs {
-  latency: 600.0,
-  message: 150.0,
-  parcel: 20.0,
-  copy_item: 0.5,
-  combine_item: 0.75,
-  cores: 1.0,
-}
 
 // Which lists are long.
 type Shape = one_sender | one_receiver | neighbors | scattered | everyone
@@ -57,7 +49,12 @@ fn main() {
   var rng = random.new(1), slow = 0
   for shape in Shape.all {
     for pattern in Pattern.all {
-      options = Options { capacity: 1 + rng.below(3), piece_limit: 1 + rng.below(2), costs }
+      options = Options {
+        capacity: 1 + rng.below(3),
+        piece_limit: 1 + rng.below(2),
+        costs: crowded,
+      }
+
       short = (options.capacity + 1) * options.piece_limit
       full = draw_table(shape, short, edit rng)
       cut = full.map(row => row.map(count => short + rng.below(count - short + 1)))

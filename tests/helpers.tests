@@ -1,18 +1,6 @@
 import big { Integer }
-import collective { Combine, Costs, Delivery, Member, Operation, Options, Pattern }
+import collective { Combine, Delivery, Member, Operation, Options }
 import cores
-
-pub const costs = Costs {
-  latency: 600.0,
-  message: 150.0,
-  parcel: 20.0,
-  copy_item: 0.5,
-  combine_item: 0.75,
-  cores: 4.0,
-}
-
-// Members that share a core go to sleep at once, where others would first take a second look.
-pub const crowded = Costs { ..costs, cores: 1.0 }
 
 // The hardest setting: channels hold one message, and even a short array is cut into pieces.
 pub const tight = Options { capacity: 1, piece_limit: 2, costs }
@@ -22,8 +10,6 @@ pub const roomy = Options { costs }
 
 // A short array goes on the tray in the first, and is cut into single items in the second.
 pub const extremes = [roomy, Options { ..tight, piece_limit: 1 }]
-
-pub const any_pattern: List<Pattern?> = [none, :tree, :ring, :doubling]
 
 // Runs each member of the team on a thread of its own.
 pub fn on_threads<E: Copy>(body: concurrent fn(edit Member) fails E) fails E | collective.Error {
@@ -54,6 +40,17 @@ pub fn printed_messages(text: Str) -> List<(Int, Int)> {
 // How many items each member sends to each, in an uneven exchange.
 pub fn table_of(size: Size, count: fn(Int, Int) -> Int) -> List<List<Int>> {
   List.filled_by(size, from => List.filled_by(size, to => count(from, to)))
+}
+
+// Each pick is a sender, a receiver and what `count` makes their count from. The rest are 0.
+pub fn table_from<T: Plain>(
+  size: Size,
+  picks: [(u8, u8, T)],
+  count: fn(T) -> Int,
+) -> List<List<Int>> {
+  var counts = table_of(size, (_, _) => 0)
+  for (from, to, picked) in picks { counts[from % size][to % size] = count(picked) }
+  counts
 }
 
 // Each member sends to the one before it and the one after.

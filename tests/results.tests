@@ -1,10 +1,8 @@
 import collective { Combine, Member, Operation, Options, Pattern, Team, new_team }
 import tasks
 import ./helpers {
-  arrays_for, every_operation, exact_answer, extremes, model, on_threads, roomy, tight,
+  any_pattern, arrays_for, every_operation, exact_answer, extremes, model, on_threads, roomy, tight,
 }
-
-const choices: List<Pattern?> = [none, :tree, :ring, :doubling]
 
 fn check(edit me: Member, operation: Operation, items: Size, pattern: Pattern?) {
   arrays = arrays_for(operation, me.team_size, items)
@@ -19,7 +17,7 @@ test "every pattern gives the model's integers, on channels of one message" {
   with Team = new_team(size, tight) {
     on_threads((edit me) => {
       for operation in every_operation(items % size, items) {
-        for pattern in choices { check(edit me, operation, items, pattern) }
+        for pattern in any_pattern { check(edit me, operation, items, pattern) }
       }
     })
   }
@@ -31,7 +29,7 @@ test "so does an array in one piece, whether or not it's short enough for the tr
   with Team = new_team(size, Options { ..roomy, capacity: 1 }) {
     on_threads((edit me) => {
       for operation in every_operation(items % size, items) {
-        for pattern in choices { check(edit me, operation, items, pattern) }
+        for pattern in any_pattern { check(edit me, operation, items, pattern) }
       }
     })
   }
@@ -102,7 +100,7 @@ test "so do sums that round, zeros of either sign and NaNs" {
 }
 
 test "a float min or max passes a NaN on, and puts -0 below 0" {
-  pattern = each(choices)
+  pattern = each(any_pattern)
   rows = [[0.0, 1.0, 5.0], [-0.0, 0.0 / 0.0, -F64.infinity()], [0.0, 2.0, 7.0]]
   (how, zero, last) = each((Combine.min, -0.0, -F64.infinity()), (:max, 0.0, 7.0))
   with Team = new_team(3, each(extremes)) {
@@ -207,7 +205,7 @@ test "every member gets the same floats" {
 const top = Int.max_value()
 
 test "partial sums may overflow in any pattern, if the total fits" {
-  pattern = each(choices)
+  pattern = each(any_pattern)
   with Team = new_team(5, each(tight, roomy)) {
     on_threads((edit me) => {
       var totals = List.filled_by(11, at => [top, top, -top, -top, 3][(me.rank + at) % 5])
@@ -218,7 +216,7 @@ test "partial sums may overflow in any pattern, if the total fits" {
 }
 
 test "whoever gets a total that doesn't fit is told, and the team goes on" {
-  pattern = each(choices)
+  pattern = each(any_pattern)
   with Team = new_team(each(2, 3, 5), each(tight, roomy)) {
     on_threads((edit me) => {
       large = List.filled_by(11, at => if at is 4 | 5 | 6 | 9 { top } else { 1 })

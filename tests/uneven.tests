@@ -1,6 +1,8 @@
 import collective { Delivery, Member, Options, Pattern, Team, join, new_team }
 import tasks
-import ./helpers { any_pattern, crowded, on_threads, roomy, sent_by, sent_to, table_of, tight }
+import ./helpers {
+  any_pattern, crowded, on_threads, roomy, sent_by, sent_to, table_from, table_of, tight,
+}
 
 test "each member gets what was sent to it, and a second exchange takes it all back" {
   arrays: List<List<Int>> = [[1, 2, 3, 4], [], [5, 6, 7]]
@@ -94,10 +96,9 @@ test "any counts give the model's lists, in one call after another and among oth
     tasks.each_index(size, rank => {
       var me = join(rank)
       for request in requests {
-        var counts = table_of(size, (_, _) => 0), news = [rank; 5]
-        for (from, to, items) in request.picks { counts[from % size][to % size] = items % 24 }
-        check(edit me, counts, request.pattern)
+        check(edit me, table_from(size, request.picks, items => items % 24), request.pattern)
         if request.picks.size % 2 == 0 { continue }
+        var news = [rank; 5]
         me.broadcast(edit news, size - 1)
         expect news == [size - 1; 5]
       }

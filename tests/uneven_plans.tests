@@ -2,7 +2,8 @@ import collective { Options, Pattern, Team, describe_uneven, join, new_team }
 import sim
 import tasks
 import ./helpers {
-  any_pattern, circle, costs, on_threads, printed_messages, roomy, sent_by, table_of, tight,
+  any_pattern, circle, costs, on_threads, printed_messages, roomy, sent_by, table_from, table_of,
+  tight,
 }
 
 test "an uneven exchange's schedule is printed for the whole team" {
@@ -103,8 +104,7 @@ test "the plan is what runs, and each later piece has the printed messages of th
   named: Pattern?,
   picks: List<(u8, u8, Count)>,
 ) {
-  var counts = table_of(7, (_, _) => 0)
-  for (from, to, items) in picks { counts[from % 7][to % 7] = items }
+  counts = table_from(7, picks, items => items)
   plan = with Team = new_team(7, tight) { join(0).plan_uneven(counts, named) }
   with Team = new_team(7, tight) {
     exchange(counts, named)
