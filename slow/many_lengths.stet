@@ -5,32 +5,22 @@ import collective { Member, Options, Pattern, Team, join, new_team }
 import cores
 import tasks
 import ../tests/helpers { any_pattern }
+import ../tests/large_calls { exchange_for }
 
 const threads = 4
 const trials = 3
 
-fn item(from: Int, to: Int, at: Int) -> Int { (at * 1000 + from) * 1000 + to }
-
 // Returns the microseconds that the slowest member takes. `count` says how many items one member
 // sends another.
 fn time(edit me: Member, pattern: Pattern?, count: fn(Int, Int) -> Int) -> Int {
-  (rank, size) = (me.rank, me.team_size)
-  var items = List<Int>(), wanted = List<Int>()
-  for other in 0..size {
-    for at in 0..count(rank, other) { items.push(item(rank, other, at)) }
-    for at in 0..count(other, rank) { wanted.push(item(other, rank, at)) }
-  }
-
+  exchange = exchange_for(me, count, item => item)
   var micros = [0]
   me.all_reduce(edit micros, :max)
   start = Clock.monotonic_micros()
-  got = me.uneven_exchange(items, List.filled_by(size, to => count(rank, to)), pattern)
+  got = me.uneven_exchange(exchange.items, exchange.counts, pattern)
   micros[0] = Clock.monotonic_micros() - start
   me.all_reduce(edit micros, :max)
-  if got.items != wanted or got.counts != List.filled_by(size, from => count(from, rank)) {
-    panic("member {rank} of {size} didn't get what was sent to it")
-  }
-
+  exchange.check(me, got)
   micros[0]
 }
 

@@ -4,44 +4,16 @@ import collective { Member, Operation, Options, Pattern, Team, join, new_team }
 import cores
 import tasks
 import ../tests/helpers { any_pattern }
-
-fn original(rank: Int, at: Int) -> Int { (rank + 1) * (at + 1) }
+import ../tests/large_calls { fault_after, one_of_each_kind }
 
 fn check(edit me: Member, operation: Operation, share: Size, pattern: Pattern?) {
-  (rank, size) = (me.rank, me.team_size)
-  var items = List.filled_by(share * size, at => original(rank, at))
-  if operation is :gather(root, _) and root != rank {
-    me.perform(operation, edit items[rank * share..(rank + 1) * share], pattern)
-  } else {
-    me.perform(operation, edit items, pattern)
-  }
-
-  for at, item in items {
-    wanted = match operation {
-      :broadcast(root) => original(root, at)
-      :gather(root, _) | :reduce(_, root) if root != rank => original(rank, at)
-      :gather(_, _) | :all_gather => original(at / share, at)
-      :all_to_all => original(at / share, rank * share + at % share)
-      :reduce(_, _) | :all_reduce(_) => size * (size + 1) / 2 * (at + 1)
-    }
-
-    if item != wanted {
-      panic("{operation} gave member {rank} {item} at {at}, and not {wanted}")
-    }
-  }
+  if fault_after(edit me, operation, share, pattern) is some(fault) { panic("{fault}") }
 }
 
 fn check_all(edit me: Member, share: Size, root: Int, pattern: Pattern?) {
-  total = share * me.team_size
-  operations: List<Operation> = [
-    :broadcast(root),
-    :gather(root, total),
-    :reduce(:sum, root),
-    :all_gather,
-    :all_to_all,
-    :all_reduce(:sum),
-  ]
-  for operation in operations { check(edit me, operation, share, pattern) }
+  for operation in one_of_each_kind(root, share * me.team_size) {
+    check(edit me, operation, share, pattern)
+  }
 }
 
 // Channels hold one message. If there are fewer threads than members, they're shared.

@@ -1,26 +1,10 @@
 // Runs the uneven exchange on real threads, at sizes that the simulated tests can't reach.
 
-import collective { Member, Options, Pattern, Team, join, new_team }
+import collective { Options, Team, join, new_team }
 import cores
 import tasks
 import ../tests/helpers { any_pattern }
-
-fn item(from: Int, to: Int, at: Int) -> F64 { F64((at * 1000 + from) * 1000 + to) }
-
-// `count` says how many items one member sends another.
-fn check(edit me: Member, pattern: Pattern?, count: fn(Int, Int) -> Int) {
-  (rank, size) = (me.rank, me.team_size)
-  var items = List<F64>(), wanted = List<F64>()
-  for other in 0..size {
-    for at in 0..count(rank, other) { items.push(item(rank, other, at)) }
-    for at in 0..count(other, rank) { wanted.push(item(other, rank, at)) }
-  }
-
-  got = me.uneven_exchange(items, List.filled_by(size, to => count(rank, to)), pattern)
-  if got.items != wanted or got.counts != List.filled_by(size, from => count(from, rank)) {
-    panic("member {rank} of {size} didn't get what was sent to it")
-  }
-}
+import ../tests/large_calls { exchange_for }
 
 // `count` is also given the call's number. If there are fewer threads than members, they're shared.
 fn exercise(
@@ -36,7 +20,9 @@ fn exercise(
     cores.each(threads, thread => tasks.each_index(size / threads, index => {
       var me = join(index * threads + thread)
       for call in 0..calls {
-        check(edit me, any_pattern[call % 4], (from, to) => count(call, from, to))
+        exchange = exchange_for(me, (from, to) => count(call, from, to), item => F64(item))
+        got = me.uneven_exchange(exchange.items, exchange.counts, any_pattern[call % 4])
+        exchange.check(me, got)
       }
     }))
   }

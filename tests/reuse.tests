@@ -1,57 +1,33 @@
 import collective { ItemType, Member, Operation, Options, Pattern, Team, new_team }
 import ./helpers { any_pattern, every_operation, on_threads, roomy, sent_by, sent_to, table_of }
+import ./large_calls { fault_after, one_of_each_kind }
 
 // Every block has several pieces that are large enough for the pool.
 const options = Options { ..roomy, capacity: 1, piece_limit: 2500 }
 const share = 9001
 const size = 3
 
-fn original(round: Int, rank: Int, at: Int) -> Int { (rank + 1) * (at + round) }
-
-fn check(edit me: Member, operation: Operation, pattern: Pattern, round: Int) {
-  rank = me.rank
-  var items = List.filled_by(size * share, at => original(round, rank, at))
-  if operation is :gather(root, _) and root != rank {
-    me.perform(operation, edit items[rank * share..(rank + 1) * share], pattern)
-  } else {
-    me.perform(operation, edit items, pattern)
-  }
-
-  expect items == List.filled_by(items.size, at => match operation {
-    :broadcast(root) => original(round, root, at)
-    :gather(root, _) | :reduce(_, root) if root != rank => original(round, rank, at)
-    :gather(_, _) | :all_gather => original(round, at / share, at)
-    :all_to_all => original(round, at / share, rank * share + at % share)
-    :reduce(_, _) | :all_reduce(_) => 6 * (at + round)
-  })
-}
-
-fn operations(root: Int) -> List<Operation> {
-  [
-    :broadcast(root),
-    :gather(root, size * share),
-    :reduce(:sum, root),
-    :all_gather,
-    :all_to_all,
-    :all_reduce(:sum),
-  ]
-}
-
 test "parcels pass from one operation to another without mixing their items" {
   pattern = each(Pattern.all)
   with Team = new_team(size, options) {
     on_threads(
       (edit me) => for round in 0..3 {
-        for operation in operations(round) { check(edit me, operation, pattern, round) }
+        for operation in one_of_each_kind(round, size * share) {
+          expect fault_after(edit me, operation, share, pattern, round) is none
+        }
       }
     )
   }
 }
 
 test "spares don't pile up, since no more come back than were asked for" {
-  (operation, pattern) = (each(operations(1)), each(Pattern.all))
+  (operation, pattern) = (each(one_of_each_kind(1, size * share)), each(Pattern.all))
   with Team = new_team(size, options) {
-    on_threads((edit me) => for round in 0..4 { check(edit me, operation, pattern, round) })
+    on_threads(
+      (edit me) => for round in 0..4 {
+        expect fault_after(edit me, operation, share, pattern, round) is none
+      }
+    )
     expect Team.put_spares.calls.sum(call => call.args.parcels.size)
       <= Team.take_spares.calls.sum(call => call.args.wanted)
   }
