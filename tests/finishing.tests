@@ -59,45 +59,49 @@ test "a call that's refused gives its array back" {
 
 type TeamSize = Size where 2 <= it <= 5
 
-// What the last member does. It may leave partway through, or stall until the deadlines pass.
-type Mishap = nothing | mismatch | departure | stall
+// What the last member does wrong. It may leave partway through, or stall until the deadlines pass.
+type Misstep = nothing | mismatch | departure | stall
 
-data Job {
+// If the last member is to leave or stall, it first polls this many times.
+data Trial {
   operation: Operation,
   pattern: Pattern?,
   arrays: List<List<Int>>,
-  mishap: Mishap,
+  misstep: Misstep,
   polls: Size,
 }
 
-fn call(edit me: Member, job: Job, edit items: List<Int>, is_started: Bool) fails Error {
+fn call(edit me: Member, trial: Trial, edit items: List<Int>, is_started: Bool) fails Error {
   is_culprit = me.rank == me.team_size - 1
-  other: Operation = if job.operation is :all_gather { :broadcast(0) } else { :all_gather }
-  operation = if is_culprit and job.mishap is :mismatch { other } else { job.operation }
-  if is_culprit and job.mishap is :departure | :stall {
-    pending = me.start(operation, copy items, job.pattern)
-    for _ in 0..job.polls {
+  other: Operation = if trial.operation is :all_gather { :broadcast(0) } else { :all_gather }
+  operation = if is_culprit and trial.misstep is :mismatch { other } else { trial.operation }
+  if is_culprit and trial.misstep is :departure | :stall {
+    pending = me.start(operation, copy items, trial.pattern)
+    for _ in 0..trial.polls {
       _ = tasks.sleep(1s)
       me.poll(pending)
     }
 
-    if job.mishap is :stall { _ = tasks.sleep(24h) }
+    if trial.misstep is :stall { _ = tasks.sleep(24h) }
   } else if is_started {
-    pending = me.start(operation, items.take(), job.pattern)
+    pending = me.start(operation, items.take(), trial.pattern)
     me.finish_into(pending, edit items)
   } else {
-    me.perform(operation, edit items, job.pattern)
+    me.perform(operation, edit items, trial.pattern)
   }
 }
 
-// Returns each member's array and error.
-fn play(job: Job, options: Options, is_started: Bool) -> List<(List<Int>, Error?)> {
-  with Team = new_team(job.arrays.size, options) {
-    tasks.map_index(job.arrays.size, rank => {
-      var me = join(rank), items = copy job.arrays[rank], failure: Error? = none
+fn arrays_and_errors(
+  trial: Trial,
+  options: Options,
+  is_started: Bool,
+) -> List<(List<Int>, Error?)> {
+  with Team = new_team(trial.arrays.size, options) {
+    tasks.map_index(trial.arrays.size, rank => {
+      var me = join(rank), items = copy trial.arrays[rank], failure: Error? = none
       tasks.limit_waits(
         1h + 1m * rank,
-        () => call(edit me, job, edit items, is_started),
+        () => call(edit me, trial, edit items, is_started),
       ) catch error {
         failure = error
       }
@@ -115,7 +119,7 @@ test "a started operation leaves the array and the error that a plain call does,
   huge_places: List<u8>,
   polls: u8,
 ) {
-  (mishap, piece_limit) = (each(Mishap.all), each(1, 100))
+  (misstep, piece_limit) = (each(Misstep.all), each(1, 100))
   operations = every_operation(items % size, items % 48)
   operation = operations[pick % operations.size]
   var arrays = arrays_for(operation, size, items % 48)
@@ -124,7 +128,7 @@ test "a started operation leaves the array and the error that a plain call does,
     for place in huge_places { array[place % array.size] = Int.max_value() }
   }
 
-  job = Job { operation, pattern, arrays, mishap, polls: polls % 8 }
+  trial = Trial { operation, pattern, arrays, misstep, polls: polls % 8 }
   options = Options { capacity: 1, piece_limit, costs: crowded }
-  expect play(job, options, true) == play(job, options, false)
+  expect arrays_and_errors(trial, options, true) == arrays_and_errors(trial, options, false)
 }

@@ -8,11 +8,11 @@ type TeamSize = Size where 2 <= it <= 5
 type Small = Size where 1 <= it <= 3
 
 // If there's no operation, it's an uneven exchange. Some sums may be started before it.
-data Job { operation: Operation?, pattern: Pattern?, items: Size, earlier_sums: Size }
+data Workload { operation: Operation?, pattern: Pattern?, items: Size, earlier_sums: Size }
 
-// In all of these but the first, the last member never calls. It may leave after a minute, or else
-// that's when member 0 is stopped.
-type Mishap = nothing | departure | deadline | cancel
+// What ends the wait for the last member, who never calls unless this is `nothing`. It may leave
+// after a minute, or else that's when member 0 is stopped.
+type Interruption = nothing | departure | deadline | cancel
 
 type Outcome = done(List<Int>) | failed(Error)
 
@@ -21,28 +21,33 @@ fn outcome_of(edit me: Member, take pending: Pending<Int>) -> Outcome {
 }
 
 // Unless time has to pass, nothing but the poll itself gives the other tasks a turn.
-fn repeat_until(mishap: Mishap, has_ended: fn() -> Bool) {
+fn repeat_until(interruption: Interruption, has_ended: fn() -> Bool) {
   for _ in 0..500 {
     if has_ended() { return }
-    if mishap is not :nothing { _ = tasks.sleep(10s) }
+    if interruption is not :nothing { _ = tasks.sleep(10s) }
   }
 
   panic("the operation never ended")
 }
 
-// Returns the outcomes of the job, of the sums before it, and of one more after it.
-fn work(edit me: Member, job: Job, mishap: Mishap, polls: Bool) -> List<Outcome> {
-  sums = List.filled_by(job.earlier_sums, _ => me.start(:all_reduce(:sum), [1, 2, 3]))
+// Returns the outcomes of the operation, of the sums before it, and of one more after it.
+fn work(
+  edit me: Member,
+  workload: Workload,
+  interruption: Interruption,
+  polls: Bool,
+) -> List<Outcome> {
+  sums = List.filled_by(workload.earlier_sums, _ => me.start(:all_reduce(:sum), [1, 2, 3]))
   var outcomes = List<Outcome>()
-  if job.operation is some(operation) {
-    items = arrays_for(operation, me.team_size, job.items)[me.rank]
-    pending = me.start(operation, items, job.pattern)
-    if polls { repeat_until(mishap, () => me.poll(pending)) }
+  if workload.operation is some(operation) {
+    items = arrays_for(operation, me.team_size, workload.items)[me.rank]
+    pending = me.start(operation, items, workload.pattern)
+    if polls { repeat_until(interruption, () => me.poll(pending)) }
     outcomes.push(outcome_of(edit me, pending))
   } else {
-    counts = table_of(me.team_size, (from, to) => (from + 3 * to + job.items) % 8)
-    pending = me.start_uneven(sent_by(counts, me.rank), counts[me.rank], job.pattern)
-    if polls { repeat_until(mishap, () => me.poll_uneven(pending)) }
+    counts = table_of(me.team_size, (from, to) => (from + 3 * to + workload.items) % 8)
+    pending = me.start_uneven(sent_by(counts, me.rank), counts[me.rank], workload.pattern)
+    if polls { repeat_until(interruption, () => me.poll_uneven(pending)) }
     outcomes.push(Outcome.done(me.finish_uneven(pending).items) catch error { :failed(error) })
   }
 
@@ -52,26 +57,29 @@ fn work(edit me: Member, job: Job, mishap: Mishap, polls: Bool) -> List<Outcome>
 }
 
 // All the members share one thread.
-fn play(
+fn outcomes_by_rank(
   size: Size,
   options: Options,
-  job: Job,
-  mishap: Mishap,
+  workload: Workload,
+  interruption: Interruption,
   polls: Bool,
 ) -> List<List<Outcome>> {
   with Team = new_team(size, options) {
     tasks.map_index(size, rank => {
       var me = join(rank)
-      if rank == size - 1 and mishap is not :nothing {
-        _ = tasks.sleep(if mishap is :departure { 1m } else { 24h })
+      if rank == size - 1 and interruption is not :nothing {
+        _ = tasks.sleep(if interruption is :departure { 1m } else { 24h })
         return List<Outcome>()
       }
 
-      match mishap {
-        :deadline if rank == 0 => tasks.limit_waits(1m, () => work(edit me, job, mishap, polls))
-        :cancel if rank == 0 =>
-          tasks.cancel_when(() => work(edit me, job, mishap, polls), () => _ = tasks.sleep(1m))
-        else => work(edit me, job, mishap, polls)
+      match interruption {
+        :deadline if rank == 0 =>
+          tasks.limit_waits(1m, () => work(edit me, workload, interruption, polls))
+        :cancel if rank == 0 => tasks.cancel_when(
+          () => work(edit me, workload, interruption, polls),
+          () => _ = tasks.sleep(1m),
+        )
+        else => work(edit me, workload, interruption, polls)
       }
     })
   }
@@ -86,14 +94,14 @@ test "members who poll until the end get what members who wait do, whatever befa
   items: u8,
   earlier_sums: Small,
 ) {
-  mishap = each(Mishap.all)
+  interruption = each(Interruption.all)
   operations = every_operation(items % size, items % 48)
   operation: Operation? = if each(false, true) { operations[pick % operations.size] } else { none }
-  job = Job { operation, pattern, items: items % 48, earlier_sums: earlier_sums - 1 }
+  workload = Workload { operation, pattern, items: items % 48, earlier_sums: earlier_sums - 1 }
   options = Options { capacity, piece_limit: if is_cut_up { 2 } else { 100 }, costs: crowded }
-  polled = play(size, options, job, mishap, true)
-  expect polled == play(size, options, job, mishap, false)
-  expect polled.join([]).all(outcome => match mishap {
+  polled = outcomes_by_rank(size, options, workload, interruption, true)
+  expect polled == outcomes_by_rank(size, options, workload, interruption, false)
+  expect polled.join([]).all(outcome => match interruption {
     :nothing => outcome is :done(_)
     :departure => outcome == :failed(:left(size - 1))
     :deadline | :cancel => outcome == :failed(:canceled(0))
