@@ -13,9 +13,9 @@ part team
 part member
 part run
 part hand
-part direct_run
-part short_run
-part relayed_run
+part channel_run
+part tray_run
+part depot_run
 part recycling
 part pending
 part uneven

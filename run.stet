@@ -2,7 +2,7 @@ part of collective
 
 // One member's progress through one operation. The kinds of run differ in which thread takes the
 // schedule's steps, and not in their results.
-type Run = direct(DirectRun) | short(ShortRun) | relayed(RelayedRun)
+type Run = tray(TrayRun) | depot(DepotRun) | channels(ChannelRun)
 
 // A run never waits: it takes the steps that it can, and says what it needs. One that's done has
 // the position of the first total that didn't fit, if any.
@@ -16,9 +16,9 @@ const most_scripted_blocks = 64
 fn Member.run_for(edit self, caller: Caller, plan: Plan, held: Span) -> Run fails Error {
   claim if succeeds {
     match result {
-      :short(run) => run.pattern == plan.pattern and plan.pieces == 1 and run.caller == caller
-      :relayed(run) => identical(run.plan, plan) and run.caller == caller
-      :direct(run) => run.pieces == plan.pieces
+      :tray(run) => run.pattern == plan.pattern and plan.pieces == 1 and run.caller == caller
+      :depot(run) => identical(run.plan, plan) and run.caller == caller
+      :channels(run) => run.pieces == plan.pieces
         and any Member.schedule(_, kind, pattern, root) returned schedule {
           identical(run.schedule, schedule)
             and Subject { kind, pattern, root } == subject_of(caller.call, plan.pattern)
@@ -29,17 +29,17 @@ fn Member.run_for(edit self, caller: Caller, plan: Plan, held: Span) -> Run fail
   kind = kind_of(caller.call.operation)
   if patterns.block_count(kind, plan.pattern, @team_size) <= most_scripted_blocks {
     if plan.pieces == 1 and caller.call.items <= short_limit {
-      return :short(ShortRun.new(@next_number(), caller, plan.pattern, held))
+      return :tray(TrayRun.new(@next_number(), caller, plan.pattern, held))
     }
 
     if kind is :all_gather | :all_to_all and @team_size > 1 {
-      return :relayed(RelayedRun { number: @next_number(), caller, plan })
+      return :depot(DepotRun { number: @next_number(), caller, plan })
     }
   }
 
   schedule = @schedule(kind, plan.pattern, root_of(caller.call.operation))
   reuse = reuse_in(kind, plan.pattern, schedule.rounds, @capacity)
-  @begin_direct(caller, schedule, plan.pieces, held.start, reuse)
+  @begin_on_channels(caller, schedule, plan.pieces, held.start, reuse)
 }
 
 fn Member.next_number(edit self) -> Size { replace(edit @operations_begun, @operations_begun + 1) }
@@ -47,9 +47,9 @@ fn Member.next_number(edit self) -> Size { replace(edit @operations_begun, @oper
 // Returns what to wait on before the run can go further, or none if it's done.
 fn Member.advance<T: Item>(edit self, edit run: Run, edit items: [T]) -> Notify? fails Error {
   progress = match edit run {
-    :direct(direct) => direct.advance(edit items, edit @recycler)
-    :relayed(relayed) => @relay(edit relayed, edit items)
-    :short(short) => short.advance(edit items, @decided)
+    :channels(by_channels) => by_channels.advance(edit items, edit @recycler)
+    :depot(by_depot) => @advance_by_depot(edit by_depot, edit items)
+    :tray(by_tray) => by_tray.advance(edit items, @decided)
   } catch error {
     fail @give_up(error)
   }

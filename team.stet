@@ -20,7 +20,7 @@ pub port Team {
 
   // Signs in with a short array, which goes in this place on the tray. Both return the member's
   // results once the operation is agreed.
-  internal hand_in(
+  internal hand_in_at_tray(
     key: Int,
     caller: Caller,
     pattern: Pattern,
@@ -28,12 +28,16 @@ pub port Team {
     place: Span,
   ) -> Collected? fails Error
 
-  internal collect(key: Int, operation: Size, item_type: ItemType, place: Span) -> Collected?
-    fails Error
+  internal collect_from_tray(
+    key: Int,
+    operation: Size,
+    item_type: ItemType,
+    place: Span,
+  ) -> Collected? fails Error
 
   // Brings parcels to the depot, and signs in if they're the operation's first. Both return what
   // has reached the member, once everyone has come.
-  internal bring(
+  internal bring_to_depot(
     key: Int,
     caller: Caller,
     is_first: Bool,
@@ -41,11 +45,14 @@ pub port Team {
     take bundle: Bundle,
   ) -> Bundle? fails Error
 
-  internal fetch(key: Int, operation: Size, trip: Size, rank: Size) -> Bundle? fails Error
+  internal fetch_from_depot(key: Int, operation: Size, trip: Size, rank: Size) -> Bundle?
+    fails Error
 
   // Signs in for an uneven exchange. Both return what was sent to the member, once it's agreed.
-  internal post(key: Int, caller: Caller, costs: Costs, take mail: Mail) -> Mail? fails Error
-  internal pick_up(key: Int, operation: Size, rank: Size) -> Mail? fails Error
+  internal post_at_office(key: Int, caller: Caller, costs: Costs, take mail: Mail) -> Mail?
+    fails Error
+
+  internal pick_up_at_office(key: Int, operation: Size, rank: Size) -> Mail? fails Error
 
   internal take_spares(
     key: Int,
@@ -211,7 +218,7 @@ pub Station is Team {
     _ = desk.roll.end(:left(leaver))
   }
 
-  fn hand_in(
+  fn hand_in_at_tray(
     edit self,
     _key: Int,
     caller: Caller,
@@ -236,8 +243,13 @@ pub Station is Team {
     desk.tray.collect(call.item_type, place)
   }
 
-  fn collect(self, _key: Int, operation: Size, item_type: ItemType, place: Span) -> Collected?
-      fails Error {
+  fn collect_from_tray(
+    self,
+    _key: Int,
+    operation: Size,
+    item_type: ItemType,
+    place: Span,
+  ) -> Collected? fails Error {
     claim if succeeds and result is not none { Roll.verdict(operation: operation) returned :agreed }
 
     desk = @role.as_desk()
@@ -245,7 +257,7 @@ pub Station is Team {
     desk.tray.collect(item_type, place)
   }
 
-  fn bring(
+  fn bring_to_depot(
     edit self,
     _key: Int,
     caller: Caller,
@@ -273,7 +285,8 @@ pub Station is Team {
     bundle_in(depot.fetch(trip, caller.rank))
   }
 
-  fn fetch(edit self, _key: Int, operation: Size, trip: Size, rank: Size) -> Bundle? fails Error {
+  fn fetch_from_depot(edit self, _key: Int, operation: Size, trip: Size, rank: Size) -> Bundle?
+      fails Error {
     claim if succeeds and result is not none { Roll.verdict(operation: operation) returned :agreed }
     claim if succeeds and result is none {
       Roll.verdict(operation: operation) returned :open or Depot.fetch(trip: trip) returned :not_yet
@@ -284,7 +297,7 @@ pub Station is Team {
     bundle_in(desk.depot.fetch(trip, rank))
   }
 
-  fn post(edit self, _key: Int, caller: Caller, costs: Costs, take mail: Mail) -> Mail?
+  fn post_at_office(edit self, _key: Int, caller: Caller, costs: Costs, take mail: Mail) -> Mail?
       fails Error {
     claim if succeeds and result is not none { Roll.sign_in(caller: caller) returned :agreed }
 
@@ -312,7 +325,7 @@ pub Station is Team {
     desk.office.pick_up(caller.rank)
   }
 
-  fn pick_up(edit self, _key: Int, operation: Size, rank: Size) -> Mail? fails Error {
+  fn pick_up_at_office(edit self, _key: Int, operation: Size, rank: Size) -> Mail? fails Error {
     claim if succeeds {
       (result is not none) == (Roll.verdict(operation: operation) returned :agreed)
     }

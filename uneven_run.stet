@@ -70,9 +70,9 @@ fn Member.exchange<T: Item>(edit self, edit run: UnevenRun, items: [T]) -> Progr
 
 // Returns the member's mail, once everyone has made the same call.
 fn Member.trade_mail<T: Item>(edit self, edit run: UnevenRun, items: [T]) -> Mail? fails Error {
-  if run.stage is :posted { return Team.pick_up(desk_key, run.number, @rank) }
+  if run.stage is :posted { return Team.pick_up_at_office(desk_key, run.number, @rank) }
   run.stage = :posted
-  mail = Team.post(desk_key, run.caller, @costs, @pack_mail(run, items))
+  mail = Team.post_at_office(desk_key, run.caller, @costs, @pack_mail(run, items))
   if mail is not none { @decided.wake_all() }
   mail
 }

@@ -133,7 +133,7 @@ test "nor does an all-gather take more pieces to the depot at once" {
     var me = join(0)
     pending = me.start(:all_gather, List.filled(120, 7))
     expect not me.poll(pending)
-    expect Team.bring.calls.map(call => call.args.bundle[0]?.size() else 0)
+    expect Team.bring_to_depot.calls.map(call => call.args.bundle[0]?.size() else 0)
       == [capacity * tight.piece_limit]
   }
 }

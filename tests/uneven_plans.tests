@@ -128,7 +128,7 @@ test "a member takes as many pieces to the desk as a channel holds, and pads non
   (pattern, capacity) = (each(any_pattern), each(1, 2, 5))
   with Team = new_team(4, Options { costs, capacity, piece_limit: 3 }) {
     exchange(table_of(4, (from, to) => if from == 0 { [9, 0, 1, 11][to] } else { 0 }), pattern)
-    for call in Team.post.calls {
+    for call in Team.post_at_office.calls {
       sizes = call.args.mail.parcels.flat_map(list => list.map(parcel => Int(parcel.size())))
       expect sizes
         == if call.args.caller.rank == 0 { [1, 3, 3, 3, 2].first_items(1 + capacity) } else { [] }

@@ -2,7 +2,7 @@ part of collective
 
 // A member takes its own steps, and sends its messages straight to the others' inboxes.
 
-type DirectRun {
+type ChannelRun {
   // The operation's number on the roll.
   number: Size,
   is_agreed: Bool,
@@ -22,7 +22,7 @@ type DirectRun {
 }
 
 // Signs in, which the other kinds of run do as they first come to the desk.
-fn Member.begin_direct(
+fn Member.begin_on_channels(
   edit self,
   caller: Caller,
   schedule: Frozen<Schedule>,
@@ -30,7 +30,7 @@ fn Member.begin_direct(
   offset: Size,
   reuse: Reuse = :no,
 ) -> Run fails Error {
-  claim if succeeds and result is :direct(run) and run.is_agreed {
+  claim if succeeds and result is :channels(run) and run.is_agreed {
     Team.sign_in(caller: caller) returned :agreed
   }
 
@@ -38,7 +38,7 @@ fn Member.begin_direct(
   verdict = Team.sign_in(desk_key, caller)
   if verdict is :failed(error) { fail @give_up(error) }
   if verdict is :agreed { @decided.wake_all() }
-  :direct(DirectRun {
+  :channels(ChannelRun {
     number,
     is_agreed: verdict is :agreed,
     hand: Hand.new(@rank, schedule.labels.size),
@@ -52,7 +52,7 @@ fn Member.begin_direct(
 }
 
 // Fails with `:left` if a channel is closed, or with the roll's error.
-fn DirectRun.advance<T: Item>(edit self, edit items: [T], edit recycler: Recycler) -> Progress
+fn ChannelRun.advance<T: Item>(edit self, edit items: [T], edit recycler: Recycler) -> Progress
     fails Error {
   // Until everyone has made the same call, the array stays as it is and the run doesn't end.
   claim @is_agreed or identical(items, old items)
@@ -88,7 +88,7 @@ fn DirectRun.advance<T: Item>(edit self, edit items: [T], edit recycler: Recycle
 }
 
 // Returns whether every member has made this same call.
-fn DirectRun.check_roll(edit self) -> Bool fails Error {
+fn ChannelRun.check_roll(edit self) -> Bool fails Error {
   claim @is_agreed == (old @is_agreed or Team.verdict(operation: @number) returned :agreed)
 
   if not @is_agreed { @is_agreed = is_agreed(Team.verdict(desk_key, @number)) }
@@ -97,13 +97,13 @@ fn DirectRun.check_roll(edit self) -> Bool fails Error {
 
 // If the next two steps add to a parcel only to unpack it, returns that parcel. It's quicker to add
 // the parcel to the array.
-fn DirectRun.ending_total(self) -> Use? {
+fn ChannelRun.ending_total(self) -> Use? {
   :add_own(slot) = @schedule.steps[@next_step].step else return none
   :unpack(use) = (try @schedule.steps.get(@next_step + 1)).step else return none
   if use.slot == slot and use.is_last { use } else { none }
 }
 
-fn DirectRun.add_to_array<T: Item>(edit self, use: Use, edit items: [T], edit recycler: Recycler) {
+fn ChannelRun.add_to_array<T: Item>(edit self, use: Use, edit items: [T], edit recycler: Recycler) {
   span = @span(@schedule.labels[use.slot].target)
   parcel = @hand.use_parcel(use)
   overflow = parcel.add_to(edit items[span.start..span.end], @how())
@@ -111,14 +111,14 @@ fn DirectRun.add_to_array<T: Item>(edit self, use: Use, edit items: [T], edit re
   if @reuse is :unshared { recycler.put(parcel) }
 }
 
-fn DirectRun.lend(self, parcel: Frozen<Parcel>, lag: Int, edit recycler: Recycler) {
+fn ChannelRun.lend(self, parcel: Frozen<Parcel>, lag: Int, edit recycler: Recycler) {
   recycler.put_later(Loan { operation: @number, piece: @piece, lag, parcel })
 }
 
-fn DirectRun.how(self) -> Combine { @combine else panic("only a reduction's schedule combines") }
+fn ChannelRun.how(self) -> Combine { @combine else panic("only a reduction's schedule combines") }
 
 // Returns false if the step has to wait for a channel.
-fn DirectRun.take_step<T: Item>(
+fn ChannelRun.take_step<T: Item>(
   edit self,
   step: Step,
   edit items: [T],
@@ -165,17 +165,17 @@ fn DirectRun.take_step<T: Item>(
 }
 
 // Returns where the current piece of a block is in the member's array.
-fn DirectRun.span(self, block: Size) -> Span {
+fn ChannelRun.span(self, block: Size) -> Span {
   span = @whole.share(@schedule.blocks, block).share(@pieces, @piece)
   Span { start: span.start - @offset, end: span.end - @offset }
 }
 
-fn DirectRun.edit_total(edit self, slot: Size, change: nonblocking fn(edit Parcel, Combine)) {
+fn ChannelRun.edit_total(edit self, slot: Size, change: nonblocking fn(edit Parcel, Combine)) {
   how = @how()
   edit total = @hand.slots[slot] else panic("a step used an empty slot")
   total.edit_value((edit parcel) => change(edit parcel, how))
 }
 
-fn DirectRun.note_overflow(edit self, at: Size) {
+fn ChannelRun.note_overflow(edit self, at: Size) {
   @first_overflow = min(at, @first_overflow else at)
 }

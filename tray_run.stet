@@ -6,7 +6,7 @@ part of collective
 // Above this many items, it's quicker for the members to share the work.
 const short_limit = 32
 
-type ShortRun {
+type TrayRun {
   // The operation's number on the roll.
   number: Size,
   caller: Caller,
@@ -17,16 +17,16 @@ type ShortRun {
 }
 
 // `held` is the part of the whole array that the member has.
-fn ShortRun.new(number: Size, caller: Caller, pattern: Pattern, held: Span) -> ShortRun {
+fn TrayRun.new(number: Size, caller: Caller, pattern: Pattern, held: Span) -> TrayRun {
   row = caller.rank * caller.call.items
-  ShortRun { number, caller, pattern, place: Span { start: row + held.start, end: row + held.end } }
+  TrayRun { number, caller, pattern, place: Span { start: row + held.start, end: row + held.end } }
 }
 
-fn ShortRun.advance<T: Item>(edit self, edit items: [T], decided: Notify) -> Progress fails Error {
+fn TrayRun.advance<T: Item>(edit self, edit items: [T], decided: Notify) -> Progress fails Error {
   claim (succeeds and result is :done(_)) or identical(items, old items)
 
   collected = if replace(edit @has_handed_in, true) {
-    Team.collect(desk_key, @number, T.item_type, @place) else return :needs_desk
+    Team.collect_from_tray(desk_key, @number, T.item_type, @place) else return :needs_desk
   } else {
     results = @hand_in(T.wrap(copy items)) else return :needs_desk
     decided.wake_all()
@@ -37,8 +37,10 @@ fn ShortRun.advance<T: Item>(edit self, edit items: [T], decided: Notify) -> Pro
   :done(collected.first_overflow)
 }
 
-fn ShortRun.hand_in(self, items: Items) -> Collected? fails Error {
-  claim before Team.hand_in(_, caller, pattern, _, _) { caller == @caller and pattern == @pattern }
+fn TrayRun.hand_in(self, items: Items) -> Collected? fails Error {
+  claim before Team.hand_in_at_tray(_, caller, pattern, _, _) {
+    caller == @caller and pattern == @pattern
+  }
 
-  Team.hand_in(desk_key, @caller, @pattern, items, @place)
+  Team.hand_in_at_tray(desk_key, @caller, @pattern, items, @place)
 }

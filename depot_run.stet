@@ -4,7 +4,7 @@ part of collective
 // all, and the steps between only pass on pointers. So the last member to pack takes those steps
 // for the whole team, at the depot, and nobody is woken just to pass a parcel on.
 
-type RelayedRun {
+type DepotRun {
   // The operation's number on the roll.
   number: Size,
   caller: Caller,
@@ -13,11 +13,14 @@ type RelayedRun {
   away: Span = Span { start: 0, end: 0 },
 }
 
-fn Member.relay<T: Item>(edit self, edit run: RelayedRun, edit items: [T]) -> Progress fails Error {
-  claim identical(run, RelayedRun { ..old run, away: run.away })
+fn Member.advance_by_depot<T: Item>(edit self, edit run: DepotRun, edit items: [T]) -> Progress
+    fails Error {
+  claim identical(run, DepotRun { ..old run, away: run.away })
 
   // The array stays as it is until the desk has given out parcels.
-  claim identical(items, old items) or Team.bring returned some(_) or Team.fetch returned some(_)
+  claim identical(items, old items)
+    or Team.bring_to_depot returned some(_)
+    or Team.fetch_from_depot returned some(_)
 
   while run.away.start < run.plan.pieces {
     fetched = if run.away.size() == 0 {
@@ -45,7 +48,7 @@ fn Member.relay<T: Item>(edit self, edit run: RelayedRun, edit items: [T]) -> Pr
 }
 
 // Takes the next pieces to the depot. Returns what has arrived, if this member was the last.
-fn Member.begin_trip<T: Item>(edit self, edit run: RelayedRun, items: [T]) -> Bundle? fails Error {
+fn Member.begin_trip<T: Item>(edit self, edit run: DepotRun, items: [T]) -> Bundle? fails Error {
   // An all-gather packs only one block, so it can afford as many pieces as a channel holds.
   is_all_gather = run.caller.call.operation is :all_gather
   first = run.away.start
@@ -72,22 +75,24 @@ fn Member.begin_trip<T: Item>(edit self, edit run: RelayedRun, items: [T]) -> Bu
   arrived
 }
 
-fn RelayedRun.bring(self, take bundle: Bundle) -> Bundle? fails Error {
-  claim before Team.bring(_, caller, _, pattern, _) {
+fn DepotRun.bring(self, take bundle: Bundle) -> Bundle? fails Error {
+  claim before Team.bring_to_depot(_, caller, _, pattern, _) {
     caller == @caller and pattern == @plan.pattern
   }
 
-  Team.bring(desk_key, @caller, @away.start == 0, @plan.pattern, bundle)
+  Team.bring_to_depot(desk_key, @caller, @away.start == 0, @plan.pattern, bundle)
 }
 
-fn RelayedRun.fetch(self, trip: Size) -> Bundle? fails Error {
-  claim before Team.fetch(_, operation, _, rank) { operation == @number and rank == @caller.rank }
+fn DepotRun.fetch(self, trip: Size) -> Bundle? fails Error {
+  claim before Team.fetch_from_depot(_, operation, _, rank) {
+    operation == @number and rank == @caller.rank
+  }
 
-  Team.fetch(desk_key, @number, trip, @caller.rank)
+  Team.fetch_from_depot(desk_key, @number, trip, @caller.rank)
 }
 
 // Returns the part of a block that's at the depot.
-fn RelayedRun.span(self, block: Size, team_size: Size) -> Span {
+fn DepotRun.span(self, block: Size, team_size: Size) -> Span {
   whole = Span { start: 0, end: @caller.call.items }.share(team_size, block)
   Span {
     start: whole.share(@plan.pieces, @away.start).start,
