@@ -9,18 +9,12 @@
 
 pub module
 
-part team
-part member
-part run
-part hand
-part channel_run
-part tray_run
-part depot_run
-part recycling
-part pending
-part uneven
-part uneven_run
-part measure
+part team, station, inbox
+part member, measure, uneven, pending
+
+// run.stet says which call takes which of these routes.
+part run, tray_run, depot_run, channel_run, uneven_run
+part hand, recycling
 
 import tasks { Notify }
 import ./exchange/channel { Channel, Message, Received, Sent }

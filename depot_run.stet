@@ -99,3 +99,51 @@ fn DepotRun.span(self, block: Size, team_size: Size) -> Span {
     end: whole.share(@plan.pieces, @away.end - 1).end,
   }
 }
+
+// The rest is the desk's side, which runs under its lock.
+
+// Signs in too, if these are the operation's first parcels. Returns what has reached the member, if
+// it was the last.
+fn Desk.bring_to_depot(
+  edit self,
+  caller: Caller,
+  is_first: Bool,
+  pattern: Pattern,
+  take bundle: Bundle,
+) -> Bundle? fails Error {
+  claim before Depot.route(_, script, _) { is_script_for(script, caller.call, pattern) }
+
+  // A member is only told to wait on the word of the depot, which knows who has left.
+  claim if succeeds and result is none { Depot.fetch(trip: old @depot.trips) returned :not_yet }
+
+  if is_first and @roll.sign_in(caller) is :failed(error) { fail error }
+  edit depot = @depot
+  trip = depot.trips
+  if depot.bring(caller.rank, bundle) {
+    @scripts.with_script(subject_of(caller.call, pattern), script => {
+      depot.route(script, caller.call.operation is :all_gather)
+    })
+  }
+
+  bundle_in(depot.fetch(trip, caller.rank))
+}
+
+// Returns what has reached the member, once everyone has come.
+fn Desk.fetch_from_depot(edit self, operation: Size, trip: Size, rank: Size) -> Bundle?
+    fails Error {
+  claim if succeeds and result is not none { Roll.verdict(operation: operation) returned :agreed }
+  claim if succeeds and result is none {
+    Roll.verdict(operation: operation) returned :open or Depot.fetch(trip: trip) returned :not_yet
+  }
+
+  if not is_agreed(@roll.verdict(operation)) { return none }
+  bundle_in(@depot.fetch(trip, rank))
+}
+
+fn bundle_in(take fetched: Fetched) -> Bundle? fails Error {
+  match take fetched {
+    :bundle(bundle) => bundle
+    :not_yet => none
+    :left(leaver) => fail Error.left(leaver)
+  }
+}

@@ -1,18 +1,36 @@
 part of collective
 
-// One member's progress through one operation. The kinds of run differ in which thread takes the
-// schedule's steps, and not in their results.
+// A call takes one of four routes, which differ in the thread that takes the schedule's steps, and
+// not in their results. The first row that fits is the one.
+//
+//     Call                                Route     Who takes the steps          File
+//     An uneven exchange                  office    the last to come, at first   uneven_run.stet
+//     A schedule of more than 64 blocks   channels  each member takes its own    channel_run.stet
+//     One piece of up to 32 items         tray      the last to come takes all   tray_run.stet
+//     An all-gather or an all-to-all,     depot     the last to come takes the   depot_run.stet
+//       in a team of more than one                    sends and receives
+//     Any other                           channels  each member takes its own    channel_run.stet
+//
+// The office only passes on the first pieces of each list, and the rest go by the channels. The
+// tray, the depot and the office are at the team's desk. Their files above have the member's side
+// and then the desk's, and exchange/ has what each place keeps. The channels are in inbox.stet.
+
+// One member's progress through an operation that changes its array in place.
 type Run = tray(TrayRun) | depot(DepotRun) | channels(ChannelRun)
 
 // A run never waits: it takes the steps that it can, and says what it needs. One that's done has
 // the position of the first total that didn't fit, if any.
 type Progress = done(Int?) | needs_desk | needs_channel
 
+// Above this many items, it's quicker for the members to share the work than to use the tray.
+const short_limit = 32
+
 // Where each member has a block, a script grows with the square of the team's size. Beyond this
 // many members, that's too much for one thread.
 const most_scripted_blocks = 64
 
-// `held` is the part of the whole array that the member has.
+// Chooses the route, as the table above does. `held` is the part of the whole array that the member
+// has.
 fn Member.run_for(edit self, caller: Caller, plan: Plan, held: Span) -> Run fails Error {
   claim if succeeds {
     match result {
@@ -64,6 +82,16 @@ fn Member.awaited(self, progress: Progress) -> Notify? fails Error {
     :needs_desk => @decided
     :needs_channel => @bell
   }
+}
+
+spec fn is_script_for(script: Script, call: Call, pattern: Pattern) -> Bool {
+  script.subject.kind == kind_of(call.operation)
+    and script.subject.pattern == pattern
+    and script.subject.root == root_of(call.operation)
+}
+
+fn subject_of(call: Call, pattern: Pattern) -> Subject {
+  Subject { kind: kind_of(call.operation), pattern, root: root_of(call.operation) }
 }
 
 fn is_agreed(verdict: Verdict) -> Bool fails Error {

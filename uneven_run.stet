@@ -155,3 +155,42 @@ fn counts_of(lists: [Span]) -> List<Int> { lists.map(list => Int(list.size())) }
 fn UnevenRun.into_delivery<T: Item>(take self) -> Delivery<T> {
   Delivery { counts: counts_of(@received), items: T.unwrap(take @items) }
 }
+
+// The rest is the desk's side, which runs under its lock.
+
+// Signs in with a member's mail. Returns what was sent to the member, if it was the last.
+fn Desk.post_at_office(edit self, caller: Caller, costs: Costs, take mail: Mail) -> Mail?
+    fails Error {
+  claim if succeeds and result is not none { Roll.sign_in(caller: caller) returned :agreed }
+
+  // What runs is the cheapest plan for the counts that were posted.
+  claim before shipments_in(counts, limit) {
+    counts == (old @office.counts).with_item_at(caller.rank, (old mail).counts)
+      and limit == old @options.piece_limit
+  }
+
+  claim before Office.sort(_, routes, _) {
+    last shipments_in returned shipments
+      and last uneven_cost.choose(costs, _, shipments, caller.call.pattern) returned choice
+      and identical(routes, choice.routes)
+  }
+
+  is_last = is_agreed(@roll.sign_in(caller))
+  @office.post(caller.rank, mail)
+  if not is_last { return none }
+
+  shipments = shipments_in(@office.counts, @options.piece_limit)
+  choice = uneven_cost.choose(costs, @roll.size, shipments, caller.call.pattern)
+  @office.sort(choice.routes, @options.capacity)
+  @office.pick_up(caller.rank)
+}
+
+// Returns what was sent to the member, once the exchange is agreed.
+fn Desk.pick_up_at_office(edit self, operation: Size, rank: Size) -> Mail? fails Error {
+  claim if succeeds {
+    (result is not none) == (Roll.verdict(operation: operation) returned :agreed)
+  }
+
+  if not is_agreed(@roll.verdict(operation)) { return none }
+  @office.pick_up(rank)
+}
