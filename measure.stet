@@ -117,7 +117,7 @@ fn Member.time_probe(edit self, take probe: Schedule, pieces: Size, edit items: 
   call = Call { operation: :all_reduce(:sum), item_type: :float, items: items.size, pattern: none }
   @time(true, (edit me) => {
     var run = me.begin_on_channels(Caller { rank: me.rank, call }, schedule, pieces, 0)
-    while me.advance(edit run, edit items) is some(key) { me.wait(key) }
+    me.complete((edit member) => member.advance(edit run, edit items))
   })
 }
 

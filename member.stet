@@ -112,10 +112,15 @@ pub fn Member.perform<T: Item>(
   edit items: [T],
   pattern: Pattern? = none,
 ) fails Error uses Team, tasks {
+  @wait_for_turn()
+  var run = @begin(operation, T.item_type, items.size, pattern)
+  @complete((edit me) => me.advance(edit run, edit items))
+}
+
+// A plain call goes after the operations that were started before it.
+fn Member.wait_for_turn(edit self) fails Error {
   check_own_team(@rank, @bell)
   while @advance_started() is some(key) { @wait(key) }
-  var run = @begin(operation, T.item_type, items.size, pattern)
-  while @advance(edit run, edit items) is some(key) { @wait(key) }
 }
 
 // Returns how an operation on an array of `items` items would run. It doesn't involve the others.
@@ -166,8 +171,8 @@ fn Member.begin(
 
   whole = Span { start: 0, end: items }
   held = if operation is :gather(_, _) and root != @rank { @share(items) } else { whole }
-  is_uneven = operation is :all_to_all and size % @team_size != 0
-  if size != held.size() or is_uneven { fail @give_up(:bad_size(caller, size)) }
+  has_remainder = operation is :all_to_all and size % @team_size != 0
+  if size != held.size() or has_remainder { fail @give_up(:bad_size(caller, size)) }
 
   @return_spares()
   @run_for(caller, @plan(operation, size, pattern), held)

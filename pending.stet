@@ -18,15 +18,15 @@ fn drop_ticket(rank: Size, owner: Notify, ticket: Size) {
   Team.drop_ticket(inbox_key(rank), ticket)
 }
 
-// `items` is the caller's array, and in the end its result.
+// `items` is the caller's array.
 type Started { ticket: Size, pattern: Pattern?, items: Items, job: Job }
 
-// The run is none until the operations before this one have ended. An uneven exchange's counts go
-// with the items, so in the end they're what was received.
+// The run is none until the operations before this one have ended. An uneven exchange has the
+// counts that it sends.
 type Job = in_place(Operation, Run?) | uneven(List<Int>, UnevenRun?)
 
-// What an operation left, even if it failed. Only an uneven exchange has counts.
-type Outcome { items: Items, counts: List<Int>, error: Error? }
+// An operation leaves its array even if it fails, but an uneven exchange then leaves nothing.
+type Outcome = in_place(Items, Error?) | delivered(ReceivedLists) | undelivered(Error)
 
 // Starts an operation without waiting for anyone, and keeps the array until `finish`, which also
 // reports any error. What this member can send goes out now, and the others carry on with it. The
@@ -94,18 +94,22 @@ pub fn Member.finish<T: Item>(edit self, take pending: Pending<T>) -> List<T> fa
 // fails, so after an overflow, `items` has what a plain call would leave.
 pub fn Member.finish_into<T: Item>(edit self, take pending: Pending<T>, edit items: List<T>)
     fails Error uses Team, tasks {
-  outcome = @finish_job(pending)
-  items = T.unwrap(take outcome.items)
-  if outcome.error is some(error) { fail error }
+  :in_place(array, error) = @finish_job(pending) else wrong_ticket()
+  items = T.unwrap(array)
+  if error is some(failure) { fail failure }
 }
 
 // Waits for an uneven exchange to end, and returns what was sent to this member.
 pub fn Member.finish_uneven<T: Item>(edit self, take uneven: PendingUneven<T>) -> Delivery<T>
     fails Error uses Team, tasks {
-  outcome = @finish_job(take uneven.pending)
-  if outcome.error is some(error) { fail error }
-  Delivery { items: T.unwrap(take outcome.items), counts: take outcome.counts }
+  match @finish_job(take uneven.pending) {
+    :delivered(received) => received.into_delivery<T>()
+    :undelivered(error) => fail error
+    :in_place(_, _) => wrong_ticket()
+  }
 }
+
+fn wrong_ticket() -> never { panic("a ticket's type didn't match its operation") }
 
 fn Member.finish_job<T: Item>(edit self, take pending: Pending<T>) -> Outcome {
   require pending.owner == @bell
@@ -152,8 +156,14 @@ fn Member.fail_started(edit self, error: Error) {
 
 fn Member.keep_outcome(edit self, take started: Started, error: Error?) {
   if @unwanted.swap_remove(started.ticket) { return }
-  counts: List<Int> = if take started.job is :uneven(received, _) { received } else { [] }
-  @ended[started.ticket] = Outcome { items: take started.items, counts, error }
+  @ended[started.ticket] = started.into_outcome(error)
+}
+
+fn Started.into_outcome(take self, error: Error?) -> Outcome {
+  :uneven(_, run) = take @job else return :in_place(take @items, error)
+  if error is some(failure) { return :undelivered(failure) }
+  done = take run else panic("an exchange ended before it began")
+  :delivered(take done.received)
 }
 
 fn Member.advance_one(edit self, edit started: Started) -> Notify? fails Error {
@@ -163,29 +173,22 @@ fn Member.advance_one(edit self, edit started: Started) -> Notify? fails Error {
   }
 }
 
-fn Member.resume<T: Item>(
-  edit self,
-  edit job: Job,
-  pattern: Pattern?,
-  edit items: List<T>,
-) -> Notify? fails Error {
+// Begins the job's run if it has none yet, and attempts it.
+fn Member.resume<T: Item>(edit self, edit job: Job, pattern: Pattern?, edit items: [T]) -> Notify?
+    fails Error {
   match edit job {
-    :in_place(operation, run) => {
-      if run is none { run = @begin(operation, T.item_type, items.size, pattern) }
-      edit begun = run else panic("the run has just begun")
-      @advance(edit begun, edit items)
+    :in_place(operation, slot) => {
+      if slot is none { slot = @begin(operation, T.item_type, items.size, pattern) }
+      edit run = slot else panic("the run has just begun")
+      @attempt((edit me) => me.advance(edit run, edit items))
     }
-    :uneven(counts, run) => {
-      var begun = run.take() else @begin_uneven(T.item_type, items.size, counts, pattern)
-      awaited = @advance_uneven(edit begun, items)
-      if awaited is not none {
-        run = begun
-      } else {
-        delivery = begun.into_delivery<T>()
-        (items, counts) = (take delivery.items, take delivery.counts)
+    :uneven(counts, slot) => {
+      if slot is none {
+        slot = @begin_uneven(T.item_type, items.size, counts, pattern)
       }
 
-      awaited
+      edit run = slot else panic("the run has just begun")
+      @attempt((edit me) => me.advance_uneven(edit run, items))
     }
   }
 }

@@ -62,20 +62,23 @@ fn Member.run_for(edit self, caller: Caller, plan: Plan, held: Span) -> Run fail
 
 fn Member.next_number(edit self) -> Size { replace(edit @operations_begun, @operations_begun + 1) }
 
-// Returns what to wait on before the run can go further, or none if it's done.
-fn Member.advance<T: Item>(edit self, edit run: Run, edit items: [T]) -> Notify? fails Error {
-  progress = match edit run {
-    :channels(by_channels) => by_channels.advance(edit items, edit @recycler)
-    :depot(by_depot) => @advance_by_depot(edit by_depot, edit items)
+fn Member.advance<T: Item>(edit self, edit run: Run, edit items: [T]) -> Progress fails Error {
+  match edit run {
     :tray(by_tray) => by_tray.advance(edit items, @decided)
-  } catch error {
-    fail @give_up(error)
+    :depot(by_depot) => @advance_by_depot(edit by_depot, edit items)
+    :channels(by_channels) => by_channels.advance(edit items, edit @recycler)
   }
-
-  @awaited(progress)
 }
 
-fn Member.awaited(self, progress: Progress) -> Notify? fails Error {
+// Advances a run until it's done, and waits whenever it has to.
+fn Member.complete(edit self, advance: fn(edit Member) -> Progress fails Error) fails Error {
+  while @attempt(advance) is some(key) { @wait(key) }
+}
+
+// Advances a run once. Returns what to wait on before it can go further, or none if it's done.
+fn Member.attempt(edit self, advance: fn(edit Member) -> Progress fails Error) -> Notify?
+    fails Error {
+  progress = advance(edit self) catch error { fail @give_up(error) }
   match progress {
     :done(some(at)) => fail Error.overflow(at)
     :done(none) => none

@@ -14,11 +14,10 @@ pub fn Member.uneven_exchange<T: Item>(
   counts: [Int],
   pattern: Pattern? = none,
 ) -> Delivery<T> fails Error uses Team, tasks {
-  check_own_team(@rank, @bell)
-  while @advance_started() is some(key) { @wait(key) }
+  @wait_for_turn()
   var run = @begin_uneven(T.item_type, items.size, counts, pattern)
-  while @advance_uneven(edit run, items) is some(key) { @wait(key) }
-  run.into_delivery<T>()
+  @complete((edit me) => me.advance_uneven(edit run, items))
+  run.received.into_delivery<T>()
 }
 
 // Returns how an uneven exchange would run if member a sent member b `counts[a][b]` items. It

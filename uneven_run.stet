@@ -1,9 +1,9 @@
 part of collective
 
 // One member's progress through an uneven exchange. Nobody can plan it until everyone's counts are
-// in, so the last member to bring them to the desk chooses the plan for all.
+// in, so the last member to post them at the office chooses the plan for all.
 //
-// They bring the first pieces of each list too, as many as a channel holds, so most exchanges take
+// They post the first pieces of each list too, as many as a channel holds, so most exchanges take
 // one wait. The members take their own steps for any later pieces. That keeps few on their way at
 // once, and doesn't hold up those who have no part in them.
 
@@ -14,10 +14,11 @@ type UnevenRun {
   stage: Stage = :new,
   // Where each list is in the member's own array, by its receiver.
   sent: List<Span>,
-  // What the member gets, and where each list is in that, by its sender.
-  items: Items = :ints([]),
-  received: List<Span> = [],
+  received: ReceivedLists = ReceivedLists {},
 }
+
+// What a member gets, and where each list is in that, by its sender.
+type ReceivedLists { items: Items = :ints([]), spans: List<Span> = [] }
 
 type Stage = new | posted | onward(Onward) | ended
 
@@ -37,14 +38,8 @@ fn Member.begin_uneven(
   UnevenRun { number: @next_number(), caller, sent: spans_of(counts) }
 }
 
-// Returns what to wait on before the run can go further, or none if it's done.
-fn Member.advance_uneven<T: Item>(edit self, edit run: UnevenRun, items: [T]) -> Notify?
+fn Member.advance_uneven<T: Item>(edit self, edit run: UnevenRun, items: [T]) -> Progress
     fails Error {
-  progress = @exchange(edit run, items) catch error { fail @give_up(error) }
-  @awaited(progress)
-}
-
-fn Member.exchange<T: Item>(edit self, edit run: UnevenRun, items: [T]) -> Progress fails Error {
   if run.stage is :new | :posted {
     var mail = take @trade_mail(edit run, items) else return :needs_desk
     run.stage = if mail.onward.take() is some(routes) {
@@ -57,14 +52,8 @@ fn Member.exchange<T: Item>(edit self, edit run: UnevenRun, items: [T]) -> Progr
     @unpack_mail(edit run, mail, items)
   }
 
-  if edit run.stage is :onward(onward) {
-    var received = T.unwrap(replace(edit run.items, :ints([])))
-    is_through = @take_steps(edit onward, run.sent, items, run.received, edit received)
-    run.items = T.wrap(received)
-    if not is_through { return :needs_channel }
-    run.stage = :ended
-  }
-
+  if not @pass_later_pieces(edit run, items) { return :needs_channel }
+  run.stage = :ended
   :done(none)
 }
 
@@ -93,31 +82,24 @@ fn Member.pack_mail<T: Item>(edit self, run: UnevenRun, items: [T]) -> Mail {
 }
 
 fn Member.unpack_mail<T: Item>(edit self, edit run: UnevenRun, take mail: Mail, own: [T]) {
-  run.received = spans_of(mail.counts)
+  spans = spans_of(mail.counts)
   var items = List.filled(mail.counts.sum(), T.zero)
-  (source, target) = (run.sent[@rank], run.received[@rank])
+  (source, target) = (run.sent[@rank], spans[@rank])
   items[target.start..target.end].copy_from(own[source.start..source.end])
+  run.received = ReceivedLists { items: T.wrap(items), spans }
   for from, parcels in take mail.parcels {
     for piece, parcel in take parcels {
-      span = piece_of(run.received[from], @piece_limit, piece)
-      parcel.unpack(edit items[span.start..span.end])
+      run.received.unpack(parcel.value, from, piece, @piece_limit)
       @recycler.put(parcel)
     }
   }
 
   @recycler.give_back()
-  run.items = T.wrap(items)
 }
 
-// Returns false if a step has to wait for a channel.
-fn Member.take_steps<T: Item>(
-  edit self,
-  edit onward: Onward,
-  sources: [Span],
-  own: [T],
-  targets: [Span],
-  edit received: [T],
-) -> Bool fails Error {
+// Takes the member's own steps, if it has any left. Returns false if one has to wait for a channel.
+fn Member.pass_later_pieces<T: Item>(edit self, edit run: UnevenRun, own: [T]) -> Bool fails Error {
+  :onward(onward) = edit run.stage else return true
   edit itinerary = onward.itinerary
   edit hand = onward.hand
   while not itinerary.stops.is_empty() {
@@ -125,13 +107,12 @@ fn Member.take_steps<T: Item>(
     while onward.next_step < itinerary.stops.size {
       match itinerary.stops[onward.next_step].timed.step {
         :pack(slot) => {
-          span = piece_of(sources[labels[slot].source], @piece_limit, piece)
+          span = piece_of(run.sent[labels[slot].source], @piece_limit, piece)
           hand.slots[slot] = @recycler.pack(own[span.start..span.end])
         }
         :unpack(use) => {
-          span = piece_of(targets[labels[use.slot].target], @piece_limit, piece)
           parcel = hand.use_parcel(use)
-          parcel.unpack(edit received[span.start..span.end])
+          run.received.unpack(parcel.value, labels[use.slot].target, piece, @piece_limit)
           @recycler.put(parcel)
         }
         :send(to, uses) => if not hand.send(to, uses) { return false }
@@ -150,11 +131,19 @@ fn Member.take_steps<T: Item>(
   true
 }
 
-fn counts_of(lists: [Span]) -> List<Int> { lists.map(list => Int(list.size())) }
-
-fn UnevenRun.into_delivery<T: Item>(take self) -> Delivery<T> {
-  Delivery { counts: counts_of(@received), items: T.unwrap(take @items) }
+fn ReceivedLists.unpack(edit self, parcel: Parcel, from: Size, piece: Size, limit: PieceLimit) {
+  span = piece_of(@spans[from], limit, piece)
+  match edit @items {
+    :ints(ints) => parcel.unpack(edit ints[span.start..span.end])
+    :floats(floats) => parcel.unpack(edit floats[span.start..span.end])
+  }
 }
+
+fn ReceivedLists.into_delivery<T: Item>(take self) -> Delivery<T> {
+  Delivery { counts: counts_of(@spans), items: T.unwrap(take @items) }
+}
+
+fn counts_of(lists: [Span]) -> List<Int> { lists.map(list => Int(list.size())) }
 
 // The rest is the desk's side, which runs under its lock.
 
