@@ -10,7 +10,7 @@
 pub module
 
 part team, station, inbox
-part member, measure, uneven, pending
+part member, measure, uneven, pending, tickets
 
 // run.stet says which call takes which of these routes.
 part run, tray_run, depot_run, channel_run, uneven_run

@@ -146,16 +146,16 @@ test "the arrays of dropped tickets don't pile up" {
   with Team = new_team(1, Options { costs: unmeasured }) {
     var me = join(0)
     for _ in 0..20 { _ = me.start(:reduce(:sum, 0), [1, 2, 3]) }
-    expect me.ended.size <= 1
+    expect me.tickets.ended.size <= 1
     for _ in 0..20 { _ = me.start_uneven([1, 2, 3], [3]) }
-    expect me.ended.size <= 1
+    expect me.tickets.ended.size <= 1
   }
 }
 
 type TicketStep = start | plain | poll(u8) | drop(u8) | finish(u8)
 
 fn Member.keeps_only(self, held: [Pending<Int>]) -> Bool {
-  @ended.all((ticket, _) => held.any(pending => pending.ticket == ticket))
+  @tickets.ended.all((ticket, _) => held.any(pending => pending.ticket == ticket))
 }
 
 test "a member keeps just the outcomes that it can still be asked for" (steps: List<TicketStep>) {
@@ -164,10 +164,12 @@ test "a member keeps just the outcomes that it can still be asked for" (steps: L
     for step in steps + [:start] {
       match step {
         :start => {
-          held.push(me.start(:all_reduce(:sum), [Int(me.next_ticket)]))
+          held.push(me.start(:all_reduce(:sum), [Int(me.tickets.issued)]))
           expect me.keeps_only(held)
           _ = partner.start(:all_reduce(:sum), [100])
-          expect partner.ended.size + partner.unwanted.size <= 1
+          expect partner.tickets.ended.size
+              + partner.tickets.going.count(started => started.is_dropped)
+            <= 1
         }
         :plain => {
           _ = partner.start(:all_reduce(:sum), [100])
@@ -201,7 +203,7 @@ test "an operation whose ticket is dropped while it's under way still runs, and 
     }
 
     expect me.finish(last) == [20]
-    expect me.ended.is_empty() and me.unwanted.is_empty()
+    expect me.tickets.ended.is_empty() and me.tickets.going.is_empty()
   }
 }
 
@@ -211,7 +213,7 @@ test "nor is it kept if the member's later calls are all plain ones" {
       var me = join(rank), nothing = List<Int>()
       _ = List.filled_by(5, _ => me.start(:reduce(:sum, 0), [1, 2, 3]))
       me.all_reduce(edit nothing, :sum)
-      expect me.started.is_empty() and me.ended.is_empty()
+      expect me.tickets.going.is_empty() and me.tickets.ended.is_empty()
     })
   }
 }

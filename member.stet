@@ -11,6 +11,7 @@ pub unique type Member {
   piece_limit: PieceLimit,
   decided: Notify,
   bell: Notify,
+  // The last `wait` stayed awake and saw no wake, so the next one goes to sleep.
   has_looked_in_vain: Bool = false,
   operations_begun: Size = 0,
   trips_begun: Size = 0,
@@ -18,12 +19,7 @@ pub unique type Member {
   lent: Lent = Lent.new(),
   planners: List<Planner?> = List.filled(Kind.all.size, none),
   schedules: Map<(Kind, Pattern, Size), Frozen<Schedule>> = Map(),
-  // The operations from `start` that are still going, oldest first, and those that have ended.
-  started: Deque<Started> = Deque(),
-  ended: Map<Size, Outcome> = Map(),
-  // The tickets that were dropped before their operations ended.
-  unwanted: Set<Size> = Set(),
-  next_ticket: Size = 0,
+  tickets: Tickets = Tickets {},
 } where 0 <= rank < team_size cleanup withdraw(rank, team_size, bell)
   claim Size.of(@team_size) is not none
   // A remembered schedule is the one that would be made afresh.
@@ -120,7 +116,7 @@ pub fn Member.perform<T: Item>(
 // A plain call goes after the operations that were started before it.
 fn Member.wait_for_turn(edit self) fails Error {
   check_own_team(@rank, @bell)
-  while @advance_started() is some(key) { @wait(key) }
+  while @tend_tickets() is some(key) { @wait(key) }
 }
 
 // Returns how an operation on an array of `items` items would run. It doesn't involve the others.
@@ -202,6 +198,10 @@ fn Member.wait(edit self, key: Notify) fails Error {
   // A member that shares its core sleeps at once, since it may be holding up the one it waits for.
   // If any two share one, the team measures about half as many cores as members, or fewer.
   has_own_core = @costs.cores >= 0.7 * F64(@team_size)
+
+  // One that has its own stays awake for a while first. If that's in vain, it can't go straight to
+  // sleep, since it would miss a wake that came just after it stopped watching. So it returns for
+  // the caller to try again, and sleeps in the next call.
   if has_own_core and not replace(edit @has_looked_in_vain, false) {
     @has_looked_in_vain = not is_woken_soon(key)
   } else if key.wait() is not :woke {

@@ -1,7 +1,7 @@
 part of collective
 
 // Operations that go on while their caller does other work. A member's operations run one at a
-// time, in the order that it called or started them.
+// time, in the order that it called or started them. tickets.stet keeps track of them.
 
 // A ticket for an operation that was started. Pass it to the same member's `finish`. If it's
 // dropped instead, the operation moves on only in the member's later calls, and holds its memory
@@ -11,22 +11,6 @@ pub unique type Pending<T> { rank: Size, owner: Notify, ticket: Size }
 
 // The same, for `finish_uneven`.
 pub unique type PendingUneven<T> { pending: Pending<T> }
-
-// A ticket can't reach its member, so it leaves word in the inbox.
-fn drop_ticket(rank: Size, owner: Notify, ticket: Size) {
-  check_own_team(rank, owner)
-  Team.drop_ticket(inbox_key(rank), ticket)
-}
-
-// `items` is the caller's array.
-type Started { ticket: Size, pattern: Pattern?, items: Items, job: Job }
-
-// The run is none until the operations before this one have ended. An uneven exchange has the
-// counts that it sends.
-type Job = in_place(Operation, Run?) | uneven(List<Int>, UnevenRun?)
-
-// An operation leaves its array even if it fails, but an uneven exchange then leaves nothing.
-type Outcome = in_place(Items, Error?) | delivered(ReceivedLists) | undelivered(Error)
 
 // Starts an operation without waiting for anyone, and keeps the array until `finish`, which also
 // reports any error. What this member can send goes out now, and the others carry on with it. The
@@ -57,10 +41,8 @@ fn Member.start_job<T: Item>(
   pattern: Pattern?,
 ) -> Pending<T> {
   check_own_team(@rank, @bell)
-  ticket = @next_ticket
-  @next_ticket += 1
-  @started.push_back(Started { ticket, pattern, items: T.wrap(items), job })
-  _ = @advance_started()
+  ticket = @tickets.issue(job, T.wrap(items), pattern)
+  _ = @tend_tickets()
   Pending { rank: @rank, owner: @bell, ticket }
 }
 
@@ -71,10 +53,17 @@ pub fn Member.poll<T: Item>(edit self, pending: Pending<T>) -> ignorable Bool us
   require pending.owner == @bell
 
   check_own_team(@rank, @bell)
+
+  // This sleep does two jobs. It gives the other tasks their turn, without which a member on the
+  // same thread would never run. And like any wait, it ends in another way than `:woke` if the task
+  // is canceled or past its deadline.
   may_wait = tasks.sleep(0s) is :woke
-  _ = @advance_started()
-  if not may_wait and not @ended.has(pending.ticket) { @fail_started(@give_up(:canceled(@rank))) }
-  @ended.has(pending.ticket)
+  _ = @tend_tickets()
+  if not may_wait and not @tickets.has_ended(pending.ticket) {
+    @tickets.fail_all(@give_up(:canceled(@rank)))
+  }
+
+  @tickets.has_ended(pending.ticket)
 }
 
 pub fn Member.poll_uneven<T: Item>(edit self, uneven: PendingUneven<T>) -> ignorable Bool
@@ -116,54 +105,39 @@ fn Member.finish_job<T: Item>(edit self, take pending: Pending<T>) -> Outcome {
 
   check_own_team(@rank, @bell)
   ticket = pending.ticket
-  while @advance_started() is some(key) and not @ended.has(ticket) {
-    @wait(key) catch error { @fail_started(error) }
+  while @tend_tickets() is some(key) and not @tickets.has_ended(ticket) {
+    @wait(key) catch error { @tickets.fail_all(error) }
   }
 
   pending.cancel_cleanup()
-  @ended.swap_remove(ticket) else panic("a ticket was used twice")
+  @tickets.redeem(ticket)
 }
 
-// Returns what to wait on before the started operations can go further, or none if all have ended.
-fn Member.advance_started(edit self) -> Notify? {
-  if @started.is_empty() and @ended.is_empty() { return none }
-  for dropped in Team.take_dropped_tickets(inbox_key(@rank)) {
-    if @ended.swap_remove(dropped) is none { @unwanted.add(dropped) }
-  }
+// Frees the arrays of dropped tickets, and takes the started operations as far as they can go.
+// Returns what to wait on before they can go further, or none if all have ended.
+fn Member.tend_tickets(edit self) -> Notify? {
+  if @tickets.is_empty() { return none }
+  for dropped in Team.take_dropped_tickets(inbox_key(@rank)) { @tickets.forget(dropped) }
+  @advance_started()
+}
 
-  while @started.pop_front() is some(oldest) {
+fn Member.advance_started(edit self) -> Notify? {
+  while @tickets.going.pop_front() is some(oldest) {
     var started = take oldest
     awaited = @advance_one(edit started) catch error {
-      @keep_outcome(started, error)
+      @tickets.end(started, error)
       continue
     }
 
     if awaited is not none {
-      @started.push_front(started)
+      @tickets.going.push_front(started)
       return awaited
     }
 
-    @keep_outcome(started, none)
+    @tickets.end(started, none)
   }
 
   none
-}
-
-// Ends all the started operations, once the member has given up.
-fn Member.fail_started(edit self, error: Error) {
-  while @started.pop_front() is some(started) { @keep_outcome(started, error) }
-}
-
-fn Member.keep_outcome(edit self, take started: Started, error: Error?) {
-  if @unwanted.swap_remove(started.ticket) { return }
-  @ended[started.ticket] = started.into_outcome(error)
-}
-
-fn Started.into_outcome(take self, error: Error?) -> Outcome {
-  :uneven(_, run) = take @job else return :in_place(take @items, error)
-  if error is some(failure) { return :undelivered(failure) }
-  done = take run else panic("an exchange ended before it began")
-  :delivered(take done.received)
 }
 
 fn Member.advance_one(edit self, edit started: Started) -> Notify? fails Error {

@@ -70,7 +70,7 @@ pub port Team {
   internal receive(key: Int, from: Size) -> (Received, Notify?)
   internal close(key: Int, leaver: Size)
 
-  // At an inbox: word of dropped tickets, for pending.stet.
+  // At an inbox: word of dropped tickets, for tickets.stet.
   internal drop_ticket(key: Int, ticket: Size)
   internal take_dropped_tickets(key: Int) -> List<Size>
 
