@@ -108,12 +108,12 @@ fn ChannelRun.add_to_array<T: Item>(edit self, use: Use, edit items: [T], edit r
   parcel = @hand.use_parcel(use)
   overflow = parcel.add_to(edit items[span.start..span.end], @how())
   if overflow is some(at) { @note_overflow(span.start + at) }
-  if @reuse is :unshared { recycler.put(parcel) }
+
+  // The member's total is in its array, and not in the parcel.
+  @reuse.after_unpacking(parcel, @this_piece(), false, edit recycler)
 }
 
-fn ChannelRun.lend(self, parcel: Frozen<Parcel>, lag: Int, edit recycler: Recycler) {
-  recycler.put_later(Loan { operation: @number, piece: @piece, lag, parcel })
-}
+fn ChannelRun.this_piece(self) -> Piece { Piece { operation: @number, number: @piece } }
 
 fn ChannelRun.how(self) -> Combine { @combine else panic("only a reduction's schedule combines") }
 
@@ -127,22 +127,14 @@ fn ChannelRun.take_step<T: Item>(
   match step {
     :pack(slot) => {
       span = @span(@schedule.labels[slot].source)
-      part = items[span.start..span.end]
-      parcel = if @reuse is :no { Frozen.of(Parcel.pack(part)) } else { recycler.pack(part) }
-      if @reuse is :shared_for(lag) { @lend(parcel, lag, edit recycler) }
-      @hand.slots[slot] = parcel
+      @hand.slots[slot] = @reuse.pack(items[span.start..span.end], @this_piece(), edit recycler)
     }
     :unpack(use) => {
       span = @span(@schedule.labels[use.slot].target)
       parcel = @hand.use_parcel(use)
       parcel.unpack(edit items[span.start..span.end])
       if parcel.first_overflow() is some(at) { @note_overflow(span.start + at) }
-      if @reuse is :unshared {
-        recycler.put(parcel)
-      } else if @reuse is :shared_totals and @totaled == use.slot {
-        // Nobody can finish the next piece until everyone has begun it.
-        @lend(parcel, 1, edit recycler)
-      }
+      @reuse.after_unpacking(parcel, @this_piece(), @totaled == use.slot, edit recycler)
     }
     :add_own(slot) => {
       span = @span(@schedule.labels[slot].source)
@@ -157,7 +149,7 @@ fn ChannelRun.take_step<T: Item>(
     :merge(from, slot) => {
       message = @hand.receive(from) else return false
       @edit_total(slot, (edit total, how) => total.merge(message[0].value, how))
-      if @reuse is not :no { recycler.put(message[0]) }
+      @reuse.after_merging(message[0], edit recycler)
     }
   }
 

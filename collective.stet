@@ -24,7 +24,7 @@ import ./exchange/error { uneven_call }
 import ./exchange/office { Mail, Office }
 import ./exchange/parcel { Items, Parcel }
 import ./exchange/roll { Roll, Verdict }
-import ./exchange/spares { Lent, Pool, is_worth_pooling, pack_into, shelf_for, shelf_of }
+import ./exchange/spares { Pair, Pool, is_worth_pooling, pack_into, shelf_for, shelf_of }
 import ./exchange/tray { Collected, Tray }
 import ./planning/cost
 import ./planning/itinerary { Itinerary }

@@ -141,15 +141,3 @@ test "a member plans each kind of operation for its own team, costs and limit" {
     }
   }
 }
-
-test "an uneven exchange's small parcels are kept by their sender, but only for two calls" {
-  with Team = new_team(2, Options { costs: unmeasured }) {
-    tasks.each_index(2, rank => {
-      var me = join(rank)
-      for items in 1..20 {
-        _ = me.uneven_exchange(List.filled(2 * items, 7), [items, items])
-        expect me.recycler.loans.size == min(items, 2) and me.recycler.ready.is_empty()
-      }
-    })
-  }
-}

@@ -63,7 +63,7 @@ fn Member.begin_trip<T: Item>(edit self, edit run: DepotRun, items: [T]) -> Bund
     span = run.span(block, @team_size)
     part = items[span.start..span.end]
     bundle[block] = if is_all_gather {
-      @lent.pack(run.number, part)
+      @recycler.own_pair.pack(run.number, part)
     } else {
       @recycler.pack(part, @team_size - 1)
     }

@@ -16,7 +16,6 @@ pub unique type Member {
   operations_begun: Size = 0,
   trips_begun: Size = 0,
   recycler: Recycler = Recycler {},
-  lent: Lent = Lent.new(),
   planners: List<Planner?> = List.filled(Kind.all.size, none),
   schedules: Map<(Kind, Pattern, Size), Frozen<Schedule>> = Map(),
   tickets: Tickets = Tickets {},
@@ -170,14 +169,8 @@ fn Member.begin(
   has_remainder = operation is :all_to_all and size % @team_size != 0
   if size != held.size() or has_remainder { fail @give_up(:bad_size(caller, size)) }
 
-  @return_spares()
+  @recycler.return_spares(@operations_begun)
   @run_for(caller, @plan(operation, size, pattern), held)
-}
-
-// Everyone has called the last operation, so they've finished those before it.
-fn Member.return_spares(edit self) {
-  @recycler.call_in(@operations_begun - 1, 0)
-  @recycler.give_back()
 }
 
 fn Member.schedule(edit self, kind: Kind, pattern: Pattern, root: Size) -> Frozen<Schedule> {

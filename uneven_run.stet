@@ -34,7 +34,7 @@ fn Member.begin_uneven(
 ) -> UnevenRun fails Error {
   caller = Caller { rank: @rank, call: uneven_call(item_type, pattern) }
   if fault_in(counts, @team_size, size) is some(fault) { fail @give_up(:bad_counts(caller, fault)) }
-  @return_spares()
+  @recycler.return_spares(@operations_begun)
   UnevenRun { number: @next_number(), caller, sent: spans_of(counts) }
 }
 
@@ -73,7 +73,7 @@ fn Member.pack_mail<T: Item>(edit self, run: UnevenRun, items: [T]) -> Mail {
     List.filled_by(pieces, piece => {
       span = piece_of(sent[to], @piece_limit, piece)
       parcel = @recycler.pack(items[span.start..span.end], pieces - piece)
-      @recycler.outlast_readers(run.number, parcel)
+      @recycler.hold_if_small(parcel, run.number)
       parcel
     })
   })

@@ -51,19 +51,19 @@ pub fn Pool.take_up_to(
   shelf.split_off(max(0, shelf.size - wanted))
 }
 
-// The last parcels that a member has shared with the whole team.
-pub type Lent {
+// The last two parcels that a member has shared with the whole team, which it packs in turn.
+pub type Pair {
   latest: Frozen<Parcel>? = none,
   earlier: Frozen<Parcel>? = none,
-  // The number of the operation that `latest` was lent in.
+  // The number of the operation that `latest` was shared in.
   operation: Size = 0,
 }
 
-pub fn Lent.new() -> Lent { Lent {} }
+pub fn Pair.new() -> Pair { Pair {} }
 
 // The others are done with `latest` if a whole operation has been agreed since, and with `earlier`
 // because they've all come to the depot since.
-pub fn Lent.pack<T: Item>(edit self, operation: Size, items: [T]) -> Frozen<Parcel> {
+pub fn Pair.pack<T: Item>(edit self, operation: Size, items: [T]) -> Frozen<Parcel> {
   claim identical(result.value, Parcel.pack(items))
 
   if operation < @operation + 2 { swap(edit @latest, edit @earlier) }

@@ -6,10 +6,10 @@ test "a spare takes items of any number and type" (first: List<Int>, second: Lis
 }
 
 test "a parcel that someone still holds is never changed" (gaps: List<Bool>) {
-  var lent = Lent.new(), operation: Size = 0, held = List<Frozen<Parcel>>()
+  var pair = Pair.new(), operation: Size = 0, held = List<Frozen<Parcel>>()
   for i, has_gap in gaps {
     operation += if has_gap { 2 } else { 1 }
-    held.push(lent.pack(operation, [i][..]))
+    held.push(pair.pack(operation, [i][..]))
   }
 
   for i, parcel in held { expect parcel.value == Parcel.pack([i][..]) }
