@@ -1,7 +1,8 @@
 // Predicts how long an operation takes, and chooses its pattern and its number of pieces.
 
 import ./operation { Pattern }
-import ./tally { Tallies, Tally, Work }
+import ./tally { Tallies, Tally }
+import ./work { Work }
 
 // An array may be cut into up to 2^8 times as many pieces as its size calls for.
 const most_halvings = 8
@@ -174,29 +175,59 @@ fn piece_count(tally: Tally, items: Size, limit: PieceLimit, halvings: Size) -> 
   fewest << halvings
 }
 
-// An operation takes as long as its longest chain of steps, unless there's more work in all than
-// the cores can do in that time.
 fn Costs.predict(self, tally: Tally, items: Size, pieces: Size) -> F64 {
   claim not result.is_nan()
 
   count = F64(pieces)
   parcel_items = F64(items) / (F64(tally.blocks) * count)
-  first_piece = F64(tally.rounds) * @latency + @time(tally.path, parcel_items)
+  first_piece = @chain_time(F64(tally.rounds), tally.path, parcel_items)
   later_piece = if tally.is_one_way { @time(tally.busiest, parcel_items) } else { first_piece }
 
-  // When members share cores, each wait for a message is a switch between them, which is work too.
-  waits = F64(tally.total.messages / 2) * (if tally.is_one_way { 1.0 } else { count })
-  all_work = count * @time(tally.total, parcel_items) + waits * @latency
-
   // Where data flows one way, the members that it hasn't reached are idle, so each round wakes one.
+  // After that, the pieces follow one another with no more waits.
   waking = if tally.is_one_way { F64(tally.rounds) * @wake } else { 0.0 }
-  time = max(first_piece + (count - 1.0) * later_piece, all_work / @cores) + waking
+  waiting_pieces = if tally.is_one_way { 1.0 } else { count }
+  @prediction(Demand {
+    chain: first_piece + (count - 1.0) * later_piece,
+    all_work: count * @time(tally.total, parcel_items),
+    waits: tally.total.messages / 2.0 * waiting_pieces,
+    waking,
+  })
+}
+
+// The rest is shared with the uneven exchange. Its pieces differ from one another, so it counts and
+// adds up its work in its own way, in uneven_cost.stet.
+
+// What an operation asks of the machine. All but `waits` are times.
+internal data Demand {
+  // The longest chain of steps that have to follow one another.
+  chain: F64,
+  // All the members' steps, and how often they wait for a message.
+  all_work: F64,
+  waits: F64,
+  waking: F64,
+}
+
+// An operation takes as long as its longest chain of steps, unless there's more work in all than
+// the cores can do in that time.
+internal fn Costs.prediction(self, demand: Demand) -> F64 {
+  claim not result.is_nan()
+
+  // When members share cores, each wait for a message is a switch between them, which is work too.
+  shared = (demand.all_work + demand.waits * @latency) / @cores
+  time = max(demand.chain, shared) + demand.waking
 
   // A time that overflows may come out as NaN, and no other plan would be cheaper than that.
   if time.is_nan() { F64.infinity() } else { time }
 }
 
-fn Costs.time(self, work: Work, parcel_items: F64) -> F64 {
-  per_item = F64(work.copies) * @copy_item + F64(work.combines) * @combine_item
-  F64(work.messages) * @message + F64(work.parcels) * @parcel + parcel_items * per_item
+// Returns the time for this work, with a wait in each round.
+internal fn Costs.chain_time(self, rounds: F64, work: Work, pass_items: F64) -> F64 {
+  rounds * @latency + @time(work, pass_items)
+}
+
+// Each copy or combine is a pass over `pass_items` items.
+internal fn Costs.time(self, work: Work, pass_items: F64) -> F64 {
+  per_item = work.copies * @copy_item + work.combines * @combine_item
+  work.messages * @message + work.parcels * @parcel + pass_items * per_item
 }

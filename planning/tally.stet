@@ -4,12 +4,9 @@
 import ./operation { Kind, Pattern }
 import ./patterns
 import ./schedule { Step, TimedStep }
+import ./work { Work }
 
-// A message and its parcels count once for the sender and once for the receiver. `copies` and
-// `combines` count passes over a parcel's items.
-pub data Work { messages: Size = 0, parcels: Size = 0, copies: Size = 0, combines: Size = 0 }
-
-// The work for one piece of an array.
+// The work for one piece of an array. Each copy or combine is of a parcel's items.
 pub data Tally {
   blocks: Size,
   rounds: Size,
@@ -26,7 +23,7 @@ pub data Tallies { tree: Tally, ring: Tally, doubling: Tally }
 pub fn Tallies.new(kind: Kind, size: Size) -> Tallies {
   require size >= 1
 
-  claim every pattern: Pattern { result.of(pattern) == tally(kind, pattern, size) }
+  claim every pattern: Pattern { identical(result.of(pattern), tally(kind, pattern, size)) }
 
   Tallies {
     tree: tally(kind, :tree, size),
@@ -52,18 +49,18 @@ fn tally(kind: Kind, pattern: Pattern, size: Size) -> Tally {
     var own = Work {}, is_shared = List.filled(schedule.labels.size, false)
     for steps in schedule.steps.chunks_by(half_round) {
       var work = Work {}
-      for timed in steps { work.count(timed.step, edit is_shared) }
+      for timed in steps { count(edit work, timed.step, edit is_shared) }
       half = half_round(steps[0])
       most_in_half[half] = most_in_half[half].larger(work)
-      own = own.plus(work)
+      own.add(work)
     }
 
     busiest = busiest.larger(own)
-    total = total.plus(own)
+    total.add(own)
   }
 
   var path = Work {}
-  for work in most_in_half { path = path.plus(work) }
+  for work in most_in_half { path.add(work) }
   Tally {
     blocks: patterns.block_count(kind, pattern, size),
     rounds,
@@ -80,37 +77,24 @@ fn half_round(timed: TimedStep) -> Size {
 }
 
 // `is_shared` says which slots hold a parcel that another member has too. Changing one copies it.
-fn Work.count(edit self, step: Step, edit is_shared: [Bool]) {
+fn count(edit work: Work, step: Step, edit is_shared: [Bool]) {
   match step {
-    :pack(_) | :unpack(_) => @copies += 1
-    :add_own(_) => @combines += 1
+    :pack(_) | :unpack(_) => work.copies += 1.0
+    :add_own(_) => work.combines += 1.0
     :send(_, parcels) => {
-      @count_message(parcels.size)
+      count_message(edit work, parcels.size)
       for parcel in parcels { is_shared[parcel.slot] = not parcel.is_last }
     }
-    :receive(_, slots) => @count_message(slots.size)
+    :receive(_, slots) => count_message(edit work, slots.size)
     :merge(_, slot) => {
-      @count_message(1)
-      @combines += 1
-      @copies += Int(replace(edit is_shared[slot], false))
+      count_message(edit work, 1)
+      work.combines += 1.0
+      if replace(edit is_shared[slot], false) { work.copies += 1.0 }
     }
   }
 }
 
-fn Work.count_message(edit self, parcels: Size) {
-  @messages += 1
-  @parcels += parcels
-}
-
-fn Work.plus(self, other: Work) -> Work { @join(other, (a, b) => a + b) }
-
-fn Work.larger(self, other: Work) -> Work { @join(other, max) }
-
-fn Work.join(self, other: Work, f: fn(Size, Size) -> Size) -> Work {
-  Work {
-    messages: f(@messages, other.messages),
-    parcels: f(@parcels, other.parcels),
-    copies: f(@copies, other.copies),
-    combines: f(@combines, other.combines),
-  }
+fn count_message(edit work: Work, parcels: Size) {
+  work.messages += 1.0
+  work.parcels += F64(parcels)
 }

@@ -1,20 +1,18 @@
 // Predicts how long an uneven exchange takes, and chooses its pattern. As with the other
 // operations, the work is counted in the routes that would really run.
 
-import ./cost { Costs, Plan }
+import ./cost { Costs, Demand, Plan }
 import ./operation { Pattern }
 import ./routes { Routes, Shipment }
+import ./work { Work }
 
-// The work for all the pieces. A message and its parcels count once for the sender and once for the
-// receiver, and so does an item. These are floats because a table may have any counts.
-data Load { messages: F64 = 0.0, parcels: F64 = 0.0, items: F64 = 0.0 }
-
+// The work for all the pieces. Its parcels differ in size, so each copy is of a single item.
 data UnevenTally {
   // A round counts once for each piece that has a message in it.
   rounds: F64 = 0.0,
   // The most that any member packs, does in each half of each round, and unpacks.
-  path: Load = Load {},
-  total: Load = Load {},
+  path: Work = Work {},
+  total: Work = Work {},
 }
 
 // A plan, and the routes of its pattern.
@@ -57,27 +55,25 @@ fn price(costs: Costs, size: Size, shipments: [Shipment], pattern: Pattern) -> C
   Choice { plan: Plan { pattern, pieces, predicted_ns: predict(costs, tally(routes)) }, routes }
 }
 
-// It takes as long as its longest chain of steps, unless there's more work in all than the cores
-// can do in that time. When members share cores, each wait for a message is work too.
 fn predict(costs: Costs, tally: UnevenTally) -> F64 {
   claim not result.is_nan()
 
-  chain = tally.rounds * costs.latency + tally.path.time(costs)
-  all_work = tally.total.time(costs) + tally.total.messages / 2.0 * costs.latency
-  time = max(chain, all_work / costs.cores)
-  if time.is_nan() { F64.infinity() } else { time }
-}
-
-fn Load.time(self, costs: Costs) -> F64 {
-  @messages * costs.message + @parcels * costs.parcel + @items * costs.copy_item
+  costs.prediction(Demand {
+    chain: costs.chain_time(tally.rounds, tally.path, 1.0),
+    all_work: costs.time(tally.total, 1.0),
+    waits: tally.total.messages / 2.0,
+    // It's priced as an all-to-all is, whatever its counts. The members all come to the office at
+    // the start, and no round there has to wake one.
+    waking: 0.0,
+  })
 }
 
 fn tally(routes: Routes) -> UnevenTally {
   var counted = UnevenTally {}
-  var by_sender = List.filled(routes.size, Load {}), by_receiver = List.filled(routes.size, Load {})
+  var by_sender = List.filled(routes.size, Work {}), by_receiver = List.filled(routes.size, Work {})
   for shipment in routes.shipments {
-    by_sender[shipment.ends.from].items += F64(shipment.items)
-    by_receiver[shipment.ends.to].items += F64(shipment.items)
+    by_sender[shipment.ends.from].copies += F64(shipment.items)
+    by_receiver[shipment.ends.to].copies += F64(shipment.items)
   }
 
   counted.add_stage(edit by_sender)
@@ -86,10 +82,10 @@ fn tally(routes: Routes) -> UnevenTally {
     if round.is_empty() { continue }
     var repeats = 0.0
     for link, cargo in round {
-      load = load_of(cargo, routes.shipments)
-      by_sender[link.from].add(load)
-      by_receiver[link.to].add(load)
-      repeats = max(repeats, load.messages)
+      work = work_of(cargo, routes.shipments)
+      by_sender[link.from].add(work)
+      by_receiver[link.to].add(work)
+      repeats = max(repeats, work.messages)
     }
 
     counted.rounds += repeats
@@ -101,35 +97,25 @@ fn tally(routes: Routes) -> UnevenTally {
 }
 
 // A message is sent once for each piece of its longest list.
-fn load_of(cargo: [Size], shipments: [Shipment]) -> Load {
-  var load = Load {}
+fn work_of(cargo: [Size], shipments: [Shipment]) -> Work {
+  var work = Work {}
   for at in cargo {
     pieces = F64(shipments[at].pieces)
-    load.messages = max(load.messages, pieces)
-    load.parcels += pieces
+    work.messages = max(work.messages, pieces)
+    work.parcels += pieces
   }
 
-  load
+  work
 }
 
 // Counts work that the members do side by side, and clears it for the next stage.
-fn UnevenTally.add_stage(edit self, edit by_member: [Load]) {
-  var most = Load {}
-  for load in by_member {
-    most = most.join(load, (a, b) => max(a, b))
-    @total.add(load)
+fn UnevenTally.add_stage(edit self, edit by_member: [Work]) {
+  var most = Work {}
+  for work in by_member {
+    most = most.larger(work)
+    @total.add(work)
   }
 
   @path.add(most)
-  by_member.fill(Load {})
-}
-
-fn Load.add(edit self, more: Load) { self = @join(more, (a, b) => a + b) }
-
-fn Load.join(self, other: Load, f: fn(F64, F64) -> F64) -> Load {
-  Load {
-    messages: f(@messages, other.messages),
-    parcels: f(@parcels, other.parcels),
-    items: f(@items, other.items),
-  }
+  by_member.fill(Work {})
 }
