@@ -113,7 +113,7 @@ pub fn Member.perform<T: Item>(
 }
 
 // A plain call goes after the operations that were started before it.
-fn Member.wait_for_turn(edit self) fails Error {
+inline fn Member.wait_for_turn(edit self) fails Error {
   check_own_team(@rank, @bell)
   while @tend_tickets() is some(key) { @wait(key) }
 }

@@ -71,12 +71,12 @@ fn Member.advance<T: Item>(edit self, edit run: Run, edit items: [T]) -> Progres
 }
 
 // Advances a run until it's done, and waits whenever it has to.
-fn Member.complete(edit self, advance: fn(edit Member) -> Progress fails Error) fails Error {
+inline fn Member.complete(edit self, advance: fn(edit Member) -> Progress fails Error) fails Error {
   while @attempt(advance) is some(key) { @wait(key) }
 }
 
 // Advances a run once. Returns what to wait on before it can go further, or none if it's done.
-fn Member.attempt(edit self, advance: fn(edit Member) -> Progress fails Error) -> Notify?
+inline fn Member.attempt(edit self, advance: fn(edit Member) -> Progress fails Error) -> Notify?
     fails Error {
   progress = advance(edit self) catch error { fail @give_up(error) }
   match progress {
